@@ -1,0 +1,118 @@
+// One cup: what lifts it, how it hops, and what it spills.
+import ./floor { Jolt }
+import ./room { Clearance }
+import ./vector { Vector }
+
+pub const radius = 2.7
+
+// A full cup holds this many sips. Tea is only ever counted in whole ones.
+pub const full = 5
+pub type Sips = Int where 0 <= it <= full
+
+// The lift is the weakest jolt that gets a cup off the bare boards.
+pub table Kind | label: Str  | lift: F64 {
+  china        | "china cup" | 12.0
+  teacup       | "teacup"    | 18.0
+  mug          | "mug"       | 32.0
+}
+
+// A cup on a saucer needs a jolt this many times as strong.
+const saucer_grip = 2.0
+
+// A toss's vigor is its jolt as a multiple of the cup's lift. Tea slops out from this vigor up.
+const sloppy_vigor = 2.2
+const vigor_per_sip = 0.6
+const wildest_vigor = 3.5
+
+pub data Hop { velocity: Vector, peak: F64, spill: Sips, steps: Int, steps_taken: Int = 0 }
+
+// A saucer is named by its position in the tea set's list.
+pub type Footing = boards | saucer(Int) | air(Hop)
+
+pub type Cup {
+  pub readonly kind: Kind,
+  pub readonly position: Vector,
+  pub readonly footing: Footing,
+  pub readonly sips: Sips,
+}
+
+pub fn Cup.new(kind: Kind, position: Vector) -> Cup {
+  Cup { kind, position, footing: :boards, sips: full }
+}
+
+pub fn Cup.is_airborne(self) -> Bool { @footing is :air(_) }
+
+pub fn Cup.is_served(self) -> Bool { @footing is :saucer(_) }
+
+pub fn Cup.saucer(self) -> Int? {
+  if @footing is :saucer(saucer) { saucer } else { none }
+}
+
+pub fn Cup.spilled(self) -> Int { full - @sips }
+
+pub fn Cup.lift(self) -> F64 {
+  if @is_served() { @kind.lift * saucer_grip } else { @kind.lift }
+}
+
+pub fn Cup.height(self) -> F64 {
+  :air(hop) = @footing else return 0.0
+  4.0 * hop.peak * hop.progress() * (1.0 - hop.progress())
+}
+
+pub fn Hop.progress(self) -> F64 { F64(@steps_taken) / F64(@steps) }
+
+// This is the only way into the air.
+pub fn Cup.feel(edit self, jolt: Jolt) {
+  require not @is_airborne()
+  claim @is_airborne() == (jolt.strength >= old @lift())
+  claim @is_airborne() or identical(self, old self)
+  claim @sips == old @sips
+
+  if jolt.strength >= @lift() { @footing = :air(toss(jolt.strength / @lift(), jolt.lean)) }
+}
+
+fn toss(vigor: F64, lean: Vector) -> Hop {
+  excess = min(vigor, wildest_vigor) - 1.0
+  length = 5.0 + 18.0 * excess
+  steps = (48.0 + 24.0 * excess).to_int_clamped()
+  Hop {
+    velocity: lean * (length / F64(steps)),
+    peak: 3.0 + 6.0 * excess,
+    spill: spill_at(vigor),
+    steps,
+  }
+}
+
+fn spill_at(vigor: F64) -> Sips {
+  (1.0 + (vigor - sloppy_vigor) / vigor_per_sip).floor().to_int_clamped(0, full)
+}
+
+pub fn Cup.fly(edit self) {
+  if edit @footing is :air(hop) {
+    @position += hop.velocity
+    hop.steps_taken += 1
+  }
+}
+
+// Moves a cup in the air clear of something that it overlaps, and turns it back at half the speed.
+pub fn Cup.bounce(edit self, clearance: Clearance) {
+  if clearance.distance >= radius { return }
+  if edit @footing is :air(hop) {
+    @position += clearance.away * (radius - clearance.distance)
+    approach = min(hop.velocity.dot(clearance.away), 0.0)
+    hop.velocity -= clearance.away * (1.5 * approach)
+  }
+}
+
+pub fn Cup.is_touching_down(self) -> Bool { @footing is :air(hop) and hop.steps_taken >= hop.steps }
+
+pub fn Cup.land(edit self) {
+  :air(hop) = @footing else return
+  @sips -= min(hop.spill, @sips)
+  @footing = :boards
+}
+
+pub fn Cup.settle_on(edit self, saucer: Int, center: Vector) {
+  @footing = :saucer(saucer)
+  @position = center
+}
