@@ -1,0 +1,93 @@
+// The cups and saucers in a room, and how they move together.
+import ./cup { Cup, Kind }
+import ./floor { Floor }
+import ./room { Clearance, Room }
+import ./vector { Vector }
+
+// A cup that comes down this near the middle of a free saucer slides into it.
+pub const saucer_reach = 5.5
+
+// A cup passes over another if it's at least this much higher.
+const headroom = 3.5
+
+pub type TeaSet { pub readonly cups: List<Cup>, pub readonly saucers: List<Vector> }
+  // Each saucer accepts one cup.
+  claim every i in 0..@cups.size {
+    every j in 0..@cups.size {
+      if i != j and @cups[i].is_served() { @cups[i].saucer() != @cups[j].saucer() }
+    }
+  }
+  // A cup only counts as served while it stands in the middle of a saucer that exists.
+  claim every i in 0..@cups.size {
+    if @cups[i].saucer() is some(saucer) {
+      0 <= saucer < @saucers.size and identical(@cups[i].position, @saucers[saucer])
+    }
+  }
+
+pub fn TeaSet.new(cups: [(Kind, Vector)], saucers: [Vector]) -> TeaSet {
+  TeaSet { cups: cups.map(((kind, position)) => Cup(kind, position)), saucers }
+}
+
+pub fn TeaSet.served(self) -> Int { @cups.count(it => it.is_served()) }
+
+pub fn TeaSet.spilled(self) -> Int { @cups.sum(it => it.spilled()) }
+
+pub fn TeaSet.is_taken(self, saucer: Int) -> Bool { @cups.any(it => it.saucer() == saucer) }
+
+// A standing cup takes off if the wave beneath it is strong enough, and otherwise doesn't change at
+// all. No cup gains tea.
+pub spec fn moves_fairly(before: Cup, after: Cup, boards: Floor) -> Bool {
+  is_lifted = boards.jolt_at(before.position).strength >= before.lift()
+  after.sips <= before.sips
+    and (before.is_airborne()
+      or if is_lifted { after.is_airborne() } else { identical(after, before) })
+}
+
+pub fn TeaSet.step(edit self, boards: Floor, plan: Room) {
+  claim @cups.size == old @cups.size
+  claim every i in 0..@cups.size { moves_fairly((old @cups)[i], @cups[i], boards) }
+  claim @spilled() >= old @spilled()
+
+  for index in 0..@cups.size { @cups[index] = @moved(index, boards, plan) }
+}
+
+// What a cup will be after the next step.
+fn TeaSet.moved(self, index: Int, boards: Floor, plan: Room) -> Cup {
+  var mover = @cups[index]
+  if not mover.is_airborne() {
+    mover.feel(boards.jolt_at(mover.position))
+    return mover
+  }
+
+  mover.fly()
+  if @nearest_neighbor(index, mover) is some(clearance) { mover.bounce(clearance) }
+
+  // The walls come last, so that a neighbor can't push a cup through one.
+  mover.bounce(plan.clearance(mover.position))
+  if mover.is_touching_down() {
+    mover.land()
+    if @free_saucer_at(mover.position) is some(saucer) { mover.settle_on(saucer, @saucers[saucer]) }
+  }
+
+  mover
+}
+
+// How far the cup at `index`, which has become `mover`, is from the nearest cup at its own height.
+fn TeaSet.nearest_neighbor(self, index: Int, mover: Cup) -> Clearance? {
+  var gaps = List<Clearance>()
+  for other_index, other in @cups {
+    if other_index == index or (other.height() - mover.height()).abs() >= headroom { continue }
+    offset = mover.position - other.position
+    gaps.push(Clearance { distance: offset.length() - cup.radius, away: offset.direction() })
+  }
+
+  gaps.min_by(gap => gap.distance)
+}
+
+fn TeaSet.free_saucer_at(self, point: Vector) -> Int? {
+  for saucer, center in @saucers {
+    if center.distance_to(point) <= saucer_reach and not @is_taken(saucer) { return saucer }
+  }
+
+  none
+}

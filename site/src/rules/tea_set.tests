@@ -1,0 +1,56 @@
+import ./room { Pillar, rectangle }
+
+const hall = Room { outline: rectangle(2.5, 2.5, 125.5, 77.5) }
+
+// The thump is twenty cells to the left of this, and tosses a teacup here about twenty to the
+// right.
+const start = Vector(60.0, 40.0)
+const landing = Vector(80.0, 40.0)
+
+fn after_thump(take set: TeaSet, plan: Room = hall) -> TeaSet {
+  var boards = Floor(plan)
+  boards.dent(Vector(40.0, 40.0), 33.0)
+  for step in 0..160 {
+    if step == 42 { boards.muffle(0.0) }  // This leaves out the echoes.
+    boards.step()
+    set.step(boards, plan)
+  }
+
+  set
+}
+
+test "one wave tosses a teacup away from the thump, and spares a mug" {
+  set = after_thump(TeaSet([(:teacup, start), (:mug, Vector(40.0, 63.0))], []))
+  expect set.cups[0].position.distance_to(landing) < 2.0
+  expect set.cups[1] == Cup(:mug, Vector(40.0, 63.0))
+}
+
+test "a cup that lands near a saucer slides into it, and one that lands wide doesn't" {
+  near = after_thump(TeaSet([(:teacup, start)], [Vector(80.0, 44.0)]))
+  expect near.served() == 1 and near.cups[0].position == Vector(80.0, 44.0)
+  expect after_thump(TeaSet([(:teacup, start)], [Vector(80.0, 46.0)])).served() == 0
+}
+
+test "a saucer doesn't catch a cup that flies over it" {
+  expect after_thump(TeaSet([(:teacup, start)], [Vector(70.0, 40.0)])).served() == 0
+}
+
+test "when two cups come down on one saucer at the same moment, it takes just one" {
+  upper = (Kind.teacup, Vector(64.0, 37.2))
+  lower = (Kind.teacup, Vector(64.0, 42.8))
+  expect after_thump(TeaSet([each(upper, lower)], [landing])).served() == 1
+  expect after_thump(TeaSet([upper, lower], [landing])).served() == 1
+}
+
+test "a cup doesn't come down inside another" {
+  set = after_thump(TeaSet([(:teacup, start), (:mug, landing)], []))
+  expect set.cups[0].position.distance_to(landing) >= 2.0 * cup.radius - 0.001
+  expect set.cups[1].position == landing
+}
+
+test "a cup bounces off a pillar" {
+  pillared = Room { ..hall, pillars: [Pillar { center: landing, radius: 4.0 }] }
+  expect 62.0
+    < after_thump(TeaSet([(:teacup, start)], []), plan: pillared).cups[0].position.x
+    < 73.3
+}
