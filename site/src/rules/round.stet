@@ -1,0 +1,92 @@
+// One try at a level. The player thumps, the floor shakes for a while, and they thump again.
+import ./floor { Floor, steps_per_second }
+import ./level { Level, Spot, Thump }
+import ./tea_set { TeaSet, moves_fairly }
+
+const weight_radius = 4.0
+
+// The weight has to land at least this far from the middle of any cup or saucer.
+const china_margin = 9.0
+
+// After a thump the floor rings freely, and is then muffled until it's still.
+const ringing_steps = 2 * steps_per_second
+const shaking_steps = ringing_steps + 50
+const muffling = 0.94
+
+pub type Refusal = not_now | off_the_floor | out_of_reach | near_china
+
+// A round is won when every cup is served, and lost if one runs dry.
+pub type Stage = aiming | shaking | won | lost
+
+pub type Round {
+  pub readonly level: Level,
+  pub readonly floor: Floor,
+  pub readonly tea_set: TeaSet,
+  pub readonly thumps: Int,
+  // The steps since the last thump, or none once everything has come to rest.
+  shaken_for: Int?,
+}
+
+pub fn Round.new(puzzle: Level) -> Round {
+  Round {
+    level: puzzle,
+    floor: Floor(puzzle.room),
+    tea_set: TeaSet(puzzle.cups, puzzle.saucers),
+    thumps: 0,
+    shaken_for: none,
+  }
+}
+
+pub fn Round.stage(self) -> Stage {
+  // Nobody wins with a cup that's empty or off its saucer.
+  claim if result == :won {
+    every cup in @tea_set.cups { cup.is_served() and cup.sips > 0 }
+  }
+
+  if @shaken_for is not none { return :shaking }
+  if @tea_set.cups.any(cup => cup.sips == 0) { return :lost }
+  if @tea_set.cups.all(cup => cup.is_served()) { :won } else { :aiming }
+}
+
+pub fn Round.refusal(self, spot: Spot) -> Refusal? {
+  if @stage() != :aiming { return :not_now }
+  center = spot.center()
+  if @level.room.clearance(center).distance < weight_radius { return :off_the_floor }
+  if not @level.reach.has(spot) { return :out_of_reach }
+
+  china = @tea_set.cups.map(cup => cup.position) + @tea_set.saucers
+  if china.any(piece => piece.distance_to(center) < china_margin) { :near_china } else { none }
+}
+
+pub fn Round.strike(edit self, thump: Thump) {
+  // The weight itself never moves a cup or changes its tea. Only the waves do.
+  claim identical(@tea_set, old @tea_set)
+  claim fails == (old @refusal(thump.spot) is not none)
+  claim if fails { identical(self, old self) } else { @thumps == old @thumps + 1 }
+
+  if @refusal(thump.spot) is some(reason) { fail reason }
+  @floor.dent(thump.spot.center(), F64(thump.force))
+  @thumps += 1
+  @shaken_for = 0
+}
+
+pub fn Round.step(edit self) {
+  require @shaken_for is not none
+  claim @tea_set.cups.size == old @tea_set.cups.size
+  claim every i in 0..@tea_set.cups.size {
+    moves_fairly((old @tea_set.cups)[i], @tea_set.cups[i], @floor)
+  }
+
+  claim @tea_set.spilled() >= old @tea_set.spilled()
+
+  steps = (@shaken_for else panic("the floor is shaking")) + 1
+  @floor.step()
+  if steps > ringing_steps {
+    @floor.muffle(if steps < shaking_steps { muffling } else { 0.0 })
+  }
+
+  @tea_set.step(@floor, @level.room)
+
+  is_at_rest = steps >= shaking_steps and not @tea_set.cups.any(cup => cup.is_airborne())
+  @shaken_for = if is_at_rest { none } else { steps }
+}

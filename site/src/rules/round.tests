@@ -1,0 +1,82 @@
+import ./cup
+import ./helpers { played, simple }
+import ./level { Zone }
+import ./room { Pillar, Room, oval }
+import ./vector { Vector }
+
+test "a well judged thump wins, but only once the floor is still" {
+  var round = Round(simple)
+  round.strike(Thump(40, 40, 33))
+  while round.tea_set.served() == 0 { round.step() }
+  expect round.stage() == :shaking
+  while round.stage() == :shaking { round.step() }
+  expect round.stage() == :won and round.thumps == 1 and round.tea_set.spilled() == 0
+  expect round.floor.heights.all(height => height == 0.0)
+}
+
+test "a feeble thump counts, and moves nothing" {
+  round = played(simple, [Thump(40, 40, 10)])
+  expect round.stage() == :aiming and round.thumps == 1
+  expect round.tea_set == Round(simple).tea_set
+}
+
+test "tea that's spilled on the way stays spilled when the cup is served" {
+  round = played(Level { ..simple, saucers: [Vector(102.0, 40.0)] }, [
+    Thump(40, 40, 42), Thump(69, 40, 25),
+  ])
+  expect round.stage() == :won and round.tea_set.spilled() == 1
+}
+
+test "a cup that runs dry loses the round, even on its saucer" {
+  round = played(Level { ..simple, saucers: [Vector(110.0, 40.0)] }, [Thump(50, 40, 70)])
+  expect round.tea_set.served() == 1 and round.stage() == :lost
+  expect round.refusal(Spot(20, 20)) == :not_now
+}
+
+test "the weight is kept off walls and china, and within the crane's reach" {
+  round = Round(Level { ..simple, reach: Zone { left: 0, back: 0, right: 100, front: 50 } })
+  expect round.refusal(Spot(6, 40)) == :off_the_floor and round.refusal(Spot(7, 40)) is none
+  expect round.refusal(Spot(52, 40)) == :near_china and round.refusal(Spot(51, 40)) is none
+  expect round.refusal(Spot(88, 40)) == :near_china and round.refusal(Spot(89, 40)) is none
+  expect round.refusal(Spot(101, 50)) == :out_of_reach and round.refusal(Spot(100, 50)) is none
+  expect round.refusal(Spot(100, 51)) == :out_of_reach
+}
+
+test "there's no second thump while the floor shakes" {
+  var round = Round(simple)
+  round.strike(Thump(40, 40, 20))
+  expect round.strike(Thump(40, 40, 20)) fails Refusal.not_now
+}
+
+test "a cup in a corner can be bounced out of it" {
+  round = played(Level { ..simple, cups: [(:teacup, Vector(5.2, 5.2))] }, [Thump(20, 20, 23)])
+  expect simple.room.clearance(round.tea_set.cups[0].position).distance > 8.0
+}
+
+const crowded = Level {
+  room: Room {
+    outline: oval(Vector(64.0, 40.0), 60.0, 36.0),
+    pillars: [Pillar { center: Vector(80.0, 40.0), radius: 5.0 }],
+  },
+  cups: [(:china, Vector(60.0, 40.0)), (:teacup, Vector(66.0, 42.0)), (:mug, Vector(62.0, 33.0))],
+  saucers: [Vector(48.0, 40.0), Vector(70.0, 55.0), Vector(72.0, 25.0)],
+}
+
+test "whatever the thumps, the floor comes to rest and no cup leaves the room" (
+  first: Thump,
+  second: Thump,
+) {
+  set_time_limit(120s)
+  var round = Round(crowded)
+  for thump in [first, second] {
+    round.strike(thump) catch _ { continue }
+    for _ in 0..4 * steps_per_second {
+      if round.stage() == :shaking { round.step() }
+      expect round.tea_set.cups.all(
+        it => crowded.room.clearance(it.position).distance > cup.radius - 0.5
+      )
+    }
+
+    expect round.stage() != :shaking
+  }
+}
