@@ -1,0 +1,137 @@
+// The café's rooms, in the order that they're played.
+import math { pi }
+import ./level { Level, Thump, Zone }
+import ./room { Pillar, Room, oval, rectangle }
+import ./vector { Vector }
+
+pub const all: List<Level> = [
+  first_order, tea_for_two, builders_mug, cross_purposes, in_the_shade, off_the_wall,
+  kitchen_door, oval_room, bay_window, rush_hour,
+]
+
+fn at(x: F64, y: F64) -> Vector { Vector(x, y) }
+
+fn pillar(x: F64, y: F64, radius: F64) -> Pillar { Pillar { center: at(x, y), radius } }
+
+const hall = rectangle(6.5, 4.5, 121.5, 75.5)
+
+const first_order = Level {
+  name: "First Order",
+  advice: "Cups hop away from a thump. Land the weight behind this one, in line with its saucer.",
+  room: Room { outline: hall },
+  cups: [(:teacup, at(64, 42))],
+  saucers: [at(86, 42)],
+  solution: [Thump(40, 42, 39)],
+}
+
+const tea_for_two = Level {
+  name: "Tea for Two",
+  advice: "Ripples spread in every direction, so one thump can serve two tables.",
+  room: Room { outline: hall },
+  cups: [(:teacup, at(44, 36)), (:teacup, at(88, 38))],
+  saucers: [at(26, 24), at(106, 28)],
+  solution: [Thump(65, 50, 41)],
+}
+
+const builders_mug = Level {
+  name: "The Builder's Mug",
+  advice: "A mug takes a hard jolt, and china flies at a touch. Land close to one and far from the other.",
+  room: Room { outline: hall },
+  cups: [(:mug, at(30, 38)), (:china, at(76, 46))],
+  saucers: [at(33, 20), at(95, 44)],
+  solution: [Thump(28, 52, 46)],
+}
+
+const cross_purposes = Level {
+  name: "Cross Purposes",
+  advice: "These two are going opposite ways. A light tap from close by moves one and spares the other.",
+  room: Room { outline: hall },
+  cups: [(:teacup, at(44, 24)), (:china, at(84, 56))],
+  saucers: [at(66, 24), at(62, 56)],
+  solution: [Thump(96, 56, 17), Thump(34, 24, 22)],
+}
+
+const in_the_shade = Level {
+  name: "In the Shade",
+  advice: "The crane only reaches inside the tape. Serve the china, then hide it behind the pillar while you hit hard for the mug.",
+  room: Room { outline: hall, pillars: [pillar(52, 34, 6)] },
+  reach: Zone { left: 14, back: 12, right: 40, front: 68 },
+  cups: [(:china, at(48, 20)), (:mug, at(66, 56))],
+  saucers: [at(66, 26), at(82, 58)],
+  solution: [Thump(30, 14, 21), Thump(36, 50, 66)],
+}
+
+const off_the_wall = Level {
+  name: "Off the Wall",
+  advice: "The pillar blocks the straight way. Let the back wall return the wave instead.",
+  room: Room { outline: hall, pillars: [pillar(58, 30, 7)] },
+  reach: Zone { left: 18, back: 12, right: 46, front: 44 },
+  cups: [(:china, at(76, 28))],
+  saucers: [at(88, 42)],
+  solution: [Thump(38, 28, 39)],
+}
+
+const kitchen_door = Level {
+  name: "The Kitchen Door",
+  advice: "A wave that squeezes through a doorway fans out again on the other side.",
+  room: Room {
+    outline: [
+      at(6.5, 4.5), at(52.5, 4.5), at(52.5, 34.5), at(57.5, 34.5), at(57.5, 4.5), at(121.5, 4.5),
+      at(121.5, 75.5), at(57.5, 75.5), at(57.5, 47.5), at(52.5, 47.5), at(52.5, 75.5),
+      at(6.5, 75.5),
+    ],
+  },
+  reach: Zone { left: 14, back: 12, right: 44, front: 68 },
+  cups: [(:china, at(74, 29)), (:teacup, at(84, 41)), (:china, at(74, 53))],
+  saucers: [at(86, 22), at(106, 41), at(86, 60)],
+  solution: [Thump(36, 41, 68)],
+}
+
+const oval_room = Level {
+  name: "The Oval Room",
+  advice: "An oval has two sweet spots. Thump one, and the whole wall sends it to the other, under the mug.",
+  room: Room { outline: oval(at(64, 40), 50, 37) },
+  reach: Zone { left: 20, back: 26, right: 44, front: 54 },
+  cups: [(:teacup, at(68, 48)), (:mug, at(100, 40))],
+  saucers: [at(90, 54), at(108.5, 40)],
+  solution: [Thump(30, 40, 60)],
+}
+
+const bay_window = Level {
+  name: "The Bay Window",
+  advice: "Thump deep in the bay, and its curve beams a straight wave down both sides of the pillar.",
+  room: Room { outline: bay(), pillars: [pillar(36, 40, 7)] },
+  reach: Zone { left: 11, back: 30, right: 25, front: 50 },
+  cups: [(:teacup, at(70, 24)), (:teacup, at(70, 56))],
+  saucers: [at(90, 23), at(90, 57)],
+  solution: [Thump(13, 40, 66)],
+}
+
+const rush_hour = Level {
+  name: "Rush Hour",
+  advice: "Four orders, two pillars and two round ends. The foreman can do it in three.",
+  room: Room { outline: racetrack(), pillars: [pillar(50, 32, 4.5), pillar(80, 50, 4.5)] },
+  cups: [(:china, at(36, 24)), (:teacup, at(44, 56)), (:mug, at(92, 30)), (:teacup, at(100, 54))],
+  saucers: [at(50, 14), at(62, 64), at(74, 22), at(90, 68)],
+  solution: [Thump(20, 46, 32), Thump(103, 34, 36), Thump(47, 59, 15)],
+}
+
+// A hall whose left end is a parabola.
+fn bay() -> List<Vector> {
+  focal_length = 6.5
+  curve = List.filled_by(33, index => {
+    from_axis = 35.5 * (1.0 - F64(index) / 16.0)
+    at(6.5 + from_axis * from_axis / (4.0 * focal_length), 40.0 + from_axis)
+  })
+
+  curve + [at(121.5, 4.5), at(121.5, 75.5)]
+}
+
+// A hall with a half circle at each end.
+fn racetrack() -> List<Vector> {
+  half_circle(at(88, 40), -pi / 2.0) + half_circle(at(40, 40), pi / 2.0)
+}
+
+fn half_circle(center: Vector, start: F64) -> List<Vector> {
+  List.filled_by(25, index => center + Vector.at_angle(start + pi * F64(index) / 24.0) * 35.5)
+}
