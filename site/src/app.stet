@@ -10,7 +10,7 @@ view Page() {
       height="640"
       role="img"
       aria-label="The café floor"
-      on.mount={Easel(element).paint(Round(levels.all[0]))}
+      on.mount={Easel(element).paint(Round(levels.all[0]), 0.0)}
     ></canvas>
   </main>
 }

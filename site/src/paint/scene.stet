@@ -1,9 +1,13 @@
 // The whole picture, painted from back to front.
 import browser
+import ../rules/cup { Cup }
+import ../rules/room { Pillar }
 import ../rules/round { Round }
+import ./backdrop
 import ./brush { Pen }
 import ./camera
-import ./floorboards
+import ./crockery
+import ./floorboards { rise_at }
 import ./walls
 import ./wash
 
@@ -17,11 +21,13 @@ pub fn Easel.new(canvas: HTMLCanvasElement) -> Easel {
   Easel { canvas, pen, sheet: wash.new_sheet() }
 }
 
-pub fn Easel.paint(self, attempt: Round) {
+pub fn Easel.paint(self, attempt: Round, seconds: F64) {
   @fit_to_screen()
+  backdrop.paint(@pen)
   @paint_floor(attempt)
   walls.paint(@pen, attempt.level.room)
-  for pillar in attempt.level.room.pillars { walls.paint_pillar(@pen, pillar) }
+  @paint_saucers(attempt)
+  @paint_uprights(attempt, seconds)
 }
 
 fn Easel.fit_to_screen(self) {
@@ -45,4 +51,31 @@ fn Easel.paint_floor(self, attempt: Round) {
   floorboards.paint(@pen, attempt.floor)
   if attempt.stage() == :shaking { floorboards.paint_light(@pen, @sheet, attempt.floor) }
   @pen.restore()
+}
+
+fn Easel.paint_saucers(self, attempt: Round) {
+  for saucer, center in attempt.tea_set.saucers {
+    is_taken = attempt.tea_set.is_taken(saucer)
+    crockery.paint_saucer(@pen, center, rise_at(attempt.floor, center), is_taken)
+  }
+}
+
+// These can hide each other, so they're painted in order of depth.
+type Upright = cup(Cup) | pillar(Pillar)
+
+fn Easel.paint_uprights(self, attempt: Round, seconds: F64) {
+  cups = attempt.tea_set.cups
+  for piece in cups {
+    crockery.paint_shadow(@pen, piece, rise_at(attempt.floor, piece.position))
+  }
+
+  uprights = cups.map(piece => (piece.position.y, Upright.cup(piece)))
+    + attempt.level.room.pillars.map(pillar => (pillar.center.y, Upright.pillar(pillar)))
+  for (_, upright) in uprights.sorted_by(((depth, _)) => depth) {
+    match upright {
+      :cup(piece) =>
+        crockery.paint_cup(@pen, piece, rise_at(attempt.floor, piece.position), seconds)
+      :pillar(pillar) => walls.paint_pillar(@pen, pillar, attempt.tea_set.positions())
+    }
+  }
 }

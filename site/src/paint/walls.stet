@@ -11,6 +11,7 @@ const cut_height = 0.8
 const foundation = -3.5
 const thickness = 2.5
 const brick = "#a5563f"
+const stone = "#c4c1b8"
 const plaster = "#f7ecd6"
 
 pub fn paint(pen: Pen, plan: Room) {
@@ -103,12 +104,24 @@ fn paint_window(pen: Pen, bay: Wall) {
   }
 }
 
-// Pillars are cut short too, so that they can't hide a cup.
-pub fn paint_pillar(pen: Pen, pillar: Pillar) {
-  paint_drum(pen, pillar.center, pillar.radius, 0.0, 1.6, "#3d7a72")
-  paint_drum(pen, pillar.center, pillar.radius * 0.86, 1.6, 6.0, "#eedcb8")
-  brush.trace_disc(pen, pillar.center, pillar.radius * 0.62, above: 6.0)
-  brush.fill(pen, brick)
+// A pillar turns see-through while it would hide any of the china.
+pub fn paint_pillar(pen: Pen, pillar: Pillar, china: [Vector]) {
+  Pillar { center, radius } = pillar
+  is_in_the_way = china.any(piece => {
+    (piece.x - center.x).abs() < radius and 0.0 < center.y - piece.y < radius + 12.0
+  })
+
+  pen.global_alpha = if is_in_the_way { 0.4 } else { 1.0 }
+  paint_drum(pen, center, radius, 0.0, 1.4, stone)
+  paint_drum(pen, center, radius * 0.84, 1.4, 8.6, stone)
+  for flute in 1..9 {
+    foot = center + Vector.at_angle(pi * F64(flute) / 9.0) * (radius * 0.8)
+    groove = [project(foot, above: 1.8), project(foot, above: 8.6)]
+    brush.line(pen, groove, "rgb(60 60 70 / 0.2)", 2.0)
+  }
+
+  paint_drum(pen, center, radius * 0.95, 8.6, 9.6, stone)
+  pen.global_alpha = 1.0
 }
 
 fn paint_drum(pen: Pen, center: Vector, radius: F64, low: F64, high: F64, color: Str) {

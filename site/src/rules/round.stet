@@ -54,7 +54,7 @@ pub fn Round.refusal(self, spot: Spot) -> Refusal? {
   if @level.room.clearance(center).distance < weight_radius { return :off_the_floor }
   if not @level.reach.has(spot) { return :out_of_reach }
 
-  china = @tea_set.cups.map(cup => cup.position) + @tea_set.saucers
+  china = @tea_set.positions()
   if china.any(piece => piece.distance_to(center) < china_margin) { :near_china } else { none }
 }
 

@@ -28,6 +28,9 @@ pub fn TeaSet.new(cups: [(Kind, Vector)], saucers: [Vector]) -> TeaSet {
   TeaSet { cups: cups.map(((kind, position)) => Cup(kind, position)), saucers }
 }
 
+// Where every cup and saucer is.
+pub fn TeaSet.positions(self) -> List<Vector> { @cups.map(it => it.position) + @saucers }
+
 pub fn TeaSet.served(self) -> Int { @cups.count(it => it.is_served()) }
 
 pub fn TeaSet.spilled(self) -> Int { @cups.sum(it => it.spilled()) }
