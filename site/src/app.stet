@@ -1,16 +1,19 @@
-import browser
-import ./paint/scene { Easel }
-import ./rules/levels
-import ./rules/round { Round }
+import ./game
+import ./rules/level { least_force, most_force }
+import ./stage
 
 view Page() {
   <main>
-    <canvas
-      width="1000"
-      height="640"
-      role="img"
-      aria-label="The café floor"
-      on.mount={Easel(element).paint(Round(levels.all[0]), 0.0)}
-    ></canvas>
+    <stage.Cafe/>
+    <input
+      type="range"
+      aria-label="Force"
+      min={least_force}
+      max={most_force}
+      value={Int(game.aim.force)}
+      on.input={game.set_force(value)}
+    />
+    <button disabled={not game.can_swing} on.click={game.swing()}>"Swing"</button>
+    <p>"{game.attempt.tea_set.served()} served"</p>
   </main>
 }

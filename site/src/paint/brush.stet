@@ -61,3 +61,22 @@ pub fn shade_round(pen: Pen, left: F64, right: F64) {
 
 // A number from 0 to 1 that looks random, and is the same in every frame.
 pub fn scatter(seed: Int) -> F64 { ((F64(seed) * 12.9898).sin() * 43758.5453).floor_mod(1.0) }
+
+// Centered words, with a dark edge that keeps them legible on anything.
+pub fn write(pen: Pen, words: Str, center: Vector, size: F64, color: Str) {
+  pen.font = "bold {size.round()}px system-ui, sans-serif"
+  pen.text_align = :center
+  pen.text_baseline = :middle
+  pen.stroke_style = "rgb(35 22 16 / 0.85)"
+  pen.line_width = size / 4.0
+  pen.stroke_text(words, center.x, center.y)
+  pen.fill_style = color
+  pen.fill_text(words, center.x, center.y)
+}
+
+pub fn stroke_dashed(pen: Pen, color: Str, width: F64, dash: F64, gap: F64) {
+  pen.save()
+  pen.set_line_dash([dash, gap])
+  stroke(pen, color, width)
+  pen.restore()
+}

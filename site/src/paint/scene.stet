@@ -1,13 +1,16 @@
 // The whole picture, painted from back to front.
 import browser
+import ../game
 import ../rules/cup { Cup }
 import ../rules/room { Pillar }
 import ../rules/round { Round }
 import ./backdrop
 import ./brush { Pen }
 import ./camera
+import ./crane
 import ./crockery
 import ./floorboards { rise_at }
+import ./markings
 import ./walls
 import ./wash
 
@@ -21,12 +24,18 @@ pub fn Easel.new(canvas: HTMLCanvasElement) -> Easel {
   Easel { canvas, pen, sheet: wash.new_sheet() }
 }
 
-pub fn Easel.paint(self, attempt: Round, seconds: F64) {
+pub fn Easel.paint(self, seconds: F64) {
+  attempt = game.attempt
   @fit_to_screen()
   backdrop.paint(@pen)
+  crane.paint_jib(@pen)
   @paint_floor(attempt)
   walls.paint(@pen, attempt.level.room)
   @paint_saucers(attempt)
+  if game.is_ready {
+    markings.paint_mark(@pen, game.aim.spot.center(), game.can_swing)
+  }
+
   @paint_uprights(attempt, seconds)
 }
 
@@ -50,6 +59,8 @@ fn Easel.paint_floor(self, attempt: Round) {
   @pen.clip()
   floorboards.paint(@pen, attempt.floor)
   if attempt.stage() == :shaking { floorboards.paint_light(@pen, @sheet, attempt.floor) }
+  markings.paint_reach(@pen, attempt.level.reach)
+  crane.paint_shadow(@pen, game.ball)
   @pen.restore()
 }
 
@@ -61,7 +72,7 @@ fn Easel.paint_saucers(self, attempt: Round) {
 }
 
 // These can hide each other, so they're painted in order of depth.
-type Upright = cup(Cup) | pillar(Pillar)
+type Upright = cup(Cup) | pillar(Pillar) | weight
 
 fn Easel.paint_uprights(self, attempt: Round, seconds: F64) {
   cups = attempt.tea_set.cups
@@ -71,10 +82,12 @@ fn Easel.paint_uprights(self, attempt: Round, seconds: F64) {
 
   uprights = cups.map(piece => (piece.position.y, Upright.cup(piece)))
     + attempt.level.room.pillars.map(pillar => (pillar.center.y, Upright.pillar(pillar)))
+    + [(game.ball.position.y, Upright.weight)]
   for (_, upright) in uprights.sorted_by(((depth, _)) => depth) {
     match upright {
       :cup(piece) =>
         crockery.paint_cup(@pen, piece, rise_at(attempt.floor, piece.position), seconds)
+      :weight => crane.paint_weight(@pen, game.ball)
       :pillar(pillar) => walls.paint_pillar(@pen, pillar, attempt.tea_set.positions())
     }
   }

@@ -47,6 +47,8 @@ pub data Level {
   reach: Zone = everywhere,
   cups: List<(Kind, Vector)>,
   saucers: List<Vector>,
+  // Where the weight is aimed as the level begins.
+  opening: Thump = Thump(64, 68, 25),
   // One way to serve every cup without spilling. Its length is the level's par.
   solution: List<Thump> = [],
 }

@@ -21,6 +21,7 @@ const first_order = Level {
   room: Room { outline: hall },
   cups: [(:teacup, at(64, 42))],
   saucers: [at(86, 42)],
+  opening: Thump(40, 42, 27),
   solution: [Thump(40, 42, 39)],
 }
 
@@ -48,6 +49,7 @@ const cross_purposes = Level {
   room: Room { outline: hall },
   cups: [(:teacup, at(44, 24)), (:china, at(84, 56))],
   saucers: [at(66, 24), at(62, 56)],
+  opening: Thump(64, 40, 20),
   solution: [Thump(96, 56, 17), Thump(34, 24, 22)],
 }
 
@@ -58,6 +60,7 @@ const in_the_shade = Level {
   reach: Zone { left: 14, back: 12, right: 40, front: 68 },
   cups: [(:china, at(48, 20)), (:mug, at(66, 56))],
   saucers: [at(66, 26), at(82, 58)],
+  opening: Thump(27, 40, 30),
   solution: [Thump(30, 14, 21), Thump(36, 50, 66)],
 }
 
@@ -68,6 +71,7 @@ const off_the_wall = Level {
   reach: Zone { left: 18, back: 12, right: 46, front: 44 },
   cups: [(:china, at(76, 28))],
   saucers: [at(88, 42)],
+  opening: Thump(32, 36, 20),
   solution: [Thump(38, 28, 39)],
 }
 
@@ -84,6 +88,7 @@ const kitchen_door = Level {
   reach: Zone { left: 14, back: 12, right: 44, front: 68 },
   cups: [(:china, at(74, 29)), (:teacup, at(84, 41)), (:china, at(74, 53))],
   saucers: [at(86, 22), at(106, 41), at(86, 60)],
+  opening: Thump(30, 54, 45),
   solution: [Thump(36, 41, 68)],
 }
 
@@ -94,6 +99,7 @@ const oval_room = Level {
   reach: Zone { left: 20, back: 26, right: 44, front: 54 },
   cups: [(:teacup, at(68, 48)), (:mug, at(100, 40))],
   saucers: [at(90, 54), at(108.5, 40)],
+  opening: Thump(38, 32, 35),
   solution: [Thump(30, 40, 60)],
 }
 
@@ -104,6 +110,7 @@ const bay_window = Level {
   reach: Zone { left: 11, back: 30, right: 25, front: 50 },
   cups: [(:teacup, at(70, 24)), (:teacup, at(70, 56))],
   saucers: [at(90, 23), at(90, 57)],
+  opening: Thump(22, 34, 35),
   solution: [Thump(13, 40, 66)],
 }
 
@@ -113,6 +120,7 @@ const rush_hour = Level {
   room: Room { outline: racetrack(), pillars: [pillar(50, 32, 4.5), pillar(80, 50, 4.5)] },
   cups: [(:china, at(36, 24)), (:teacup, at(44, 56)), (:mug, at(92, 30)), (:teacup, at(100, 54))],
   saucers: [at(50, 14), at(62, 64), at(74, 22), at(90, 68)],
+  opening: Thump(66, 42, 20),
   solution: [Thump(20, 46, 32), Thump(103, 34, 36), Thump(47, 59, 15)],
 }
 

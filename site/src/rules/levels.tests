@@ -23,3 +23,8 @@ test "every room leaves a border of wall round the grid" {
     expect 2.0 < corner.x < F64(room.columns - 3) and 2.0 < corner.y < F64(room.rows - 2)
   }
 }
+
+test "every level begins with a thump that's allowed, and that doesn't give the answer away" {
+  puzzle = all[each(0..all.size)]
+  expect played(puzzle, [puzzle.opening]).stage() == :aiming
+}

@@ -1,0 +1,60 @@
+// The weight on its tether. However it sways on the way, it lands exactly where it was aimed.
+import ./level { Thump }
+import ./vector { Vector }
+
+const falling_steps = 42
+
+// In each step, the tether adds this share of the weight's distance from rest to its velocity, and
+// the weight keeps that share of the sum.
+const tension = 0.004
+const momentum = 0.93
+
+data Fall { thump: Thump, start: Vector, start_height: F64, steps_taken: Int = 0 }
+
+pub type Weight {
+  // The place on the floor that the tether hangs over.
+  pub readonly trolley: Vector,
+  pub readonly position: Vector,
+  pub readonly height: F64,
+  velocity: Vector = Vector {},
+  fall: Fall? = none,
+}
+
+pub fn Weight.new(aim: Thump) -> Weight {
+  Weight { trolley: aim.spot.center(), position: aim.spot.center(), height: hoist_for(aim) }
+}
+
+fn hoist_for(aim: Thump) -> F64 { 9.0 + 0.2 * F64(aim.force) }
+
+pub fn Weight.is_falling(self) -> Bool { @fall is not none }
+
+pub fn Weight.release(edit self, thump: Thump) {
+  @fall = Fall { thump, start: @position, start_height: @height }
+  @velocity = Vector {}
+}
+
+// `pull` is how far the player has drawn the weight back. Returns the thump as the weight lands.
+pub fn Weight.step(edit self, aim: Thump, pull: Vector) -> Thump? {
+  if @fall is some(fall) {
+    return @swing(Fall { ..fall, steps_taken: fall.steps_taken + 1 })
+  }
+
+  @trolley = @trolley.toward(aim.spot.center(), 0.15)
+  @velocity = (@velocity + (@trolley + pull - @position) * tension) * momentum
+  @position += @velocity
+  @height += (hoist_for(aim) - @height) * 0.03
+  none
+}
+
+fn Weight.swing(edit self, fall: Fall) -> Thump? {
+  // It gathers speed, and comes down more steeply at the end.
+  share = (F64(fall.steps_taken) / F64(falling_steps)).powi(2)
+  target = fall.thump.spot.center()
+  @trolley = @trolley.toward(target, 0.15)
+  @position = fall.start.toward(target, share * (2.0 - share))
+  @height = fall.start_height * (1.0 - share)
+
+  has_landed = fall.steps_taken == falling_steps
+  @fall = if has_landed { none } else { fall }
+  if has_landed { fall.thump } else { none }
+}

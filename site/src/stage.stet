@@ -1,0 +1,28 @@
+// The canvas, and the loop that moves the game on and paints it.
+import browser
+import ./game
+import ./paint/scene { Easel }
+
+// A hidden tab gets no frames, so a longer gap than this many seconds counts as this long.
+const longest_frame = 0.25
+
+fn animate(canvas: HTMLCanvasElement) {
+  easel = Easel(canvas)
+  var last_frame = await Window.next_frame()
+  loop {
+    easel.paint(last_frame / 1000.0)
+    now = await Window.next_frame()
+    game.advance(min((now - last_frame) / 1000.0, longest_frame))
+    last_frame = now
+  }
+}
+
+pub view Cafe() {
+  <canvas
+    width="1000"
+    height="640"
+    role="img"
+    aria-label="The café floor"
+    on.mount={await animate(element)}
+  ></canvas>
+}
