@@ -1,19 +1,12 @@
-import ./game
-import ./rules/level { least_force, most_force }
+import ./order_slip
 import ./stage
 
 view Page() {
-  <main>
+  <main class="light">
+    <header class="masthead">
+      <h1>"Teacups " <em>"and the"</em> " Pile Driver"</h1>
+    </header>
     <stage.Cafe/>
-    <input
-      type="range"
-      aria-label="Force"
-      min={least_force}
-      max={most_force}
-      value={Int(game.aim.force)}
-      on.input={game.set_force(value)}
-    />
-    <button disabled={not game.can_swing} on.click={game.swing()}>"Swing"</button>
-    <p>"{game.attempt.tea_set.served()} served"</p>
+    <order_slip.Slip/>
   </main>
 }

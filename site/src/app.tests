@@ -1,19 +1,42 @@
-import test_tabs { css, open_tab, wait }
+import test_tabs { css, role, wait }
+import ./player { open_cafe, swing_with, tally, wait_for_calm }
 
 with test_tabs
 
 test "the first room has a wooden floor" {
-  tab = open_tab("/")
+  tab = open_cafe()
+  wait(400ms)
   wood = tab.color_at(css("canvas"), 500.0, 450.0)
   expect wood.r > wood.g > wood.b
 }
 
 test "a swing of the right force serves the first cup" {
-  tab = open_tab("/")
-  tab.set_frame_rate(5)
+  tab = open_cafe()
+  expect tally(tab) == ["0 of 1", "0 par 1", "0"] and not tab.is_visible("served")
+  swing_with(tab, 39)
+  expect tally(tab) == ["1 of 1", "1 par 1", "0"] and tab.is_visible("served")
+  expect tab.is_disabled("Swing")
+}
+
+test "spilled tea stays spilled until the round is started over" {
+  tab = open_cafe()
+  swing_with(tab, 50)
+  expect tally(tab) == ["0 of 1", "1 par 1", "1"]
+  swing_with(tab, 10)
+  expect tally(tab) == ["0 of 1", "2 par 1", "1"]
+  expect tab.is_visible(role(:img, "4 of 5 sips left")) and tab.count(css(".sips .gone")) == 1
+
+  tab.click("Start over")
+  expect tally(tab) == ["0 of 1", "0 par 1", "0"] and tab.count(css(".sips .gone")) == 0
+}
+
+test "starting over calls off a swing, whether or not the weight has landed" {
+  tab = open_cafe()
   tab.type("Force", "39")
   tab.click("Swing")
-  expect tab.is_visible("0 served") and tab.is_disabled("Swing")
-  wait(4s)
-  expect tab.is_visible("1 served")
+  wait(each(200ms, 1s))
+  expect tab.is_disabled("Swing")
+  tab.click("Start over")
+  wait_for_calm()
+  expect tally(tab) == ["0 of 1", "0 par 1", "0"] and tab.is_enabled("Swing")
 }

@@ -18,6 +18,13 @@ pub live is_ready = @attempt.stage() == :aiming and not @ball.is_falling()
 pub live refusal = @attempt.refusal(@aim.spot)
 pub live can_swing = @is_ready and @refusal is none
 
+pub fn start_over() {
+  puzzle = levels.all[0]
+  @attempt = Round(puzzle)
+  @aim = puzzle.opening
+  @ball = Weight(puzzle.opening)
+}
+
 pub fn set_force(force: Int) { @aim.force = force.clamp(least_force, most_force) }
 
 pub fn swing() {

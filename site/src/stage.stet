@@ -18,11 +18,13 @@ fn animate(canvas: HTMLCanvasElement) {
 }
 
 pub view Cafe() {
-  <canvas
-    width="1000"
-    height="640"
-    role="img"
-    aria-label="The café floor"
-    on.mount={await animate(element)}
-  ></canvas>
+  <div class="stage">
+    <canvas
+      width="1000"
+      height="640"
+      role="img"
+      aria-label="The café floor"
+      on.mount={await animate(element)}
+    ></canvas>
+  </div>
 }

@@ -13,7 +13,7 @@ const board_length = 26
 // How high the floor is drawn at a point, in cells. Large waves are flattened more than small ones.
 pub fn rise_at(boards: Floor, point: Vector) -> F64 {
   height = boards.height_at(point)
-  3.4 * height / (height.abs() + 10.0)
+  3.6 * height / (height.abs() + 7.0)
 }
 
 pub fn paint(pen: Pen, boards: Floor) {
@@ -44,7 +44,7 @@ pub fn paint_light(pen: Pen, sheet: OffscreenCanvas, boards: Floor) {
   toward_light = Vector(-0.3, -0.7)
   wash.mix(sheet, point => {
     height = boards.height_at(point)
-    light = 0.2 * height + 0.45 * (height - boards.height_at(point + toward_light))
+    light = 0.35 * height + 0.8 * (height - boards.height_at(point + toward_light))
     opacity = 0.9 * light.abs() / (light.abs() + 1.0)
     if light > 0.0 {
       Tint { red: 255, green: 238, blue: 196, opacity }

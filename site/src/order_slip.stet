@@ -1,0 +1,70 @@
+// The paper slip beside the picture, with the round's figures and its controls.
+import icons { Icon }
+import ./game
+import ./rules/cup { Cup, full }
+import ./rules/level { least_force, most_force }
+
+pub view Slip() {
+  <aside class="slip" aria-label="This order">
+    <hgroup>
+      <h2>{game.attempt.level.name}</h2>
+      <p>{game.attempt.level.advice}</p>
+    </hgroup>
+    <ul class="cups">
+      for index, piece in game.attempt.tea_set.cups key index { <CupRow piece={piece}/> }
+    </ul>
+    <Tally/>
+    <Controls/>
+  </aside>
+}
+
+view CupRow(piece: Cup) {
+  <li class="kind-{piece.kind.name}">
+    <Icon name={icons.coffee}/>
+    <span class="kind">{piece.kind.label}</span>
+    if piece.is_served() { <span class="badge success">"served"</span> }
+    <span class="sips" role="img" aria-label="{piece.sips} of {full} sips left">
+      for sip in 0..full { <span class.gone={sip >= piece.sips}></span> }
+    </span>
+  </li>
+}
+
+view Tally() {
+  <dl class="tally">
+    <div>
+      <dt>"Served"</dt>
+      <dd>
+        "{game.attempt.tea_set.served()} " <small>"of {game.attempt.tea_set.cups.size}"</small>
+      </dd>
+    </div>
+    <div>
+      <dt>"Thumps"</dt>
+      <dd>"{game.attempt.thumps} " <small>"par {game.attempt.level.par()}"</small></dd>
+    </div>
+    <div>
+      <dt>"Sips spilled"</dt>
+      <dd>"{game.attempt.tea_set.spilled()}"</dd>
+    </div>
+  </dl>
+}
+
+view Controls() {
+  <div class="controls">
+    <div class="force">
+      <label for="force">"Force"</label>
+      <input
+        id="force"
+        type="range"
+        min={least_force}
+        max={most_force}
+        value={Int(game.aim.force)}
+        on.input={game.set_force(value)}
+      />
+      <b>"{game.aim.force}"</b>
+    </div>
+    <button class="swing" disabled={not game.can_swing} on.click={game.swing()}>"Swing"</button>
+    <div class="row">
+      <button on.click={game.start_over()}><Icon name={icons.rotate_ccw}/>"Start over"</button>
+    </div>
+  </div>
+}
