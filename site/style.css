@@ -22,7 +22,7 @@ main {
   grid-template-columns: minmax(0, 1fr) 18.5rem;
   gap: 0.9rem;
   align-content: center;
-  max-width: max(44rem, (100dvh - 9.5rem) * 1000 / 640 + 21.4rem);
+  max-width: max(44rem, (100dvh - 8.6rem) * 1000 / 640 + 21.4rem);
   min-height: 100dvh;
   margin: auto;
   padding: 0.9rem 1rem;

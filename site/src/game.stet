@@ -1,10 +1,12 @@
 // The round that's being played, and what the player can do to it.
 import ./rules/floor { steps_per_second }
-import ./rules/level { least_force, most_force }
+import ./rules/level { Spot, least_force, most_force }
 import ./rules/levels
 import ./rules/round { Round }
 import ./rules/vector { Vector }
 import ./rules/weight { Weight }
+
+const hurried_pace = 4.0
 
 pub var attempt = Round(levels.all[0])
 pub var aim = levels.all[0].opening
@@ -13,6 +15,7 @@ pub var ball = Weight(levels.all[0].opening)
 // The floor moves in whole steps, so that a thump does the same at any frame rate. This is the part
 // of a step that the last frame left over.
 var steps_due = 0.0
+var is_hurried = false
 
 pub live is_ready = @attempt.stage() == :aiming and not @ball.is_falling()
 pub live refusal = @attempt.refusal(@aim.spot)
@@ -25,24 +28,31 @@ pub fn start_over() {
   @ball = Weight(puzzle.opening)
 }
 
+pub fn aim_at(spot: Spot) { @aim.spot = spot }
+
 pub fn set_force(force: Int) { @aim.force = force.clamp(least_force, most_force) }
 
 pub fn swing() {
   if @can_swing { @ball.release(@aim) }
 }
 
-pub fn advance(seconds: F64) {
-  @steps_due += seconds * F64(steps_per_second)
+// Plays the rest of this thump faster. The outcome is the same.
+pub fn hurry() { @is_hurried = @attempt.stage() == :shaking }
+
+// `pull` is how far the player has drawn the weight back, in cells.
+pub fn advance(seconds: F64, pull: Vector) {
+  pace = if @is_hurried { hurried_pace } else { 1.0 }
+  @steps_due += seconds * pace * F64(steps_per_second)
   while @steps_due >= 1.0 {
     @steps_due -= 1.0
-    step()
+    step(pull)
   }
 }
 
-fn step() {
-  if @ball.step(@aim, Vector {}) is some(thump) {
+fn step(pull: Vector) {
+  if @ball.step(@aim, pull) is some(thump) {
     @attempt.strike(thump) catch _ { panic("nothing moves while the weight falls") }
   }
 
-  if @attempt.stage() == :shaking { @attempt.step() }
+  if @attempt.stage() == :shaking { @attempt.step() } else { @is_hurried = false }
 }

@@ -1,6 +1,7 @@
 // The paper slip beside the picture, with the round's figures and its controls.
 import icons { Icon }
 import ./game
+import ./pointer
 import ./rules/cup { Cup, full }
 import ./rules/level { least_force, most_force }
 
@@ -62,9 +63,16 @@ view Controls() {
       />
       <b>"{game.aim.force}"</b>
     </div>
-    <button class="swing" disabled={not game.can_swing} on.click={game.swing()}>"Swing"</button>
+    <button class="swing" disabled={not game.can_swing} on.click={pointer.swing()}>"Swing"</button>
     <div class="row">
-      <button on.click={game.start_over()}><Icon name={icons.rotate_ccw}/>"Start over"</button>
+      <button
+        on.click={
+          pointer.cancel()
+          game.start_over()
+        }
+      >
+        <Icon name={icons.rotate_ccw}/>"Start over"
+      </button>
     </div>
   </div>
 }

@@ -1,5 +1,7 @@
 // What a player does and sees, for the page tests.
 import test_tabs { BrowserTab, css, open_tab, wait }
+import ./paint/camera
+import ./rules/vector { Vector }
 
 pub fn open_cafe() -> BrowserTab {
   tab = open_tab("/")
@@ -18,3 +20,24 @@ pub fn swing_with(tab: BrowserTab, force: Int) {
 
 // The cups served, the thumps and the sips spilled.
 pub fn tally(tab: BrowserTab) -> List<Text> { tab.texts(css(".tally dd")) }
+
+pub fn status(tab: BrowserTab) -> Text { tab.texts(css(".stage [role=status]")).join("") }
+
+pub const canvas = css("canvas")
+
+// Where a place in the room is on the screen, measured from the canvas's corner.
+pub fn pixel_of(tab: BrowserTab, column: F64, row: F64, above: F64 = 0.0) -> Vector {
+  camera.project(Vector(column, row), above: above)
+    * (tab.bounding_box(canvas).width / camera.width)
+}
+
+pub fn point_at(tab: BrowserTab, column: Int, row: Int, pulled: F64 = 0.0) {
+  pixel = pixel_of(tab, F64(column), F64(row))
+  tab.point_at(canvas, pixel.x - pulled, pixel.y)
+}
+
+pub fn click_floor(tab: BrowserTab, column: Int, row: Int) {
+  point_at(tab, column, row)
+  tab.pointer_down()
+  tab.pointer_up()
+}

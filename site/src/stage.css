@@ -1,3 +1,24 @@
 .stage { position: relative; align-self: start; overflow: hidden; border-radius: 14px; background: #2a4245 }
 
-canvas { display: block; width: 100%; height: auto; aspect-ratio: 1000 / 640 }
+canvas {
+  display: block;
+  width: 100%;
+  height: auto;
+  aspect-ratio: 1000 / 640;
+  cursor: crosshair;
+  touch-action: none;
+  user-select: none;
+}
+canvas.pulling { cursor: grabbing }
+
+[role=status] {
+  display: grid;
+  place-items: center;
+  min-height: 3.2rem;
+  margin: 0;
+  padding: 0.2rem 0.8rem;
+  color: var(--paper);
+  font-size: clamp(0.85rem, 1.3vw, 1rem);
+  line-height: 1.3;
+  text-align: center;
+}

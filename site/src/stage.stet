@@ -2,6 +2,8 @@
 import browser
 import ./game
 import ./paint/scene { Easel }
+import ./pointer
+import ./status
 
 // A hidden tab gets no frames, so a longer gap than this many seconds counts as this long.
 const longest_frame = 0.25
@@ -12,7 +14,7 @@ fn animate(canvas: HTMLCanvasElement) {
   loop {
     easel.paint(last_frame / 1000.0)
     now = await Window.next_frame()
-    game.advance(min((now - last_frame) / 1000.0, longest_frame))
+    game.advance(min((now - last_frame) / 1000.0, longest_frame), pointer.pull)
     last_frame = now
   }
 }
@@ -24,7 +26,14 @@ pub view Cafe() {
       height="640"
       role="img"
       aria-label="The café floor"
+      class.pulling={pointer.is_pulling}
       on.mount={await animate(element)}
+      on.pointerdown={pointer.press(event)}
+      on.pointermove={pointer.move(event)}
+      on.pointerup={pointer.release(event)}
+      on.pointerleave={pointer.leave()}
+      on.pointercancel={pointer.cancel()}
     ></canvas>
+    <p role="status">{status.line}</p>
   </div>
 }
