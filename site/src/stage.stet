@@ -9,7 +9,7 @@ import ./status
 const longest_frame = 0.25
 
 fn animate(canvas: HTMLCanvasElement) {
-  easel = Easel(canvas)
+  var easel = Easel(canvas)
   var last_frame = await Window.next_frame()
   loop {
     easel.paint(last_frame / 1000.0)

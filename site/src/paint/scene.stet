@@ -2,7 +2,7 @@
 import browser
 import ../game
 import ../rules/cup { Cup }
-import ../rules/room { Pillar }
+import ../rules/room { Pillar, Room }
 import ../rules/round { Round }
 import ./backdrop
 import ./brush { Pen }
@@ -10,6 +10,7 @@ import ./camera
 import ./crane
 import ./crockery
 import ./floorboards { rise_at }
+import ./layer { Layer }
 import ./markings
 import ./walls
 import ./wash
@@ -17,67 +18,83 @@ import ./wash
 // More pixels than this would cost frames, and nobody would see them.
 const most_pixels_across = 2000
 
-pub type Easel { canvas: HTMLCanvasElement, pen: Pen, sheet: OffscreenCanvas }
+pub type Easel {
+  canvas: HTMLCanvasElement,
+  screen: Layer,
+  site: Layer,
+  still_floor: Layer,
+  masonry: Layer,
+  light: OffscreenCanvas,
+}
 
 pub fn Easel.new(canvas: HTMLCanvasElement) -> Easel {
-  pen = canvas.get_context("2d") else panic("a new canvas has a 2D context")
-  Easel { canvas, pen, sheet: wash.new_sheet() }
+  Easel {
+    canvas,
+    screen: Layer(canvas),
+    site: Layer.hidden(),
+    still_floor: Layer.hidden(),
+    masonry: Layer.hidden(),
+    light: wash.new_sheet(),
+  }
 }
 
-pub fn Easel.paint(self, seconds: F64) {
-  attempt = game.attempt
-  @fit_to_screen()
-  backdrop.paint(@pen)
-  crane.paint_jib(@pen)
-  @paint_floor(attempt)
-  walls.paint(@pen, attempt.level.room)
-  @paint_saucers(attempt)
+pub fn Easel.paint(edit self, seconds: F64) {
+  pixels_across = F64(@canvas.client_width) * window.device_pixel_ratio
+  @screen.resize(pixels_across.to_int_clamped(1, most_pixels_across))
+
+  plan = game.attempt.level.room
+  @site.copy_to(@screen, plan, pen => {
+    backdrop.paint(pen)
+    crane.paint_jib(pen)
+  })
+
+  @paint_floor(game.attempt)
+  @masonry.copy_to(@screen, plan, pen => walls.paint(pen, plan))
+
+  pen = @screen.pen
+  paint_saucers(pen, game.attempt)
   if game.is_ready {
-    markings.paint_mark(@pen, game.aim.spot.center(), game.can_swing)
+    markings.paint_mark(pen, game.aim.spot.center(), game.can_swing)
   }
 
-  @paint_uprights(attempt, seconds)
+  paint_uprights(pen, game.attempt, seconds)
 }
 
-fn Easel.fit_to_screen(self) {
-  wanted = F64(@canvas.client_width) * window.device_pixel_ratio
-  width = wanted.to_int_clamped(1, most_pixels_across)
-  scale = F64(width) / camera.width
-  if @canvas.width != width {
-    @canvas.width = width
-    @canvas.height = (camera.height * scale).round()
+fn Easel.paint_floor(edit self, attempt: Round) {
+  pen = @screen.pen
+  pen.save()
+  clip_to(pen, attempt.level.room)
+  if attempt.stage() == :shaking {
+    floorboards.paint(pen, attempt.floor)
+    floorboards.paint_light(pen, @light, attempt.floor)
+  } else {
+    @still_floor.copy_to(@screen, attempt.level.room, it => floorboards.paint(it, attempt.floor))
   }
 
-  @pen.set_transform(scale, 0, 0, scale, 0, 0)
-  @pen.line_cap = :round
-  @pen.line_join = :round
+  markings.paint_reach(pen, attempt.level.reach)
+  crane.paint_shadow(pen, game.ball)
+  pen.restore()
 }
 
-fn Easel.paint_floor(self, attempt: Round) {
-  @pen.save()
-  brush.trace_line(@pen, attempt.level.room.outline.map(corner => camera.project(corner)))
-  @pen.clip()
-  floorboards.paint(@pen, attempt.floor)
-  if attempt.stage() == :shaking { floorboards.paint_light(@pen, @sheet, attempt.floor) }
-  markings.paint_reach(@pen, attempt.level.reach)
-  crane.paint_shadow(@pen, game.ball)
-  @pen.restore()
+fn clip_to(pen: Pen, plan: Room) {
+  brush.trace_line(pen, plan.outline.map(corner => camera.project(corner)))
+  pen.clip()
 }
 
-fn Easel.paint_saucers(self, attempt: Round) {
+fn paint_saucers(pen: Pen, attempt: Round) {
   for saucer, center in attempt.tea_set.saucers {
     is_taken = attempt.tea_set.is_taken(saucer)
-    crockery.paint_saucer(@pen, center, rise_at(attempt.floor, center), is_taken)
+    crockery.paint_saucer(pen, center, rise_at(attempt.floor, center), is_taken)
   }
 }
 
 // These can hide each other, so they're painted in order of depth.
 type Upright = cup(Cup) | pillar(Pillar) | weight
 
-fn Easel.paint_uprights(self, attempt: Round, seconds: F64) {
+fn paint_uprights(pen: Pen, attempt: Round, seconds: F64) {
   cups = attempt.tea_set.cups
   for piece in cups {
-    crockery.paint_shadow(@pen, piece, rise_at(attempt.floor, piece.position))
+    crockery.paint_shadow(pen, piece, rise_at(attempt.floor, piece.position))
   }
 
   uprights = cups.map(piece => (piece.position.y, Upright.cup(piece)))
@@ -85,10 +102,9 @@ fn Easel.paint_uprights(self, attempt: Round, seconds: F64) {
     + [(game.ball.position.y, Upright.weight)]
   for (_, upright) in uprights.sorted_by(((depth, _)) => depth) {
     match upright {
-      :cup(piece) =>
-        crockery.paint_cup(@pen, piece, rise_at(attempt.floor, piece.position), seconds)
-      :weight => crane.paint_weight(@pen, game.ball)
-      :pillar(pillar) => walls.paint_pillar(@pen, pillar, attempt.tea_set.positions())
+      :cup(piece) => crockery.paint_cup(pen, piece, rise_at(attempt.floor, piece.position), seconds)
+      :pillar(pillar) => walls.paint_pillar(pen, pillar, attempt.tea_set.positions())
+      :weight => crane.paint_weight(pen, game.ball)
     }
   }
 }
