@@ -88,6 +88,13 @@ pub fn Floor.jolt_at(self, point: Vector) -> Jolt {
   Jolt { strength: speed * jolt_per_speed, lean: lean.limited_to(1.0) }
 }
 
+// Raises each cell's record to the strength with which it's rising now.
+pub fn Floor.record_strongest(self, edit records: [F64]) {
+  for cell, speed in @speeds {
+    if speed * jolt_per_speed > records[cell] { records[cell] = speed * jolt_per_speed }
+  }
+}
+
 fn Floor.slope_at(self, point: Vector) -> Vector {
   (across, ahead) = (Vector(0.5, 0.0), Vector(0.0, 0.5))
   Vector(
