@@ -1,5 +1,8 @@
+import site
 import ./order_slip
 import ./stage
+
+const config = site.Config { base: "./", wasm: ["site/src/rules/forecast"] }
 
 view Page() {
   <main class="light">

@@ -1,14 +1,7 @@
 import test_tabs { css, role, wait }
-import ./player { open_cafe, swing_with, tally, wait_for_calm }
+import ./player { fates, open_cafe, swing_with, tally, wait_for_calm }
 
 with test_tabs
-
-test "the first room has a wooden floor" {
-  tab = open_cafe()
-  wait(400ms)
-  wood = tab.color_at(css("canvas"), 500.0, 450.0)
-  expect wood.r > wood.g > wood.b
-}
 
 test "a swing of the right force serves the first cup" {
   tab = open_cafe()
@@ -39,4 +32,12 @@ test "starting over calls off a swing, whether or not the weight has landed" {
   tab.click("Start over")
   wait_for_calm()
   expect tally(tab) == ["0 of 1", "0 par 1", "0"] and tab.is_enabled("Swing")
+}
+
+test "the slip says what the thump would do to the cup" {
+  tab = open_cafe()
+  for (force, fate) in [("15", "stays"), ("27", "hops"), ("39", "on target"), ("50", "spills")] {
+    tab.type("Force", force)
+    expect fates(tab) == [fate]
+  }
 }

@@ -1,5 +1,6 @@
 // The round that's being played, and what the player can do to it.
 import ./rules/floor { steps_per_second }
+import ./rules/forecast
 import ./rules/level { Spot, least_force, most_force }
 import ./rules/levels
 import ./rules/round { Round }
@@ -20,6 +21,7 @@ var is_hurried = false
 pub live is_ready = @attempt.stage() == :aiming and not @ball.is_falling()
 pub live refusal = @attempt.refusal(@aim.spot)
 pub live can_swing = @is_ready and @refusal is none
+pub live foreseen = if @can_swing { forecast.of(@attempt, @aim) } else { none }
 
 pub fn start_over() {
   puzzle = levels.all[0]

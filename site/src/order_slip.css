@@ -26,6 +26,12 @@ hgroup p { margin-top: 0.4rem; color: var(--faded-ink); line-height: 1.45 }
 .kind-teacup { color: #2f66c4 }
 .kind-mug { color: #23855a }
 
+.fate { padding: 0.05rem 0.5rem; border-radius: 1rem; background: #efe2c6; color: var(--faded-ink); font-size: 0.78rem }
+.fate-lands { background: #c9f0d6; color: #14532d }
+.fate-echoes { background: #cfe9f8; color: #17465f }
+.fate-spills { background: #ffd6cf; color: #8f1d10 }
+.served { background: #2f625c; color: white }
+
 /* Each sip is a drop, which is hollow once it's spilled. */
 .sips { display: flex; gap: 4px; margin-left: auto }
 .sips span {
@@ -44,7 +50,15 @@ hgroup p { margin-top: 0.4rem; color: var(--faded-ink); line-height: 1.45 }
 .tally dt, .tally small { font: 0.8rem var(--font-sans); color: var(--faded-ink) }
 .tally dd { margin: 0; font-size: 1.7rem; font-weight: 700; line-height: 1.2 }
 
-.controls { display: grid; gap: 0.7rem; margin-top: auto }
+.legend { display: grid; grid-template-columns: repeat(4, 1fr); gap: 0.3rem 2px; margin: auto 0 0; font-size: 0.78rem }
+.legend figcaption { grid-column: 1 / -1; margin: 0; color: var(--faded-ink) }
+.legend span { padding: 0.15rem 0; border-radius: 4px; color: #1d1209; text-align: center }
+.legend span:nth-of-type(1) { background: #835234; color: white }
+.legend span:nth-of-type(2) { background: #b3793f }
+.legend span:nth-of-type(3) { background: #c7924e }
+.legend span:nth-of-type(4) { background: #deb05f }
+
+.controls { display: grid; gap: 0.7rem }
 .controls .row button { flex: 1; background: #efe2c6 }
 .controls .row button:enabled:hover { background: #e6d4ae }
 .force { display: grid; grid-template-columns: auto 1fr 3ch; align-items: center; gap: 0.7rem }

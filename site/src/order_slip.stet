@@ -3,6 +3,7 @@ import icons { Icon }
 import ./game
 import ./pointer
 import ./rules/cup { Cup, full }
+import ./rules/forecast { Outlook }
 import ./rules/level { least_force, most_force }
 
 pub view Slip() {
@@ -12,18 +13,25 @@ pub view Slip() {
       <p>{game.attempt.level.advice}</p>
     </hgroup>
     <ul class="cups">
-      for index, piece in game.attempt.tea_set.cups key index { <CupRow piece={piece}/> }
+      for index, piece in game.attempt.tea_set.cups key index {
+        <CupRow piece={piece} outlook={game.foreseen.map(it => it.prospects[index].outlook())}/>
+      }
     </ul>
     <Tally/>
+    <Legend/>
     <Controls/>
   </aside>
 }
 
-view CupRow(piece: Cup) {
+view CupRow(piece: Cup, outlook: Outlook?) {
   <li class="kind-{piece.kind.name}">
     <Icon name={icons.coffee}/>
     <span class="kind">{piece.kind.label}</span>
-    if piece.is_served() { <span class="badge success">"served"</span> }
+    if piece.is_served() and outlook is none | some(:stays) {
+      <span class="fate served">"served"</span>
+    } else if outlook is some(coming) {
+      <span class="fate fate-{coming.name}">{coming.label}</span>
+    }
     <span class="sips" role="img" aria-label="{piece.sips} of {full} sips left">
       for sip in 0..full { <span class.gone={sip >= piece.sips}></span> }
     </span>
@@ -47,6 +55,16 @@ view Tally() {
       <dd>"{game.attempt.tea_set.spilled()}"</dd>
     </div>
   </dl>
+}
+
+view Legend() {
+  <figure class="legend">
+    <figcaption>"Shading shows what the floor will lift"</figcaption>
+    <span>"nothing"</span>
+    <span>"china"</span>
+    <span>"teacups"</span>
+    <span>"mugs"</span>
+  </figure>
 }
 
 view Controls() {

@@ -1,5 +1,5 @@
 // What a player does and sees, for the page tests.
-import test_tabs { BrowserTab, css, open_tab, wait }
+import test_tabs { BrowserTab, TestColor, css, open_tab, wait }
 import ./paint/camera
 import ./rules/vector { Vector }
 
@@ -30,6 +30,15 @@ pub fn pixel_of(tab: BrowserTab, column: F64, row: F64, above: F64 = 0.0) -> Vec
   camera.project(Vector(column, row), above: above)
     * (tab.bounding_box(canvas).width / camera.width)
 }
+
+pub fn color_at(tab: BrowserTab, column: F64, row: F64, above: F64 = 0.0) -> TestColor {
+  wait(200ms)
+  pixel = pixel_of(tab, column, row, above: above)
+  tab.color_at(canvas, pixel.x, pixel.y)
+}
+
+// What the slip says of each cup.
+pub fn fates(tab: BrowserTab) -> List<Text> { tab.texts(css(".fate")) }
 
 pub fn point_at(tab: BrowserTab, column: Int, row: Int, pulled: F64 = 0.0) {
   pixel = pixel_of(tab, F64(column), F64(row))

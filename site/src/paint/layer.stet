@@ -14,7 +14,7 @@ pub fn Layer.hidden() -> Layer { Layer(document.create_element("canvas")) }
 
 pub fn Layer.resize(edit self, width: Int) {
   scale = F64(width) / camera.width
-  height = (camera.height * scale).ceil().to_int_clamped()
+  height = (camera.height * scale).round().to_int_clamped(low: 1)
   if (@canvas.width, @canvas.height) != (width, height) {
     @canvas.width = width
     @canvas.height = height

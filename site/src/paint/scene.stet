@@ -7,6 +7,7 @@ import ../rules/round { Round }
 import ./backdrop
 import ./brush { Pen }
 import ./camera
+import ./chalk
 import ./crane
 import ./crockery
 import ./floorboards { rise_at }
@@ -25,6 +26,8 @@ pub type Easel {
   still_floor: Layer,
   masonry: Layer,
   light: OffscreenCanvas,
+  jolt_map: OffscreenCanvas,
+  mapped_jolts: List<F64> = [],
 }
 
 pub fn Easel.new(canvas: HTMLCanvasElement) -> Easel {
@@ -35,6 +38,7 @@ pub fn Easel.new(canvas: HTMLCanvasElement) -> Easel {
     still_floor: Layer.hidden(),
     masonry: Layer.hidden(),
     light: wash.new_sheet(),
+    jolt_map: wash.new_sheet(),
   }
 }
 
@@ -57,6 +61,10 @@ pub fn Easel.paint(edit self, seconds: F64) {
     markings.paint_mark(pen, game.aim.spot.center(), game.can_swing)
   }
 
+  if game.foreseen is some(foreseen) {
+    for prospect in foreseen.prospects { chalk.paint_prospect(pen, prospect) }
+  }
+
   paint_uprights(pen, game.attempt, seconds)
 }
 
@@ -71,9 +79,19 @@ fn Easel.paint_floor(edit self, attempt: Round) {
     @still_floor.copy_to(@screen, attempt.level.room, it => floorboards.paint(it, attempt.floor))
   }
 
+  if game.foreseen is some(foreseen) { @paint_jolts(foreseen.jolts) }
   markings.paint_reach(pen, attempt.level.reach)
   crane.paint_shadow(pen, game.ball)
   pen.restore()
+}
+
+fn Easel.paint_jolts(edit self, jolts: [F64]) {
+  if @mapped_jolts != jolts {
+    wash.mix(@jolt_map, point => chalk.tint_at(jolts, point))
+    @mapped_jolts = jolts
+  }
+
+  wash.lay(@screen.pen, @jolt_map)
 }
 
 fn clip_to(pen: Pen, plan: Room) {

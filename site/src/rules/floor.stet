@@ -52,18 +52,23 @@ pub fn Floor.dent(edit self, center: Vector, depth: F64) {
   }
 }
 
-pub fn Floor.step(edit self) {
+pub fn Floor.step(edit self) { vibrate(edit @heights, edit @speeds, @freedom) }
+
+fn vibrate(edit heights: [F64], edit speeds: [F64], freedom: [F64]) {
+  require heights.size == speeds.size == freedom.size == rows * columns
+
   stiffness = wave_speed * wave_speed
   for cell in columns + 1..(rows - 1) * columns - 1 {
-    pull = stiffness * sag(@heights, cell)
-    @speeds[cell] = (@speeds[cell] + pull) * springiness * @freedom[cell]
+    speeds[cell] = (speeds[cell] + stiffness * sag(heights, cell)) * springiness * freedom[cell]
   }
 
-  for cell in 0..rows * columns { @heights[cell] += @speeds[cell] }
+  for cell in 0..rows * columns { heights[cell] += speeds[cell] }
 }
 
 // How far a cell is below its neighbors. Counting the diagonal ones keeps the ripples round.
 fn sag(heights: [F64], cell: Int) -> F64 {
+  require heights.size == rows * columns and columns < cell < (rows - 1) * columns - 1
+
   (behind, ahead) = (cell - columns, cell + columns)
   sides = heights[cell - 1] + heights[cell + 1] + heights[behind] + heights[ahead]
   corners = heights[behind - 1] + heights[behind + 1] + heights[ahead - 1] + heights[ahead + 1]

@@ -2,43 +2,65 @@
 // first hop, and whether there's another, so that the echoes still hold some surprises.
 import ./cup { Cup }
 import ./floor
-import ./level { Thump }
+import ./level { Level, Thump }
 import ./round { Round }
+import ./vector { Vector }
 
+pub data Waypoint { position: Vector, height: F64 }
+pub data Landing { position: Vector, is_served: Bool, spill: Int }
+
+// A cup that stays where it is has no flight and no landing.
 pub data Prospect {
-  // The cup at each step of its first hop. This is empty if it stays where it is.
-  flight: List<Cup> = [],
-  landed: Cup? = none,
-  spill: Int = 0,
+  flight: List<Waypoint> = [],
+  landing: Landing? = none,
   hops_again: Bool = false,
 }
 
 // The strongest jolt that each cell gets, and a prospect for each cup.
 pub data Forecast { jolts: List<F64>, prospects: List<Prospect> }
 
-// This is none for a thump that would be refused. It's exported so that it can run as Wasm, which
-// is quick enough to keep up with the pointer.
-export fn of(take attempt: Round, thump: Thump) -> Forecast? {
-  attempt.strike(thump) catch _ { return none }
-  cups_before = attempt.tea_set.cups
-  var jolts = floor.flat(), prospects = List.filled(cups_before.size, Prospect {})
+// This is none for a thump that would be refused.
+pub fn of(attempt: Round, thump: Thump) -> Forecast? {
+  if attempt.refusal(thump.spot) is not none { return none }
+  cups = attempt.tea_set.cups
+  var foreseen =
+    rehearse(Level { ..attempt.level, cups: cups.map(it => (it.kind, it.position)) }, thump)
+
+  // The rehearsal's cups were full, and the real ones may have less to lose.
+  for index, edit prospect in foreseen.prospects {
+    if edit prospect.landing is some(landing) {
+      landing.spill = min(landing.spill, cups[index].sips)
+    }
+  }
+
+  foreseen
+}
+
+// This runs as Wasm to keep up with the pointer, so it takes plain data in place of a Round.
+export fn rehearse(puzzle: Level, thump: Thump) -> Forecast {
+  var attempt = Round(puzzle)
+  attempt.strike(thump) catch _ { panic("only an allowed thump is rehearsed") }
+  var jolts = floor.flat(), prospects = List.filled(puzzle.cups.size, Prospect {})
   while attempt.stage() == :shaking {
     attempt.step()
     attempt.floor.record_strongest(edit jolts)
-    for index, piece in attempt.tea_set.cups { prospects[index].follow(piece, cups_before[index]) }
+    for index, piece in attempt.tea_set.cups { prospects[index].follow(piece) }
   }
 
   Forecast { jolts, prospects }
 }
 
-fn Prospect.follow(edit self, piece: Cup, before_thump: Cup) {
-  if @landed is not none {
+fn Prospect.follow(edit self, piece: Cup) {
+  if @landing is not none {
     if piece.is_airborne() { @hops_again = true }
   } else if piece.is_airborne() {
-    @flight.push(piece)
+    @flight.push(Waypoint { position: piece.position, height: piece.height() })
   } else if not @flight.is_empty() {
-    @landed = piece
-    @spill = before_thump.sips - piece.sips
+    @landing = Landing {
+      position: piece.position,
+      is_served: piece.is_served(),
+      spill: piece.spilled(),
+    }
   }
 }
 
@@ -51,8 +73,8 @@ pub table Outlook | label: Str {
 }
 
 pub fn Prospect.outlook(self) -> Outlook {
-  landed = @landed else return :stays
-  if @spill > 0 { return :spills }
+  landing = @landing else return :stays
+  if landing.spill > 0 { return :spills }
   if @hops_again { return :echoes }
-  if landed.is_served() { :lands } else { :hops }
+  if landing.is_served { :lands } else { :hops }
 }

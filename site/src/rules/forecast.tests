@@ -1,5 +1,4 @@
 import ./helpers { played, simple }
-import ./level { Level }
 import ./levels
 import ./vector { Vector }
 
@@ -17,7 +16,8 @@ test "a second hop is announced, but not shown" {
   by_the_wall = Level { ..simple, cups: [(:teacup, Vector(8.0, 40.0))] }
   prospect = forecast_for(Round(by_the_wall), Thump(25, 40, 35)).prospects[0]
   expect prospect.outlook() == :echoes
-  expect prospect.landed != played(by_the_wall, [Thump(25, 40, 35)]).tea_set.cups[0]
+  expect prospect.landing?.position
+    != played(by_the_wall, [Thump(25, 40, 35)]).tea_set.cups[0].position
 }
 
 test "a refused thump has no forecast" { expect of(Round(simple), Thump(60, 40, 30)) is none }
@@ -28,20 +28,27 @@ test "the map of jolts is about the thump's force at twenty cells, and weaker fu
   expect floor.sample(jolts, Vector(80.0, 30.0)) < 20.0
 }
 
-test "what a forecast says comes true" (thump: Thump) {
+test "a cup isn't forecast to spill more than it has left" {
+  attempt = played(Level { ..simple, saucers: [] }, [Thump(40, 40, 42)])
+  expect attempt.tea_set.cups[0].sips == 4
+  expect forecast_for(attempt, Thump(75, 40, 100)).prospects[0].landing?.spill == 4
+}
+
+test "what's forecast partway through a round comes true" (thump: Thump) {
   set_time_limit(120s)
   puzzle = levels.all[9]
-  start = Round(puzzle)
+  start = played(puzzle, [puzzle.solution[0]])
+  expect start.tea_set.served() == 1
   foreseen = of(start, thump) else return
-  end = played(puzzle, [thump])
+  end = played(puzzle, [puzzle.solution[0], thump])
   for index, prospect in foreseen.prospects {
     (before, after) = (start.tea_set.cups[index], end.tea_set.cups[index])
-    match prospect.outlook() {
-      :stays => expect after == before
-      :hops => expect prospect.landed == after and not after.is_served() and after.spilled() == 0
-      :lands => expect prospect.landed == after and after.is_served() and after.spilled() == 0
-      :echoes => expect prospect.landed?.sips == before.sips
-      :spills => expect after.spilled() >= prospect.spill > 0
+    spill = before.sips - after.sips
+    match prospect.landing {
+      none => expect after == before
+      some(landing) if prospect.hops_again => expect spill >= landing.spill
+      some(landing) => expect landing
+        == Landing { position: after.position, is_served: after.is_served(), spill }
     }
   }
 }

@@ -24,8 +24,19 @@ pub type TeaSet { pub readonly cups: List<Cup>, pub readonly saucers: List<Vecto
     }
   }
 
+// A cup that begins in the very middle of a saucer is already served.
 pub fn TeaSet.new(cups: [(Kind, Vector)], saucers: [Vector]) -> TeaSet {
-  TeaSet { cups: cups.map(((kind, position)) => Cup(kind, position)), saucers }
+  var set = TeaSet { cups: [], saucers }
+  for (kind, position) in cups {
+    var piece = Cup(kind, position)
+    if set.free_saucer_at(position) is some(saucer) and set.saucers[saucer] == position {
+      piece.settle_on(saucer, set.saucers[saucer])
+    }
+
+    set.cups.push(piece)
+  }
+
+  set
 }
 
 // Where every cup and saucer is.

@@ -1,0 +1,50 @@
+// These read the picture back.
+import test_tabs { TestColor, wait }
+import ./player { color_at, open_cafe, swing_with }
+
+with test_tabs
+
+const tea = TestColor { r: 164, g: 80, b: 15, a: 255 }
+const white = TestColor { r: 255, g: 253, b: 248, a: 255 }
+const green = TestColor { r: 92, g: 242, b: 160, a: 255 }
+
+// The height of the tea in a full teacup.
+const brim = 4.3
+
+test "a cup is drawn where it stands, and hops to where the forecast was drawn" {
+  tab = open_cafe()
+  expect color_at(tab, 64.0, 42.0, above: brim) == tea
+  expect color_at(tab, 75.0, 42.0) == white
+  swing_with(tab, 27)
+  expect color_at(tab, 75.0, 42.0, above: brim) == tea
+  expect color_at(tab, 64.0, 42.0, above: brim) != tea
+}
+
+test "the forecast turns green on a saucer" {
+  tab = open_cafe()
+  expect color_at(tab, 86.0, 42.0) != green
+  tab.type("Force", "39")
+  expect color_at(tab, 86.0, 42.0) == green
+}
+
+test "a board is shaded brighter for each kind of cup that it would lift" {
+  tab = open_cafe()
+  var brightness = 0
+  for force in ["10", "15", "24", "40"] {
+    tab.type("Force", force)
+    wood = color_at(tab, 52.0, 58.0)  // This is twenty cells from the mark.
+    expect wood.r > wood.g > wood.b and wood.g > brightness + 15
+    brightness = wood.g
+  }
+}
+
+test "a ripple is seen to reach the near boards before the far ones" {
+  tab = open_cafe()
+  tab.click("Swing")
+  near = color_at(tab, 52.0, 58.0)
+  far = color_at(tab, 110.0, 58.0)
+  expect color_at(tab, 52.0, 58.0) != near
+  expect color_at(tab, 110.0, 58.0) == far
+  wait(200ms)
+  expect color_at(tab, 110.0, 58.0) != far
+}
