@@ -1,4 +1,5 @@
 // The round that's being played, and what the player can do to it.
+import ./progress
 import ./rules/floor { steps_per_second }
 import ./rules/forecast
 import ./rules/level { Spot, least_force, most_force }
@@ -9,9 +10,10 @@ import ./rules/weight { Weight }
 
 const hurried_pace = 4.0
 
-pub var attempt = Round(levels.all[0])
-pub var aim = levels.all[0].opening
-pub var ball = Weight(levels.all[0].opening)
+pub var level_index = progress.first_unserved()
+pub var attempt = Round(levels.all[@level_index])
+pub var aim = @attempt.level.opening
+pub var ball = Weight(@aim)
 
 // The floor moves in whole steps, so that a thump does the same at any frame rate. This is the part
 // of a step that the last frame left over.
@@ -23,8 +25,9 @@ pub live refusal = @attempt.refusal(@aim.spot)
 pub live can_swing = @is_ready and @refusal is none
 pub live foreseen = if @can_swing { forecast.of(@attempt, @aim) } else { none }
 
-pub fn start_over() {
-  puzzle = levels.all[0]
+pub fn begin(index: Int) {
+  puzzle = levels.all[index]
+  @level_index = index
   @attempt = Round(puzzle)
   @aim = puzzle.opening
   @ball = Weight(puzzle.opening)
@@ -56,5 +59,10 @@ fn step(pull: Vector) {
     @attempt.strike(thump) catch _ { panic("nothing moves while the weight falls") }
   }
 
-  if @attempt.stage() == :shaking { @attempt.step() } else { @is_hurried = false }
+  if @attempt.stage() == :shaking { shake() } else { @is_hurried = false }
+}
+
+fn shake() {
+  @attempt.step()
+  if @attempt.stage() == :won { progress.record(@attempt) }
 }

@@ -6,7 +6,7 @@ import ./rules/cup { Cup, full }
 import ./rules/forecast { Outlook }
 import ./rules/level { least_force, most_force }
 
-pub view Slip() {
+pub view Slip(on.start_over) {
   <aside class="slip" aria-label="This order">
     <hgroup>
       <h2>{game.attempt.level.name}</h2>
@@ -19,7 +19,7 @@ pub view Slip() {
     </ul>
     <Tally/>
     <Legend/>
-    <Controls/>
+    <Controls on.start_over={on.start_over()}/>
   </aside>
 }
 
@@ -67,7 +67,7 @@ view Legend() {
   </figure>
 }
 
-view Controls() {
+view Controls(on.start_over) {
   <div class="controls">
     <div class="force">
       <label for="force">"Force"</label>
@@ -83,12 +83,7 @@ view Controls() {
     </div>
     <button class="swing" disabled={not game.can_swing} on.click={pointer.swing()}>"Swing"</button>
     <div class="row">
-      <button
-        on.click={
-          pointer.cancel()
-          game.start_over()
-        }
-      >
+      <button on.click={on.start_over()}>
         <Icon name={icons.rotate_ccw}/>"Start over"
       </button>
     </div>

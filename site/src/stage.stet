@@ -19,7 +19,7 @@ fn animate(canvas: HTMLCanvasElement) {
   }
 }
 
-pub view Cafe() {
+pub view Cafe(children: view()) {
   <div class="stage">
     <canvas
       width="1000"
@@ -35,5 +35,6 @@ pub view Cafe() {
       on.pointercancel={pointer.cancel()}
     ></canvas>
     <p role="status">{status.line}</p>
+    children()
   </div>
 }

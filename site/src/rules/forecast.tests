@@ -1,4 +1,4 @@
-import ./helpers { played, simple }
+import ./helpers { continued, played, simple }
 import ./levels
 import ./vector { Vector }
 
@@ -40,7 +40,7 @@ test "what's forecast partway through a round comes true" (thump: Thump) {
   start = played(puzzle, [puzzle.solution[0]])
   expect start.tea_set.served() == 1
   foreseen = of(start, thump) else return
-  end = played(puzzle, [puzzle.solution[0], thump])
+  end = continued(start, [thump])
   for index, prospect in foreseen.prospects {
     (before, after) = (start.tea_set.cups[index], end.tea_set.cups[index])
     spill = before.sips - after.sips

@@ -10,8 +10,9 @@ pub const simple = Level {
   saucers: [Vector(80.0, 40.0)],
 }
 
-pub fn played(puzzle: Level, thumps: [Thump]) -> Round {
-  var attempt = Round(puzzle)
+pub fn played(puzzle: Level, thumps: [Thump]) -> Round { continued(Round(puzzle), thumps) }
+
+pub fn continued(take attempt: Round, thumps: [Thump]) -> Round {
   for thump in thumps {
     attempt.strike(thump)
     while attempt.stage() == :shaking { attempt.step() }

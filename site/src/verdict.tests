@@ -1,0 +1,70 @@
+import test_tabs { BrowserTab, css, role }
+import ./player { click_floor, enter_room, fates, open_cafe, status, swing_with, tally }
+
+with test_tabs
+
+fn room_name(tab: BrowserTab) -> Text { tab.texts(css(".slip h2")).join("") }
+
+test "a perfect round earns three stars, and leads to the next room" {
+  set_time_limit(120s)
+  tab = open_cafe()
+  swing_with(tab, 39)
+  expect tab.texts(css(".verdict .met")) == ["Every cup served", "Within par", "Not a sip spilled"]
+  expect tab.count(css(".verdict p")) == 0 and tab.count(css("nav .earned")) == 3
+  tab.press("enter")
+  expect room_name(tab) == "Tea for Two" and tally(tab) == ["0 of 2", "0 par 1", "0"]
+}
+
+test "the best score outlasts a worse round and a reload, which opens the next room" {
+  set_time_limit(120s)
+  tab = open_cafe()
+  swing_with(tab, 39)
+  tab.click("Try again")
+  swing_with(tab, 45)
+  expect tab.texts(css(".verdict .met")) == ["Every cup served", "Within par"]
+  tab.reload()
+  expect tab.is_visible(role(:button, "Room 1: First Order, 3 stars"))
+  expect room_name(tab) == "Tea for Two"
+}
+
+test "a cup that runs dry ends the round with no stars" {
+  set_time_limit(120s)
+  tab = open_cafe()
+  swing_with(tab, 100)
+  expect tab.is_visible("Not a drop left") and tally(tab)[2] == "5"
+  expect tab.is_disabled("Swing") and tab.count(css("nav .earned")) == 0
+  tab.click("Try again")
+  expect tally(tab) == ["0 of 1", "0 par 1", "0"]
+}
+
+test "a pillar spares the served china while the mug is thumped home" {
+  set_time_limit(120s)
+  tab = open_cafe()
+  enter_room(tab, 5)
+  click_floor(tab, 100, 40)
+  expect status(tab) == "The crane only reaches inside the striped tape."
+  click_floor(tab, 30, 14)
+  swing_with(tab, 21)
+  expect tally(tab) == ["1 of 2", "1 par 2", "0"] and fates(tab) == ["served", "stays"]
+  click_floor(tab, 36, 50)
+  swing_with(tab, 66)
+  expect tally(tab) == ["2 of 2", "2 par 2", "0"]
+  expect tab.is_visible(role(:button, "Room 5: In the Shade, 3 stars"))
+}
+
+test "serving the last room that's left adds up all the stars" {
+  set_time_limit(120s)
+  tab = open_cafe()
+  others = levels.all[1..].map(puzzle => "\"{puzzle.name}\":2").join(",")
+  tab.store(:local, "scores", "\{\"best\":\{{others}}}")
+  swing_with(tab, 39)
+  expect tab.is_visible("Every room has had its tea. You have 21 of 30 stars.")
+}
+
+test "saved scores that make no sense count as none" {
+  set_time_limit(120s)
+  tab = open_cafe()
+  tab.store(:local, "scores", each(`{"best":{"First Order":7}}`, "tea"))
+  tab.reload()
+  expect room_name(tab) == "First Order" and tab.count(css("nav .earned")) == 0
+}
