@@ -40,6 +40,13 @@ main {
 .masthead h1 { flex: 1; font-size: clamp(1rem, 2.3vw, 1.7rem); white-space: nowrap }
 .masthead em { color: var(--crane); font-weight: 400 }
 
+.tool { background: #2a4245; color: var(--paper) }
+.tool:hover { background: #3a5a5e }
+.tool:focus-visible { outline-color: var(--crane) }
+
+.guide { background: var(--paper); color: var(--ink) }
+.guide .shortcuts { display: block; columns: 2; column-gap: 2rem }
+
 @media (orientation: portrait), (max-width: 620px) {
   main { grid-template-columns: minmax(0, 1fr); align-content: start; padding-inline: 0.4rem }
 }

@@ -1,29 +1,26 @@
 import site
 import widgets/tooltips
+import ./commands
 import ./game
+import ./help
 import ./order_slip
-import ./pointer
 import ./room_picker
 import ./stage
 import ./verdict
 
 const config = site.Config { base: "./", wasm: ["site/src/rules/forecast"] }
 
-fn enter_room(index: Int) {
-  pointer.cancel()
-  game.begin(index)
-}
-
 view Page() {
-  <main class="light">
+  <main class="light" on.keydown={commands.press(event)}>
     <header class="masthead">
       <h1>"Teacups " <em>"and the"</em> " Pile Driver"</h1>
-      <room_picker.Rooms on.choose={enter_room(value)}/>
+      <room_picker.Rooms/>
+      <help.Button/>
     </header>
     <stage.Cafe>
-      if game.attempt.stage() is :won | :lost { <verdict.Card on.choose={enter_room(value)}/> }
+      if game.attempt.stage() is :won | :lost { <verdict.Card/> }
     </stage.Cafe>
-    <order_slip.Slip on.start_over={enter_room(game.level_index)}/>
+    <order_slip.Slip/>
     <tooltips.Tooltips/>
   </main>
 }

@@ -4,6 +4,7 @@ import ./rules/floor { steps_per_second }
 import ./rules/forecast
 import ./rules/level { Spot, least_force, most_force }
 import ./rules/levels
+import ./rules/news { News }
 import ./rules/round { Round }
 import ./rules/vector { Vector }
 import ./rules/weight { Weight }
@@ -14,6 +15,9 @@ pub var level_index = progress.first_unserved()
 pub var attempt = Round(levels.all[@level_index])
 pub var aim = @attempt.level.opening
 pub var ball = Weight(@aim)
+
+// All that has happened in this round, each with its age in seconds.
+pub var history = List<(News, F64)>()
 
 // The floor moves in whole steps, so that a thump does the same at any frame rate. This is the part
 // of a step that the last frame left over.
@@ -28,6 +32,7 @@ pub live foreseen = if @can_swing { forecast.of(@attempt, @aim) } else { none }
 pub fn begin(index: Int) {
   puzzle = levels.all[index]
   @level_index = index
+  @history = []
   @attempt = Round(puzzle)
   @aim = puzzle.opening
   @ball = Weight(puzzle.opening)
@@ -46,6 +51,8 @@ pub fn hurry() { @is_hurried = @attempt.stage() == :shaking }
 
 // `pull` is how far the player has drawn the weight back, in cells.
 pub fn advance(seconds: F64, pull: Vector) {
+  for edit entry in @history { entry.1 += seconds }
+
   pace = if @is_hurried { hurried_pace } else { 1.0 }
   @steps_due += seconds * pace * F64(steps_per_second)
   while @steps_due >= 1.0 {
@@ -57,12 +64,22 @@ pub fn advance(seconds: F64, pull: Vector) {
 fn step(pull: Vector) {
   if @ball.step(@aim, pull) is some(thump) {
     @attempt.strike(thump) catch _ { panic("nothing moves while the weight falls") }
+    announce(:thumped(thump))
   }
 
   if @attempt.stage() == :shaking { shake() } else { @is_hurried = false }
 }
 
 fn shake() {
+  before = @attempt.tea_set.cups
   @attempt.step()
-  if @attempt.stage() == :won { progress.record(@attempt) }
+  for item in news.between(before, @attempt.tea_set.cups) { announce(item) }
+
+  if @attempt.stage() == :lost { announce(:lost) }
+  if @attempt.stage() == :won {
+    progress.record(@attempt)
+    announce(:won)
+  }
 }
+
+fn announce(item: News) { @history.push((item, 0.0)) }

@@ -1,12 +1,12 @@
 // The paper slip beside the picture, with the round's figures and its controls.
 import icons { Icon }
+import ./commands
 import ./game
-import ./pointer
 import ./rules/cup { Cup, full }
 import ./rules/forecast { Outlook }
 import ./rules/level { least_force, most_force }
 
-pub view Slip(on.start_over) {
+pub view Slip() {
   <aside class="slip" aria-label="This order">
     <hgroup>
       <h2>{game.attempt.level.name}</h2>
@@ -19,7 +19,7 @@ pub view Slip(on.start_over) {
     </ul>
     <Tally/>
     <Legend/>
-    <Controls on.start_over={on.start_over()}/>
+    <Controls/>
   </aside>
 }
 
@@ -67,7 +67,7 @@ view Legend() {
   </figure>
 }
 
-view Controls(on.start_over) {
+view Controls() {
   <div class="controls">
     <div class="force">
       <label for="force">"Force"</label>
@@ -81,9 +81,18 @@ view Controls(on.start_over) {
       />
       <b>"{game.aim.force}"</b>
     </div>
-    <button class="swing" disabled={not game.can_swing} on.click={pointer.swing()}>"Swing"</button>
+    <button class="swing" disabled={not game.can_swing} on.click={commands.run(:swing)}>
+      "Swing"
+    </button>
     <div class="row">
-      <button on.click={on.start_over()}>
+      <button
+        disabled={not commands.has_hint}
+        data-tip="Marks a good place for the first thump"
+        on.click={commands.run(:hint)}
+      >
+        <Icon name={icons.hard_hat}/>"Hint"
+      </button>
+      <button on.click={commands.run(:start_over)}>
         <Icon name={icons.rotate_ccw}/>"Start over"
       </button>
     </div>

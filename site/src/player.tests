@@ -37,7 +37,9 @@ pub fn color_at(tab: BrowserTab, column: F64, row: F64, above: F64 = 0.0) -> Tes
   tab.color_at(canvas, pixel.x, pixel.y)
 }
 
-pub fn enter_room(tab: BrowserTab, number: Int) { tab.click(css("nav button:nth-child({number})")) }
+pub fn choose_room(tab: BrowserTab, number: Int) {
+  tab.click(css("nav button:nth-child({number})"))
+}
 
 // What the slip says of each cup.
 pub fn fates(tab: BrowserTab) -> List<Text> { tab.texts(css(".fate")) }

@@ -15,7 +15,7 @@ data Grip { pointer_id: Int, start: Vector, drag: Vector = Vector {}, force_befo
 var grip: Grip? = none
 
 // The mark follows the mouse until it's pinned, which frees the mouse to go to the controls.
-var is_pinned = false
+pub var is_pinned = false
 
 // Where the mark was before it began to follow. It goes back there if the mouse only passes over.
 var resting_spot: Spot? = none

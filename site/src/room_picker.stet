@@ -1,10 +1,11 @@
 // A button for each room, with the stars that it has earned.
+import ./commands { enter_room }
 import ./game
 import ./progress
 import ./rules/levels
 import ./rules/stars { most_stars }
 
-pub view Rooms(on.choose: Int) {
+pub view Rooms() {
   <nav aria-label="Rooms">
     for index, puzzle in levels.all key index {
       earned = progress.best[index]
@@ -13,7 +14,7 @@ pub view Rooms(on.choose: Int) {
         aria-label="Room {index + 1}: {puzzle.name}, {earned.with_noun("star", "stars")}"
         aria-current={index == game.level_index}
         data-tip={puzzle.name}
-        on.click={on.choose(index)}
+        on.click={enter_room(index)}
       >
         <b>"{index + 1}"</b>
         <small>

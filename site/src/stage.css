@@ -9,6 +9,8 @@ canvas {
   touch-action: none;
   user-select: none;
 }
+canvas:focus-visible { outline: none }
+.stage:has(canvas:focus-visible) { box-shadow: 0 0 0 2px var(--crane) }
 canvas.pulling { cursor: grabbing }
 
 [role=status] {

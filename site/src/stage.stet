@@ -22,6 +22,8 @@ fn animate(canvas: HTMLCanvasElement) {
 pub view Cafe(children: view()) {
   <div class="stage">
     <canvas
+      id="floor"
+      tabindex="0"
       width="1000"
       height="640"
       role="img"

@@ -48,3 +48,13 @@ test "a ripple is seen to reach the near boards before the far ones" {
   wait(200ms)
   expect color_at(tab, 110.0, 58.0) != far
 }
+
+test "a spilled sip stains the floor until the round is started over" {
+  set_time_limit(120s)
+  tab = open_cafe()
+  swing_with(tab, 50)
+  expect color_at(tab, 91.0, 37.0).r < 150
+  tab.click("Start over")
+  tab.type("Force", "50")
+  expect color_at(tab, 91.0, 37.0).r > 170
+}

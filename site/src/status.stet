@@ -21,6 +21,8 @@ table objection(reason: Refusal) -> Text {
 fn advice() -> Text {
   if pointer.is_pulling {
     "Let go to swing, or go back to the mark to call it off."
+  } else if pointer.is_pinned {
+    "The mark is set. Pull back from it, or choose a force and swing."
   } else {
     "Press where the weight should land, pull back until the dots reach a saucer, and let go."
   }

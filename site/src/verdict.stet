@@ -1,10 +1,11 @@
 // The card that ends a round.
+import ./commands { enter_room }
 import ./game
 import ./progress
 import ./rules/levels
 import ./rules/stars { Goal, most_stars }
 
-pub view Card(on.choose: Int) {
+pub view Card() {
   live is_won = game.attempt.stage() == :won
   live is_all_served = not progress.best.has(0)
   live next_index = if game.level_index + 1 < levels.all.size {
@@ -32,12 +33,12 @@ pub view Card(on.choose: Int) {
       <button
         class.primary={not @is_won}
         autofocus={not @is_won}
-        on.click={on.choose(game.level_index)}
+        on.click={enter_room(game.level_index)}
       >
         "Try again"
       </button>
       if @is_won {
-        <button class="primary" autofocus on.click={on.choose(@next_index)}>"Next room"</button>
+        <button class="primary" autofocus on.click={enter_room(@next_index)}>"Next room"</button>
       }
     </div>
   </section>

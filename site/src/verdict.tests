@@ -1,5 +1,5 @@
 import test_tabs { BrowserTab, css, role }
-import ./player { click_floor, enter_room, fates, open_cafe, status, swing_with, tally }
+import ./player { click_floor, choose_room, fates, open_cafe, status, swing_with, tally }
 
 with test_tabs
 
@@ -40,7 +40,7 @@ test "a cup that runs dry ends the round with no stars" {
 test "a pillar spares the served china while the mug is thumped home" {
   set_time_limit(120s)
   tab = open_cafe()
-  enter_room(tab, 5)
+  choose_room(tab, 5)
   click_floor(tab, 100, 40)
   expect status(tab) == "The crane only reaches inside the striped tape."
   click_floor(tab, 30, 14)

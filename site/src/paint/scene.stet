@@ -10,6 +10,7 @@ import ./camera
 import ./chalk
 import ./crane
 import ./crockery
+import ./effects
 import ./floorboards { rise_at }
 import ./layer { Layer }
 import ./markings
@@ -52,10 +53,16 @@ pub fn Easel.paint(edit self, seconds: F64) {
     crane.paint_jib(pen)
   })
 
+  if not Window.matches_media("(prefers-reduced-motion: reduce)") {
+    for (item, age) in game.history { @screen.pen.translate(0, effects.recoil(item, age)) }
+  }
+
   @paint_floor(game.attempt)
   @masonry.copy_to(@screen, plan, pen => walls.paint(pen, plan))
+  paint_contents(@screen.pen, seconds)
+}
 
-  pen = @screen.pen
+fn paint_contents(pen: Pen, seconds: F64) {
   paint_saucers(pen, game.attempt)
   if game.is_ready {
     markings.paint_mark(pen, game.aim.spot.center(), game.can_swing)
@@ -66,6 +73,7 @@ pub fn Easel.paint(edit self, seconds: F64) {
   }
 
   paint_uprights(pen, game.attempt, seconds)
+  for (item, age) in game.history { effects.paint(pen, item, age) }
 }
 
 fn Easel.paint_floor(edit self, attempt: Round) {
@@ -80,6 +88,7 @@ fn Easel.paint_floor(edit self, attempt: Round) {
   }
 
   if game.foreseen is some(foreseen) { @paint_jolts(foreseen.jolts) }
+  for (item, age) in game.history { effects.paint_stain(pen, item, age) }
   markings.paint_reach(pen, attempt.level.reach)
   crane.paint_shadow(pen, game.ball)
   pen.restore()

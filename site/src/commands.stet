@@ -1,0 +1,71 @@
+// What the player can ask for by a key or a button.
+import browser
+import widgets/shortcuts { Command }
+import ./game
+import ./pointer
+import ./rules/level { Spot }
+
+pub type Order =
+  | nudge(across: Int, ahead: Int)
+  | add_force(Int)
+  | swing
+  | let_go
+  | hint
+  | start_over
+
+pub const keys: List<Command<Order>> = [
+  Command { id: :nudge(-1, 0), label: "Aim left", keys: "left" },
+  Command { id: :nudge(1, 0), label: "Aim right", keys: "right" },
+  Command { id: :nudge(0, -1), label: "Aim further", keys: "up" },
+  Command { id: :nudge(0, 1), label: "Aim nearer", keys: "down" },
+  Command { id: :add_force(1), label: "Harder", keys: "w" },
+  Command { id: :add_force(-1), label: "Softer", keys: "s" },
+  Command { id: :swing, label: "Swing", keys: "space" },
+  Command { id: :let_go, label: "Call off or unpin", keys: "escape" },
+  Command { id: :hint, label: "Hint", keys: "h" },
+  Command { id: :start_over, label: "Start over", keys: "r" },
+]
+
+var listener = shortcuts.Listener()
+
+// A hint is the place of the solution's first thump, so it's only good until a cup may have moved.
+pub live has_hint = game.is_ready and game.attempt.thumps == 0
+
+pub fn press(event: KeyEvent) {
+  if is_for_focused_control(event.key) { return }
+  order = @listener.press(event, keys) else return
+
+  // Holding Space mustn't waste a thump as soon as the floor has settled.
+  if not (event.repeat and order == :swing) { run(order) }
+}
+
+// A button keeps Space, and the slider keeps the arrows.
+fn is_for_focused_control(key: Str) -> Bool {
+  focused = document.active_element else return false
+  (key == " " and focused.matches("button"))
+    or (key.starts_with("Arrow") and focused.matches("input"))
+}
+
+pub fn run(order: Order) {
+  match order {
+    :nudge(across, ahead) =>
+      pointer.pin(Spot(game.aim.spot.column + across, game.aim.spot.row + ahead))
+    :add_force(amount) => game.set_force(game.aim.force + amount)
+    :swing if game.is_ready => pointer.swing()
+    :swing => game.hurry()
+    :let_go => pointer.cancel()
+    :hint => if @has_hint { pointer.pin(game.attempt.level.solution[0].spot) }
+    :start_over => enter_room(game.level_index)
+  }
+
+  focus_floor()
+}
+
+pub fn enter_room(index: Int) {
+  pointer.cancel()
+  game.begin(index)
+  focus_floor()
+}
+
+// Otherwise Space would press the last button again, in place of swinging.
+fn focus_floor() { Window.focus("floor") }

@@ -1,0 +1,85 @@
+import test_tabs { BrowserTab, role, wait }
+import ./player { fates, open_cafe, point_at, status, swing_with, tally, wait_for_calm }
+
+with test_tabs
+
+fn press_often(tab: BrowserTab, key: Str, times: Int) {
+  for _ in 0..times { tab.press(key) }
+}
+
+test "a round can be played by keys alone" {
+  set_time_limit(120s)
+  tab = open_cafe()
+  press_often(tab, "right", 10)
+  press_often(tab, "w", 3)
+  tab.press("s")
+  expect tab.value("Force") == "29" and fates(tab) == ["on target"]
+  press_often(tab, "space", 2)
+  wait_for_calm()
+  expect tally(tab) == ["1 of 1", "1 par 1", "0"]
+  tab.press("r")
+  expect tally(tab) == ["0 of 1", "0 par 1", "0"]
+}
+
+test "each arrow moves the mark its own way, and repeats while it's held" {
+  set_time_limit(120s)
+  tab = open_cafe()
+
+  // Each of these is ten cells from the cup or the saucer, and the weight has to keep nine away.
+  for (key, column, row) in [
+    ("right", 54, 42), ("left", 96, 42), ("down", 64, 32), ("up", 64, 52),
+  ] {
+    player.click_floor(tab, column, row)
+    tab.key_down(key)
+    expect tab.is_enabled("Swing")
+    tab.key_repeat(key)
+    tab.key_up(key)
+    expect tab.is_disabled("Swing")
+  }
+}
+
+test "holding Space swings just once" {
+  set_time_limit(120s)
+  tab = open_cafe()
+  tab.key_down("space")
+  wait_for_calm()
+  tab.key_repeat("space")
+  wait(1s)
+  expect tally(tab)[1] == "1 par 1"
+}
+
+test "Escape or starting over calls off a pull" {
+  tab = open_cafe()
+  point_at(tab, 40, 42)
+  tab.pointer_down()
+  point_at(tab, 40, 42, pulled: 100.0)
+  tab.press(each("escape", "r"))
+  tab.pointer_up()
+  wait(1s)
+  expect tally(tab)[1] == "0 par 1" and tab.value("Force") == "27"
+}
+
+test "a focused control keeps its own keys, and the guide doesn't play the game" {
+  tab = open_cafe()
+  tab.press_in("Force", "right")
+  expect tab.value("Force") == "28"
+  tab.press_in(role(:button, "How to play"), "space")
+  expect tab.is_visible(role(:dialog)) and tab.is_visible("Harder")
+  tab.press("w")
+  tab.press("escape")
+  expect not tab.is_visible(role(:dialog))
+    and tab.value("Force") == "28"
+    and tab.is_enabled("Swing")
+}
+
+test "the hint finds the oval room's focus, and is only for the first thump" {
+  set_time_limit(120s)
+  tab = open_cafe()
+  player.choose_room(tab, 8)
+  tab.click("Hint")
+  expect status(tab) == "The mark is set. Pull back from it, or choose a force and swing."
+  tab.type("Force", "60")
+  expect fates(tab) == ["on target", "on target"]
+  swing_with(tab, 10)
+  expect tab.is_disabled("Hint") and tab.is_enabled("Swing")
+}

@@ -1,0 +1,23 @@
+// What has just happened in a round, for the effects and the sound to react to.
+import ./cup { Cup }
+import ./level { Thump }
+
+pub type News =
+  | thumped(Thump)
+  | tossed(Cup)
+  | landed(Cup)
+  | spilled(piece: Cup, sips: Int)
+  | won
+  | lost
+
+pub fn between(before: [Cup], after: [Cup]) -> List<News> {
+  var found = List<News>()
+  for index, piece in after {
+    was = before[index]
+    if piece.is_airborne() and not was.is_airborne() { found.push(:tossed(piece)) }
+    if was.is_airborne() and not piece.is_airborne() { found.push(:landed(piece)) }
+    if piece.sips < was.sips { found.push(:spilled(piece, was.sips - piece.sips)) }
+  }
+
+  found
+}
