@@ -1,3 +1,4 @@
+import icons { Icon }
 import site
 import widgets/tooltips
 import ./commands
@@ -5,6 +6,7 @@ import ./game
 import ./help
 import ./order_slip
 import ./room_picker
+import ./sounds
 import ./stage
 import ./verdict
 
@@ -15,7 +17,10 @@ view Page() {
     <header class="masthead">
       <h1>"Teacups " <em>"and the"</em> " Pile Driver"</h1>
       <room_picker.Rooms/>
-      <help.Button/>
+      <div class="row">
+        <SoundSwitch/>
+        <help.Button/>
+      </div>
     </header>
     <stage.Cafe>
       if game.attempt.stage() is :won | :lost { <verdict.Card/> }
@@ -23,4 +28,12 @@ view Page() {
     <order_slip.Slip/>
     <tooltips.Tooltips/>
   </main>
+}
+
+view SoundSwitch() {
+  live label = if sounds.is_on { "Turn sound off" } else { "Turn sound on" }
+
+  <button class="icon tool" aria-label={@label} data-tip={@label} on.click={sounds.toggle()}>
+    <Icon name={if sounds.is_on { icons.volume_2 } else { icons.volume_x }}/>
+  </button>
 }

@@ -41,3 +41,10 @@ test "the slip says what the thump would do to the cup" {
     expect fates(tab) == [fate]
   }
 }
+
+test "sound stays off after a reload" {
+  tab = open_cafe()
+  tab.click("Turn sound off")
+  tab.reload()
+  expect tab.is_visible(role(:button, "Turn sound on"))
+}

@@ -8,6 +8,7 @@ import ./rules/news { News }
 import ./rules/round { Round }
 import ./rules/vector { Vector }
 import ./rules/weight { Weight }
+import ./sounds
 
 const hurried_pace = 4.0
 
@@ -43,6 +44,7 @@ pub fn aim_at(spot: Spot) { @aim.spot = spot }
 pub fn set_force(force: Int) { @aim.force = force.clamp(least_force, most_force) }
 
 pub fn swing() {
+  sounds.wake()
   if @can_swing { @ball.release(@aim) }
 }
 
@@ -82,4 +84,7 @@ fn shake() {
   }
 }
 
-fn announce(item: News) { @history.push((item, 0.0)) }
+fn announce(item: News) {
+  @history.push((item, 0.0))
+  sounds.play(item)
+}
