@@ -22,7 +22,7 @@ main {
   grid-template-columns: minmax(0, 1fr) 18.5rem;
   gap: 0.9rem;
   align-content: center;
-  max-width: max(44rem, (100dvh - 8.6rem) * 1000 / 640 + 21.4rem);
+  max-width: max(52rem, (100dvh - 8.6rem) * 1000 / 640 + 21.4rem);
   min-height: 100dvh;
   margin: auto;
   padding: 0.9rem 1rem;
@@ -37,7 +37,7 @@ main {
   gap: 0.6rem 1rem;
   color: var(--paper);
 }
-.masthead h1 { flex: 1; font-size: clamp(1rem, 2.3vw, 1.7rem); white-space: nowrap }
+.masthead h1 { flex: 1; margin: 0; font-size: clamp(1rem, min(2.2vw, 4.2vh), 1.7rem); white-space: nowrap }
 .masthead em { color: var(--crane); font-weight: 400 }
 
 .tool { background: #2a4245; color: var(--paper) }

@@ -48,3 +48,20 @@ test "sound stays off after a reload" {
   tab.reload()
   expect tab.is_visible(role(:button, "Turn sound on"))
 }
+
+test "on a phone, the picture and the Swing button are in view together" {
+  (width, height) = each((360, 740), (844, 390))
+  tab = open_cafe()
+  player.choose_room(tab, 10)
+  tab.resize(width, height)
+  expect not tab.overflows_horizontally(css("html"))
+  for target in [player.canvas, role(:button, "Swing")] {
+    box = tab.bounding_box(target)
+    expect box.y >= 0.0 and box.y + box.height <= F64(height)
+  }
+}
+
+test "random play never breaks the page" {
+  set_time_limit(120s)
+  open_cafe().run_random_steps(40)
+}

@@ -77,7 +77,7 @@ hgroup p { margin-top: 0.4rem; color: var(--faded-ink); line-height: 1.45 }
 .swing:enabled:hover { background: #ffd54f }
 .swing:enabled:active { box-shadow: none; translate: 0 3px }
 
-/* When the slip is under the picture, the controls stay next to what they move. */
-@media (orientation: portrait), (max-width: 620px) {
+/* On a small screen, the controls stay next to what they move. */
+@media (orientation: portrait), (max-width: 620px), (max-height: 620px) {
   .controls { order: -1 }
 }

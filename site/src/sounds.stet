@@ -32,7 +32,7 @@ fn tones_for(item: News) -> List<Tone> {
       Tone { pitch: 320.0, bend: 0.3, volume: 0.2, length: 0.15 },
     ]
     :tossed(piece) => [Tone { pitch: pitch_of(piece.kind) / 6.0, bend: 2.2, length: 0.25 }]
-    :landed(piece) => clink(piece)
+    :landed(piece, _) => clink(piece)
     :spilled(_, sips) => List.filled_by(sips, sip => Tone {
       pitch: 420.0,
       bend: 2.8,

@@ -58,3 +58,9 @@ test "a spilled sip stains the floor until the round is started over" {
   tab.type("Force", "50")
   expect color_at(tab, 91.0, 37.0).r > 170
 }
+
+test "the kitchen's doorway isn't hidden by the wall in front of it" {
+  tab = open_cafe()
+  player.choose_room(tab, 7)
+  expect color_at(tab, 55.0, 42.0).b < 150
+}

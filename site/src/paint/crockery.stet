@@ -43,10 +43,10 @@ pub fn paint_shadow(pen: Pen, piece: Cup, rise: F64) {
   brush.fill(pen, "rgb(45 20 10 / 0.28)")
 }
 
-pub fn paint_cup(pen: Pen, piece: Cup, rise: F64, seconds: F64) {
+pub fn paint_cup(pen: Pen, piece: Cup, place: Vector, rise: F64, seconds: F64) {
   design = design_of(piece.kind)
-  foot = camera.project(piece.position, above: rise + piece.height())
-  scale = camera.scale_at(piece.position)
+  foot = camera.project(place, above: rise + piece.height())
+  scale = camera.scale_at(place)
   pen.save()
   pen.translate(foot.x, foot.y)
   pen.scale(scale, scale)

@@ -1,6 +1,7 @@
 // Dust, splashes, stains and sparkles. None of these has any effect on the game.
 import browser
 import math { tau }
+import ../rules/cup { Cup }
 import ../rules/level { Thump }
 import ../rules/news { News }
 import ../rules/vector { Vector }
@@ -16,7 +17,7 @@ pub fn paint(pen: Pen, item: News, age: F64) {
   pen.global_alpha = min(1.0, 2.0 * (1.0 - age / lifetime))
   match item {
     :thumped(thump) => paint_dust(pen, thump, age)
-    :landed(piece) => if piece.is_served() { paint_sparkles(pen, piece.position, age) }
+    :landed(piece, _) => if piece.is_served() { paint_sparkles(pen, piece.position, age) }
     :spilled(piece, sips) => paint_splash(pen, piece.position, sips, age)
     :tossed(_) | :won | :lost => {}
   }
@@ -28,6 +29,17 @@ pub fn paint(pen: Pen, item: News, age: F64) {
 pub fn recoil(item: News, age: F64) -> F64 {
   :thumped(thump) = item else return 0.0
   F64(thump.force) * 0.07 * max(1.0 - age / 0.25, 0.0) * (age * 50.0).cos()
+}
+
+// A cup is in the middle of its saucer as soon as it lands, but it's shown sliding there.
+pub fn shown_position(piece: Cup, history: [(News, F64)]) -> Vector {
+  for (item, age) in reverse history {
+    if item is :landed(lander, touchdown) and lander == piece {
+      return touchdown.toward(piece.position, spread(3.0 * age))
+    }
+  }
+
+  piece.position
 }
 
 // This goes from 0 to 1, quickly at first.

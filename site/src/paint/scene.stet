@@ -129,9 +129,12 @@ fn paint_uprights(pen: Pen, attempt: Round, seconds: F64) {
     + [(game.ball.position.y, Upright.weight)]
   for (_, upright) in uprights.sorted_by(((depth, _)) => depth) {
     match upright {
-      :cup(piece) => crockery.paint_cup(pen, piece, rise_at(attempt.floor, piece.position), seconds)
+      :cup(piece) => {
+        place = effects.shown_position(piece, game.history)
+        crockery.paint_cup(pen, piece, place, rise_at(attempt.floor, place), seconds)
+      }
       :pillar(pillar) => walls.paint_pillar(pen, pillar, attempt.tea_set.positions())
-      :weight => crane.paint_weight(pen, game.ball)
+      :weight => crane.paint_weight(pen, game.ball, attempt.tea_set.positions())
     }
   }
 }

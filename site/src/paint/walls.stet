@@ -22,8 +22,10 @@ pub fn paint(pen: Pen, plan: Room) {
   for index in back_to_front { paint_inside(pen, plan, index) }
 }
 
-fn height_of(wall: Wall) -> F64 {
-  if (wall.to - wall.from).direction().x > -0.01 { full_height } else { cut_height }
+fn height_of(plan: Room, wall: Wall) -> F64 {
+  core = wall.from.toward(wall.to, 0.5) + outward(wall) * 0.3
+  hides_floor = [4.0, 12.0, 20.0].any(depth => plan.has_boards_at(core - Vector(0.0, depth)))
+  if hides_floor { cut_height } else { full_height }
 }
 
 fn outward(wall: Wall) -> Vector {
@@ -60,7 +62,7 @@ fn paint_band(pen: Pen, face: Wall, low: F64, high: F64, color: Str) {
 
 fn paint_brickwork(pen: Pen, plan: Room, index: Int) {
   (wall, outer) = (plan.wall(index), outer_face(plan, index))
-  top = height_of(wall)
+  top = height_of(plan, wall)
   paint_band(pen, outer, foundation, top, brick)
   paint_band(pen, Wall { from: outer.to, to: wall.from }, cut_height, top, brick)
   paint_band(pen, Wall { from: wall.to, to: outer.from }, cut_height, top, brick)
@@ -68,7 +70,7 @@ fn paint_brickwork(pen: Pen, plan: Room, index: Int) {
 
 fn paint_inside(pen: Pen, plan: Room, index: Int) {
   (wall, outer) = (plan.wall(index), outer_face(plan, index))
-  top = height_of(wall)
+  top = height_of(plan, wall)
   if top == full_height and faces_camera(wall) { decorate(pen, wall, index) }
   corners = [wall.from, wall.to, outer.from, outer.to]
   paint_flat(pen, corners.map(corner => project(corner, above: top)), plaster)
@@ -108,19 +110,19 @@ fn paint_window(pen: Pen, bay: Wall) {
 pub fn paint_pillar(pen: Pen, pillar: Pillar, china: [Vector]) {
   Pillar { center, radius } = pillar
   is_in_the_way = china.any(piece => {
-    (piece.x - center.x).abs() < radius and 0.0 < center.y - piece.y < radius + 12.0
+    (piece.x - center.x).abs() < radius and 0.0 < center.y - piece.y < radius + 11.0
   })
 
   pen.global_alpha = if is_in_the_way { 0.4 } else { 1.0 }
   paint_drum(pen, center, radius, 0.0, 1.4, stone)
-  paint_drum(pen, center, radius * 0.84, 1.4, 8.6, stone)
+  paint_drum(pen, center, radius * 0.84, 1.4, 7.2, stone)
   for flute in 1..9 {
     foot = center + Vector.at_angle(pi * F64(flute) / 9.0) * (radius * 0.8)
-    groove = [project(foot, above: 1.8), project(foot, above: 8.6)]
+    groove = [project(foot, above: 1.8), project(foot, above: 7.2)]
     brush.line(pen, groove, "rgb(60 60 70 / 0.2)", 2.0)
   }
 
-  paint_drum(pen, center, radius * 0.95, 8.6, 9.6, stone)
+  paint_drum(pen, center, radius * 0.95, 7.2, 8.1, stone)
   pen.global_alpha = 1.0
 }
 

@@ -58,9 +58,9 @@ const in_the_shade = Level {
   advice: "The crane only reaches inside the tape. Serve the china, then hide it behind the pillar while you hit hard for the mug.",
   room: Room { outline: hall, pillars: [pillar(52, 34, 6)] },
   reach: Zone { left: 14, back: 12, right: 40, front: 68 },
-  cups: [(:china, at(48, 20)), (:mug, at(66, 56))],
+  cups: [(:china, at(45, 19)), (:mug, at(66, 56))],
   saucers: [at(66, 26), at(82, 58)],
-  opening: Thump(27, 40, 30),
+  opening: Thump(27, 40, 20),
   solution: [Thump(30, 14, 21), Thump(36, 50, 66)],
 }
 
@@ -80,9 +80,9 @@ const kitchen_door = Level {
   advice: "A wave that squeezes through a doorway fans out again on the other side.",
   room: Room {
     outline: [
-      at(6.5, 4.5), at(52.5, 4.5), at(52.5, 34.5), at(57.5, 34.5), at(57.5, 4.5), at(121.5, 4.5),
-      at(121.5, 75.5), at(57.5, 75.5), at(57.5, 47.5), at(52.5, 47.5), at(52.5, 75.5),
-      at(6.5, 75.5),
+      at(6.5, 75.5), at(6.5, 4.5), at(52.5, 4.5), at(52.5, 34.5), at(57.5, 34.5), at(57.5, 4.5),
+      at(121.5, 4.5), at(121.5, 75.5), at(57.5, 75.5), at(57.5, 47.5), at(52.5, 47.5),
+      at(52.5, 75.5),
     ],
   },
   reach: Zone { left: 14, back: 12, right: 44, front: 68 },

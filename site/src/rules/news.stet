@@ -1,11 +1,12 @@
 // What has just happened in a round, for the effects and the sound to react to.
 import ./cup { Cup }
 import ./level { Thump }
+import ./vector { Vector }
 
 pub type News =
   | thumped(Thump)
   | tossed(Cup)
-  | landed(Cup)
+  | landed(piece: Cup, touchdown: Vector)
   | spilled(piece: Cup, sips: Int)
   | won
   | lost
@@ -15,7 +16,7 @@ pub fn between(before: [Cup], after: [Cup]) -> List<News> {
   for index, piece in after {
     was = before[index]
     if piece.is_airborne() and not was.is_airborne() { found.push(:tossed(piece)) }
-    if was.is_airborne() and not piece.is_airborne() { found.push(:landed(piece)) }
+    if was.is_airborne() and not piece.is_airborne() { found.push(:landed(piece, was.position)) }
     if piece.sips < was.sips { found.push(:spilled(piece, was.sips - piece.sips)) }
   }
 

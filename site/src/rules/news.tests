@@ -10,5 +10,5 @@ test "a sloppy hop is one toss, one landing and one spill" {
     heard += between(before, attempt.tea_set.cups)
   }
 
-  expect heard is [:tossed(_), :landed(_), :spilled(_, 1)]
+  expect heard is [:tossed(_), :landed(_, _), :spilled(_, 1)]
 }
