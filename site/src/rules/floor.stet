@@ -54,6 +54,7 @@ pub fn Floor.dent(edit self, center: Vector, depth: F64) {
 
 pub fn Floor.step(edit self) { vibrate(edit @heights, edit @speeds, @freedom) }
 
+// Checking the sizes once here spares this hot loop a check for each cell.
 fn vibrate(edit heights: [F64], edit speeds: [F64], freedom: [F64]) {
   require heights.size == speeds.size == freedom.size == rows * columns
 
@@ -84,7 +85,7 @@ pub fn Floor.muffle(edit self, share: F64) {
 // While the boards are gathering speed they only carry what's on them. They throw it as they begin
 // to slow, so that's the only time at which a jolt has any strength.
 pub fn Floor.jolt_at(self, point: Vector) -> Jolt {
-  speed = sample(@speeds, point)
+  speed = @speed_at(point)
   is_slowing = blend(point, cell => sag(@heights, cell)) < 0.0
   if speed <= 0.0 or not is_slowing { return Jolt { strength: 0.0 } }
 
@@ -107,6 +108,9 @@ fn Floor.slope_at(self, point: Vector) -> Vector {
     @height_at(point + ahead) - @height_at(point - ahead),
   )
 }
+
+// Upward speeds are positive.
+pub fn Floor.speed_at(self, point: Vector) -> F64 { sample(@speeds, point) }
 
 pub fn Floor.height_at(self, point: Vector) -> F64 { sample(@heights, point) }
 

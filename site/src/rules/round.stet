@@ -77,6 +77,13 @@ pub fn Round.step(edit self) {
     moves_fairly((old @tea_set.cups)[i], @tea_set.cups[i], @floor)
   }
 
+  // Whatever the numbers for lift are, boards that are still or sinking never disturb a cup.
+  claim every i, before in old @tea_set.cups {
+    if not before.is_airborne() and @floor.speed_at(before.position) <= 0.0 {
+      identical(@tea_set.cups[i], before)
+    }
+  }
+
   claim @tea_set.spilled() >= old @tea_set.spilled()
 
   steps = (@shaken_for else panic("the floor is shaking")) + 1
