@@ -59,8 +59,21 @@ test "a spilled sip stains the floor until the round is started over" {
   expect color_at(tab, 91.0, 37.0).r > 170
 }
 
-test "the kitchen's doorway isn't hidden by the wall in front of it" {
+test "the kitchen gets its own wall, which doesn't hide its doorway" {
   tab = open_cafe()
+  plaster = TestColor { r: 247, g: 236, b: 214, a: 255 }
+  expect color_at(tab, 54.0, 62.0) != plaster
   player.choose_room(tab, 7)
+  expect color_at(tab, 54.0, 62.0) == plaster
   expect color_at(tab, 55.0, 42.0).b < 150
+}
+
+test "only a saucer that has its cup gets a golden doily" {
+  set_time_limit(120s)
+  tab = open_cafe()
+  player.choose_room(tab, 4)
+  tab.click("Hint")
+  swing_with(tab, 17)
+  gold = TestColor { r: 255, g: 217, b: 112, a: 255 }
+  expect color_at(tab, 57.0, 56.0) == gold and color_at(tab, 61.0, 24.0) != gold
 }

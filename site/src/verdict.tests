@@ -47,6 +47,8 @@ test "a pillar spares the served china while the mug is thumped home" {
   swing_with(tab, 21)
   expect tally(tab) == ["1 of 2", "1 par 2", "0"] and fates(tab) == ["served", "stays"]
   click_floor(tab, 36, 50)
+  tab.type("Force", "66")
+  expect fates(tab) == ["served", "on target"]
   swing_with(tab, 66)
   expect tally(tab) == ["2 of 2", "2 par 2", "0"]
   expect tab.is_visible(role(:button, "Room 5: In the Shade, 3 stars"))
