@@ -28,6 +28,11 @@ li:not(.met) { color: var(--faded-ink); text-decoration: line-through }
 }
 .met .star { background: #f0b000 }
 
+/* A phone has too little sky, so there the card goes under the picture. */
+@media (max-width: 620px) {
+  .verdict { position: static; max-width: none }
+}
+
 @media (prefers-reduced-motion: no-preference) {
   .verdict { animation: lower 0.35s ease-out }
   .met .star { animation: pop 0.4s 0.25s backwards cubic-bezier(0.3, 1.8, 0.6, 1) }

@@ -38,7 +38,11 @@ pub fn paint_prospect(pen: Pen, prospect: Prospect) {
   brush.trace_disc(pen, landing.position, 1.8)
   brush.stroke(pen, "rgb(35 22 16 / 0.7)", 3.5)
   brush.fill(pen, color)
+}
 
+pub fn paint_warning(pen: Pen, prospect: Prospect) {
+  landing = prospect.landing else return
+  color = color_of(prospect.outlook())
   below = project(landing.position) + Vector(0.0, 24.0)
   if landing.spill > 0 {
     brush.write(pen, "spills {landing.spill.with_noun("sip", "sips")}", below, 17.0, color)

@@ -73,6 +73,10 @@ fn paint_contents(pen: Pen, seconds: F64) {
   }
 
   paint_uprights(pen, game.attempt, seconds)
+  if game.foreseen is some(foreseen) {
+    for prospect in foreseen.prospects { chalk.paint_warning(pen, prospect) }
+  }
+
   for (item, age) in game.history { effects.paint(pen, item, age) }
 }
 
