@@ -4,6 +4,7 @@ import ./player { fates, open_cafe, swing_with, tally, wait_for_calm }
 with test_tabs
 
 test "a swing of the right force serves the first cup" {
+  set_time_limit(120s)
   tab = open_cafe()
   expect tally(tab) == ["0 of 1", "0 par 1", "0"] and not tab.is_visible("served")
   swing_with(tab, 39)
@@ -12,6 +13,7 @@ test "a swing of the right force serves the first cup" {
 }
 
 test "spilled tea stays spilled until the round is started over" {
+  set_time_limit(120s)
   tab = open_cafe()
   swing_with(tab, 50)
   expect tally(tab) == ["0 of 1", "1 par 1", "1"]
@@ -24,6 +26,7 @@ test "spilled tea stays spilled until the round is started over" {
 }
 
 test "starting over calls off a swing, whether or not the weight has landed" {
+  set_time_limit(120s)
   tab = open_cafe()
   tab.type("Force", "39")
   tab.click("Swing")

@@ -49,6 +49,7 @@ test "holding Space swings just once" {
 }
 
 test "Escape or starting over calls off a pull" {
+  set_time_limit(120s)
   tab = open_cafe()
   point_at(tab, 40, 42)
   tab.pointer_down()

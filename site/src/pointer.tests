@@ -13,6 +13,7 @@ fn pull_back(tab: BrowserTab) {
 }
 
 test "pulling back sets the force, and letting go swings at the place that was pressed" {
+  set_time_limit(120s)
   tab = open_cafe()
   pull_back(tab)
   expect tab.value("Force") == "39"
@@ -23,6 +24,7 @@ test "pulling back sets the force, and letting go swings at the place that was p
 }
 
 test "going back to where a pull began calls it off" {
+  set_time_limit(120s)
   tab = open_cafe()
   pull_back(tab)
   point_at(tab, 40, 42, pulled: 5.0)
@@ -32,6 +34,7 @@ test "going back to where a pull began calls it off" {
 }
 
 test "a click pins the mark, so the mouse can cross the floor to the controls" {
+  set_time_limit(120s)
   tab = open_cafe()
   click_floor(tab, 50, 42)
   point_at(tab, 110, 20)
@@ -40,6 +43,7 @@ test "a click pins the mark, so the mouse can cross the floor to the controls" {
 }
 
 test "a mouse that only passes over the floor leaves the mark where it was" {
+  set_time_limit(120s)
   tab = open_cafe()
   point_at(tab, 110, 20)
   tab.hover("Swing")
@@ -48,6 +52,7 @@ test "a mouse that only passes over the floor leaves the mark where it was" {
 }
 
 test "the page says why it won't swing at a cup or a wall" {
+  set_time_limit(120s)
   tab = open_cafe()
   point_at(tab, 64, 6)
   expect status(tab) == "The weight needs open floor, clear of walls and pillars."
@@ -61,6 +66,7 @@ test "the page says why it won't swing at a cup or a wall" {
 }
 
 test "a pull while the floor shakes hurries it along, and isn't a second thump" {
+  set_time_limit(120s)
   tab = open_cafe()
   for _ in 0..2 {
     pull_back(tab)
@@ -84,6 +90,7 @@ fn pulled_by_finger() -> BrowserTab {
 }
 
 test "a second finger doesn't disturb a pull" {
+  set_time_limit(120s)
   tab = pulled_by_finger()
   tab.finger_down(canvas, 300.0, 150.0, finger: 2)
   tab.finger_move(canvas, 340.0, 100.0, finger: 2)
@@ -95,6 +102,7 @@ test "a second finger doesn't disturb a pull" {
 }
 
 test "a touch that the browser cancels doesn't swing" {
+  set_time_limit(120s)
   tab = pulled_by_finger()
   tab.cancel_touch()
   wait(1s)

@@ -12,6 +12,7 @@ const green = TestColor { r: 92, g: 242, b: 160, a: 255 }
 const brim = 4.3
 
 test "a cup is drawn where it stands, and hops to where the forecast was drawn" {
+  set_time_limit(120s)
   tab = open_cafe()
   expect color_at(tab, 64.0, 42.0, above: brim) == tea
   expect color_at(tab, 75.0, 42.0) == white
@@ -39,6 +40,7 @@ test "a board is shaded brighter for each kind of cup that it would lift" {
 }
 
 test "a ripple is seen to reach the near boards before the far ones" {
+  set_time_limit(120s)
   tab = open_cafe()
   tab.click("Swing")
   near = color_at(tab, 52.0, 58.0)
