@@ -1,0 +1,128 @@
+// What the floor and the slip warn of while the player aims.
+import test_tabs { BrowserTab, TestColor, css, wait }
+import ./player { canvas, choose_room, click_floor, open_cafe, pixel_of, swing_with, tally }
+
+with test_tabs
+
+const laptop = (1366, 768)
+const phone = (390, 800)
+
+const red = TestColor { r: 255, g: 107, b: 92 }
+const blue = TestColor { r: 143, g: 216, b: 255 }
+
+fn open_room(number: Int, screen: (Int, Int) = laptop) -> BrowserTab {
+  tab = open_cafe()
+  tab.resize(screen.0, screen.1)
+  choose_room(tab, number)
+  tab
+}
+
+fn aim(tab: BrowserTab, column: Int, row: Int, force: Int) {
+  click_floor(tab, column, row)
+  tab.type("Force", "{force}")
+  wait(400ms)
+}
+
+fn slip_says(tab: BrowserTab, row: Int) -> List<Text> {
+  tab.texts(css(".cups li:nth-child({row}) .fate"))
+}
+
+// Thin strokes blend with their dark edge, so a color that's near the ink's counts too.
+fn is_inked(tab: BrowserTab, x: F64, y: F64, ink: TestColor) -> Bool {
+  seen = tab.color_at(canvas, x, y)
+  (seen.r - ink.r).abs() + (seen.g - ink.g).abs() + (seen.b - ink.b).abs() < 40
+}
+
+// Where there's ink along one line of the canvas's pixels.
+fn ink_along(tab: BrowserTab, y: F64, ink: TestColor) -> List<F64> {
+  width = tab.bounding_box(canvas).width.to_int_clamped()
+  List.filled_by(width, x => F64(x)).filter(x => is_inked(tab, x, y, ink))
+}
+
+// A test can't read words off a canvas, so this goes by the length of the writing under a landing.
+// On a laptop, each of the two warnings takes about 110 pixels.
+fn warnings_under(tab: BrowserTab, column: F64, row: F64, ink: TestColor) -> Int {
+  inked = ink_along(tab, pixel_of(tab, column, row).y + 24.0, ink)
+  if inked.is_empty() { return 0 }
+  ((inked[inked.size - 1] - inked[0]) / 110.0).round().to_int_clamped()
+}
+
+test "a cup that will spill on its saucer and be tossed off again has both warnings" {
+  set_time_limit(120s)
+  tab = open_room(8)
+  aim(tab, 40, 43, 52)
+  expect warnings_under(tab, 90.0, 54.0, red) == 2
+  expect slip_says(tab, 1) == ["spills", "hops again"] and slip_says(tab, 2) == ["stays"]
+  expect player.color_at(tab, 90.0, 54.0) == TestColor { ..red, a: 255 }
+  swing_with(tab, 52)
+  expect tally(tab) == ["0 of 2", "1 par 1", "1"]
+}
+
+test "a cup that will spill the rest of its tea on later hops has both warnings" {
+  set_time_limit(120s)
+  tab = open_room(8)
+  aim(tab, 35, 54, 87)
+  expect slip_says(tab, 1) == ["spills", "hops again"] and slip_says(tab, 2) == ["on target"]
+  expect warnings_under(tab, 110.8, 35.5, red) == 2
+  swing_with(tab, 87)
+  expect tally(tab)[2] == "5" and player.status(tab) == "A cup has run dry."
+}
+
+test "a cup that will only spill has only that warning" {
+  set_time_limit(120s)
+  tab = open_room(1)
+  aim(tab, 40, 42, 39)
+  expect warnings_under(tab, 86.0, 42.0, red) == 0
+  aim(tab, 40, 42, 45)
+  expect warnings_under(tab, 86.0, 42.0, red) == 1 and slip_says(tab, 1) == ["spills"]
+  swing_with(tab, 45)
+  expect tally(tab) == ["1 of 1", "1 par 1", "1"] and player.status(tab) == "Tea is served."
+}
+
+test "a served cup's warnings take the place of \"served\"" {
+  set_time_limit(120s)
+  tab = open_room(4)
+  click_floor(tab, 96, 56)
+  swing_with(tab, 17)
+  expect slip_says(tab, 2) == ["served"]
+  aim(tab, 74, 56, 40)
+  expect slip_says(tab, 2) == ["spills", "hops again"] and warnings_under(tab, 34.4, 56.0, red) == 2
+  aim(tab, 74, 56, 45)
+  expect slip_says(tab, 2) == ["spills"] and warnings_under(tab, 29.3, 56.0, red) == 1
+}
+
+test "each cup has its own warnings on the floor" {
+  set_time_limit(120s)
+  tab = open_room(10)
+  aim(tab, 66, 42, 70)
+  expect warnings_under(tab, 30.1, 37.6, blue) == 1 and warnings_under(tab, 18.7, 55.0, red) == 2
+}
+
+test "each cup has its own warnings on a phone's slip" {
+  set_time_limit(120s)
+  tab = open_room(10, screen: phone)
+  aim(tab, 66, 42, 70)
+  expect slip_says(tab, 1) == ["hops again"] and slip_says(tab, 2) == ["spills", "hops again"]
+  expect slip_says(tab, 3) == ["hops"] and slip_says(tab, 4) == ["hops"]
+  expect tab.bounding_boxes(css(".cups li:nth-child(2) .sips span")).size == 5
+  expect not tab.overflows_horizontally(css("html"))
+}
+
+test "both warnings fit between the longest name and its sips, and the row doesn't grow" {
+  set_time_limit(120s)
+  tab = open_room(7, screen: each(laptop, phone, (320, 640)))
+  aim(tab, 44, 41, 10)
+  first = ".cups li:first-child"
+  calm_height = tab.bounding_box(css(first)).height
+  aim(tab, 44, 41, 100)
+  expect slip_says(tab, 1) == ["spills", "hops again"]
+
+  row = tab.bounding_box(css(first))
+  expect row.height == calm_height and not tab.overflows_horizontally(css("html"))
+  parts = tab.bounding_boxes(css("{first} :is(.kind, .fate, .sips)"))
+  for index, part in parts {
+    expect part.x + part.width <= row.x + row.width
+    expect row.y <= part.y and part.y + part.height <= row.y + row.height
+    expect not parts[..index].any(other => other.overlaps(part))
+  }
+}
