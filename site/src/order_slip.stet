@@ -14,7 +14,10 @@ pub view Slip() {
     </hgroup>
     <ul class="cups">
       for index, piece in game.attempt.tea_set.cups key index {
-        <CupRow piece={piece} outlook={game.foreseen.map(it => it.prospects[index].outlook())}/>
+        <CupRow
+          piece={piece}
+          outlooks={game.foreseen.map(it => it.prospects[index].outlooks()) else []}
+        />
       }
     </ul>
     <Tally/>
@@ -23,14 +26,16 @@ pub view Slip() {
   </aside>
 }
 
-view CupRow(piece: Cup, outlook: Outlook?) {
+view CupRow(piece: Cup, outlooks: [Outlook]) {
   <li class="kind-{piece.kind.name}">
     <Icon name={icons.coffee}/>
     <span class="kind">{piece.kind.label}</span>
-    if piece.is_served() and outlook is none | some(:stays) {
+    if piece.is_served() and outlooks.all(coming => coming == :stays) {
       <span class="fate served">"served"</span>
-    } else if outlook is some(coming) {
-      <span class="fate fate-{coming.name}">{coming.label}</span>
+    } else {
+      for coming in outlooks {
+        <span class="fate fate-{coming.name}">{coming.label}</span>
+      }
     }
     <span class="sips" role="img" aria-label="{piece.sips} of {full} sips left">
       for sip in 0..full { <span class.gone={sip >= piece.sips}></span> }

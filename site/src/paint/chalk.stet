@@ -31,7 +31,7 @@ table color_of(outlook: Outlook) -> Str {
 
 pub fn paint_prospect(pen: Pen, prospect: Prospect) {
   landing = prospect.landing else return
-  color = color_of(prospect.outlook())
+  color = color_of(prospect.outlooks()[0])
   brush.trace_line(pen, prospect.flight.map(point => project(point.position, above: point.height)))
   brush.stroke_dashed(pen, "rgb(35 22 16 / 0.7)", 7.5, 0.1, 11.0)
   brush.stroke_dashed(pen, color, 4.5, 0.1, 11.0)
@@ -42,11 +42,8 @@ pub fn paint_prospect(pen: Pen, prospect: Prospect) {
 
 pub fn paint_warning(pen: Pen, prospect: Prospect) {
   landing = prospect.landing else return
-  color = color_of(prospect.outlook())
+  words = prospect.warning()
+  if words.is_empty() { return }
   below = project(landing.position) + Vector(0.0, 24.0)
-  if landing.spill > 0 {
-    brush.write(pen, "spills {landing.spill.with_noun("sip", "sips")}", below, 17.0, color)
-  } else if prospect.hops_again {
-    brush.write(pen, "and again…", below, 17.0, color)
-  }
+  brush.write(pen, words, below, 17.0, color_of(prospect.outlooks()[0]))
 }

@@ -72,9 +72,32 @@ pub table Outlook | label: Str {
   spills          | "spills"
 }
 
-pub fn Prospect.outlook(self) -> Outlook {
-  landing = @landing else return :stays
-  if landing.spill > 0 { return :spills }
-  if @hops_again { return :echoes }
-  if landing.is_served { :lands } else { :hops }
+fn Prospect.first_spill(self) -> Int { @landing?.spill else 0 }
+
+// All that the slip says of a cup, with the gravest first.
+pub fn Prospect.outlooks(self) -> List<Outlook> {
+  claim result.has(:spills) == (@first_spill() > 0)
+  claim result.has(:echoes) == (@landing is not none and @hops_again)
+  claim result.size > 0 and (result[0] == :spills) == result.has(:spills)
+
+  // A cup that's called on target ends the thump on a saucer, with all of its tea.
+  claim if result.has(:lands) {
+    @landing is some(landing) and landing.is_served and landing.spill <= 0 and not @hops_again
+  }
+
+  landing = @landing else return [:stays]
+  if landing.spill > 0 { return [:spills] }
+  if @hops_again { return [:echoes] }
+  if landing.is_served { [:lands] } else { [:hops] }
+}
+
+// What's written on the floor where a cup lands. It's empty if there's nothing to warn of.
+pub fn Prospect.warning(self) -> Text {
+  claim result.starts_with("spills ") == (@first_spill() > 0)
+  claim result.ends_with("and again…") == (@landing is not none and @hops_again)
+  claim @first_spill() > 0 or result == "" or result == "and again…"
+
+  landing = @landing else return ""
+  if landing.spill > 0 { return "spills {landing.spill.with_noun("sip", "sips")}" }
+  if @hops_again { "and again…" } else { "" }
 }

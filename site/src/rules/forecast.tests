@@ -1,3 +1,4 @@
+import random
 import ./helpers { continued, played, simple }
 import ./levels
 import ./vector { Vector }
@@ -9,13 +10,13 @@ fn forecast_for(attempt: Round, thump: Thump) -> Forecast {
 test "the outlook follows the force" {
   (force, outlook) =
     each((15, Outlook.stays), (22, Outlook.hops), (33, Outlook.lands), (45, Outlook.spills))
-  expect forecast_for(Round(simple), Thump(40, 40, force)).prospects[0].outlook() == outlook
+  expect forecast_for(Round(simple), Thump(40, 40, force)).prospects[0].outlooks() == [outlook]
 }
 
 test "a second hop is announced, but not shown" {
   by_the_wall = Level { ..simple, cups: [(:teacup, Vector(8.0, 40.0))] }
   prospect = forecast_for(Round(by_the_wall), Thump(25, 40, 35)).prospects[0]
-  expect prospect.outlook() == :echoes
+  expect prospect.outlooks() == [:echoes]
   expect prospect.landing?.position
     != played(by_the_wall, [Thump(25, 40, 35)]).tea_set.cups[0].position
 }
@@ -50,5 +51,51 @@ test "what's forecast partway through a round comes true" (thump: Thump) {
       some(landing) => expect landing
         == Landing { position: after.position, is_served: after.is_served(), spill }
     }
+  }
+}
+
+// For each cup, the sips that it spills on each of its hops when the thump is really played.
+fn spills_by_hop(take attempt: Round, thump: Thump) -> List<List<Int>> {
+  var spills = List.filled(attempt.tea_set.cups.size, List<Int>())
+  attempt.strike(thump)
+  while attempt.stage() == :shaking {
+    before = attempt.tea_set.cups
+    attempt.step()
+    for index, piece in attempt.tea_set.cups {
+      if before[index].is_airborne() and not piece.is_airborne() {
+        spills[index].push(before[index].sips - piece.sips)
+      }
+    }
+  }
+
+  spills
+}
+
+// Most generated thumps would be refused, or too soft to spill.
+fn allowed_thump(attempt: Round, seed: u32) -> Thump {
+  var dice = random.new(seed)
+  loop {
+    thump = Thump(dice.below(128), dice.below(80), 10 + dice.below(91))
+    if attempt.refusal(thump.spot) is none { return thump }
+  }
+}
+
+test "in any room, the floor and the slip warn of just what then happens" (
+  seed: u32,
+  is_partway: Bool,
+) {
+  set_time_limit(120s)
+  puzzle = levels.all[seed % levels.all.size]
+  start = played(puzzle, if is_partway { [allowed_thump(Round(puzzle), ~seed)] } else { [] })
+  if start.stage() != :aiming { return }
+
+  thump = allowed_thump(start, seed)
+  prospects = forecast_for(start, thump).prospects
+  for index, spills in spills_by_hop(start, thump) {
+    (spill, hops_again) = (spills.first() else 0, spills.size > 1)
+    (slip, chalked) = (prospects[index].outlooks(), prospects[index].warning())
+    expect slip.has(:echoes) == hops_again and chalked.contains("again") == hops_again
+    expect slip.has(:spills) == (spill > 0) and chalked.contains("spills") == (spill > 0)
+    expect spill == 0 or chalked.starts_with("spills {spill} sip")
   }
 }
