@@ -29,7 +29,9 @@ view Guide(on.close) {
       <li>
         "A cup hops only if the wave beneath it is strong enough. On a saucer, it takes twice the jolt."
       </li>
-      <li>"The dots show each cup's first hop. An echo may toss it again."</li>
+      <li>
+        "The dots show each cup's first hop. You're warned if it will spill, and if an echo will toss the cup again. The number is what the first hop spills, and later hops may spill more."
+      </li>
       <li>"Any cup fits any saucer, but a saucer takes just one."</li>
       <li>"A wild hop spills sips for good, and a dry cup ends the round."</li>
     </ul>

@@ -32,6 +32,11 @@ hgroup p { margin-top: 0.4rem; color: var(--faded-ink); line-height: 1.45 }
 .fate-spills { background: #ffd6cf; color: #8f1d10 }
 .served { background: #2f625c; color: white }
 
+/* Side by side, two fates would crowd out the sips. They're stacked within the row's height, so that
+   the slip holds still while the player aims. */
+.fates { display: grid; justify-items: start; gap: 1px; white-space: nowrap }
+.fates .fate:not(:only-child) { line-height: 1.1 }
+
 /* Each sip is a drop, which is hollow once it's spilled. */
 .sips { display: flex; gap: 4px; margin-left: auto }
 .sips span {

@@ -33,9 +33,11 @@ view CupRow(piece: Cup, outlooks: [Outlook]) {
     if piece.is_served() and outlooks.all(coming => coming == :stays) {
       <span class="fate served">"served"</span>
     } else {
-      for coming in outlooks {
-        <span class="fate fate-{coming.name}">{coming.label}</span>
-      }
+      <span class="fates">
+        for coming in outlooks {
+          <span class="fate fate-{coming.name}">{coming.label}</span>
+        }
+      </span>
     }
     <span class="sips" role="img" aria-label="{piece.sips} of {full} sips left">
       for sip in 0..full { <span class.gone={sip >= piece.sips}></span> }

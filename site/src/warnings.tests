@@ -1,6 +1,7 @@
 // What the floor and the slip warn of while the player aims.
 import test_tabs { BrowserTab, TestColor, css, wait }
 import ./player { canvas, choose_room, click_floor, open_cafe, pixel_of, swing_with, tally }
+import ./rules/vector { Vector }
 
 with test_tabs
 
@@ -33,18 +34,24 @@ fn is_inked(tab: BrowserTab, x: F64, y: F64, ink: TestColor) -> Bool {
   (seen.r - ink.r).abs() + (seen.g - ink.g).abs() + (seen.b - ink.b).abs() < 40
 }
 
-// Where there's ink along one line of the canvas's pixels.
-fn ink_along(tab: BrowserTab, y: F64, ink: TestColor) -> List<F64> {
-  width = tab.bounding_box(canvas).width.to_int_clamped()
-  List.filled_by(width, x => F64(x)).filter(x => is_inked(tab, x, y, ink))
+// Follows a line of writing to the left or the right, until there's a gap too wide for a space.
+fn end_of_writing(tab: BrowserTab, start: Vector, step: F64, ink: TestColor) -> F64 {
+  width = tab.bounding_box(canvas).width
+  var x = start.x, end = start.x
+  while 0.0 <= x < width - 1.0 and (x - end).abs() < 30.0 {
+    if is_inked(tab, x, start.y, ink) { end = x }
+    x += step
+  }
+
+  end
 }
 
 // A test can't read words off a canvas, so this goes by the length of the writing under a landing.
 // On a laptop, each of the two warnings takes about 110 pixels.
 fn warnings_under(tab: BrowserTab, column: F64, row: F64, ink: TestColor) -> Int {
-  inked = ink_along(tab, pixel_of(tab, column, row).y + 24.0, ink)
-  if inked.is_empty() { return 0 }
-  ((inked[inked.size - 1] - inked[0]) / 110.0).round().to_int_clamped()
+  start = pixel_of(tab, column, row) + Vector(0.0, 24.0)
+  length = end_of_writing(tab, start, 1.0, ink) - end_of_writing(tab, start, -1.0, ink)
+  (length / 110.0).round().to_int_clamped()
 }
 
 test "a cup that will spill on its saucer and be tossed off again has both warnings" {
@@ -125,4 +132,10 @@ test "both warnings fit between the longest name and its sips, and the row doesn
     expect row.y <= part.y and part.y + part.height <= row.y + row.height
     expect not parts[..index].any(other => other.overlaps(part))
   }
+}
+
+test "How to play says what the number in a warning counts" {
+  tab = open_cafe()
+  tab.click("How to play")
+  expect tab.has_text(css(".guide"), "what the first hop spills, and later hops may spill more")
 }

@@ -86,8 +86,10 @@ pub fn Prospect.outlooks(self) -> List<Outlook> {
   }
 
   landing = @landing else return [:stays]
-  if landing.spill > 0 { return [:spills] }
-  if @hops_again { return [:echoes] }
+  var warnings = List<Outlook>()
+  if landing.spill > 0 { warnings.push(:spills) }
+  if @hops_again { warnings.push(:echoes) }
+  if not warnings.is_empty() { return warnings }
   if landing.is_served { [:lands] } else { [:hops] }
 }
 
@@ -98,6 +100,10 @@ pub fn Prospect.warning(self) -> Text {
   claim @first_spill() > 0 or result == "" or result == "and again…"
 
   landing = @landing else return ""
-  if landing.spill > 0 { return "spills {landing.spill.with_noun("sip", "sips")}" }
-  if @hops_again { "and again…" } else { "" }
+  if landing.spill <= 0 {
+    return if @hops_again { "and again…" } else { "" }
+  }
+
+  spills = "spills {landing.spill.with_noun("sip", "sips")}"
+  if @hops_again { "{spills}, and again…" } else { spills }
 }

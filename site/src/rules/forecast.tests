@@ -7,6 +7,10 @@ fn forecast_for(attempt: Round, thump: Thump) -> Forecast {
   of(attempt, thump) else panic("the thump is allowed")
 }
 
+fn warnings_for(attempt: Round, thump: Thump) -> List<Text> {
+  forecast_for(attempt, thump).prospects.map(it => it.warning())
+}
+
 test "the outlook follows the force" {
   (force, outlook) =
     each((15, Outlook.stays), (22, Outlook.hops), (33, Outlook.lands), (45, Outlook.spills))
@@ -19,6 +23,20 @@ test "a second hop is announced, but not shown" {
   expect prospect.outlooks() == [:echoes]
   expect prospect.landing?.position
     != played(by_the_wall, [Thump(25, 40, 35)]).tea_set.cups[0].position
+}
+
+test "the floor's words give the first hop's spill, a second hop, or both" {
+  (oval, first, rush) = (Round(levels.all[7]), Round(levels.all[0]), Round(levels.all[9]))
+  expect warnings_for(oval, Thump(40, 43, 52)) == ["spills 1 sip, and again…", ""]
+  expect warnings_for(oval, Thump(35, 54, 87)) == ["spills 2 sips, and again…", ""]
+  expect warnings_for(first, Thump(40, 42, 45)) == ["spills 1 sip"]
+  expect warnings_for(first, Thump(40, 42, 100)) == ["spills 5 sips, and again…"]
+  expect warnings_for(rush, Thump(66, 42, 70))
+    == ["and again…", "spills 2 sips, and again…", "", ""]
+
+  crossed = played(levels.all[3], [Thump(96, 56, 17)])
+  expect warnings_for(crossed, Thump(74, 56, 40)) == ["", "spills 1 sip, and again…"]
+  expect warnings_for(crossed, Thump(74, 56, 45)) == ["", "spills 1 sip"]
 }
 
 test "a refused thump has no forecast" { expect of(Round(simple), Thump(60, 40, 30)) is none }
