@@ -13,7 +13,7 @@ const blue = TestColor { r: 143, g: 216, b: 255 }
 
 fn open_room(number: Int, screen: (Int, Int) = laptop) -> BrowserTab {
   tab = open_cafe()
-  tab.resize(screen.0, screen.1)
+  tab.resize(screen.0, screen.1, pixel_ratio: if screen == phone { 3.0 } else { 1.0 })
   choose_room(tab, number)
   tab
 }
@@ -132,6 +132,21 @@ test "both warnings fit between the longest name and its sips, and the row doesn
     expect row.y <= part.y and part.y + part.height <= row.y + row.height
     expect not parts[..index].any(other => other.overlaps(part))
   }
+}
+
+// The height of the ink just below a landing's dot, which is a little less than the type's size.
+fn writing_height(tab: BrowserTab, column: F64, row: F64, ink: TestColor) -> F64 {
+  corner = pixel_of(tab, column, row) + Vector(-25.0, 5.0)
+  across = List.filled_by(50, x => corner.x + F64(x))
+  thirds = List.filled_by(54, y => corner.y + F64(y) / 3.0)
+  F64(thirds.count(y => across.any(x => is_inked(tab, x, y, ink)))) / 3.0
+}
+
+test "on a phone, the floor's warnings are at least 11 pixels tall" {
+  set_time_limit(120s)
+  tab = open_room(10, screen: phone)
+  aim(tab, 66, 42, 70)
+  expect writing_height(tab, 18.7, 55.0, red) >= 11.0
 }
 
 test "How to play says what the number in a warning counts" {
