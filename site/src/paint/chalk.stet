@@ -40,10 +40,10 @@ pub fn paint_prospect(pen: Pen, prospect: Prospect) {
   brush.fill(pen, color)
 }
 
-pub fn paint_warning(pen: Pen, prospect: Prospect) {
+pub fn paint_warning(pen: Pen, prospect: Prospect, size: Int) {
   landing = prospect.landing else return
   words = prospect.warning()
   if words.is_empty() { return }
   below = project(landing.position) + Vector(0.0, 24.0)
-  brush.write(pen, words, below, 17.0, color_of(prospect.outlooks()[0]))
+  brush.write(pen, words, below, F64(size), color_of(prospect.outlooks()[0]))
 }

@@ -13,6 +13,7 @@ import ./crockery
 import ./effects
 import ./floorboards { rise_at }
 import ./layer { Layer }
+import ./lettering
 import ./markings
 import ./walls
 import ./wash
@@ -59,10 +60,10 @@ pub fn Easel.paint(edit self, seconds: F64) {
 
   @paint_floor(game.attempt)
   @masonry.copy_to(@screen, plan, pen => walls.paint(pen, plan))
-  paint_contents(@screen.pen, seconds)
+  paint_contents(@screen.pen, seconds, lettering.type_size(@canvas.client_width))
 }
 
-fn paint_contents(pen: Pen, seconds: F64) {
+fn paint_contents(pen: Pen, seconds: F64, warning_size: Int) {
   paint_saucers(pen, game.attempt)
   if game.is_ready {
     markings.paint_mark(pen, game.aim.spot.center(), game.can_swing)
@@ -74,7 +75,7 @@ fn paint_contents(pen: Pen, seconds: F64) {
 
   paint_uprights(pen, game.attempt, seconds)
   if game.foreseen is some(foreseen) {
-    for prospect in foreseen.prospects { chalk.paint_warning(pen, prospect) }
+    for prospect in foreseen.prospects { chalk.paint_warning(pen, prospect, warning_size) }
   }
 
   for (item, age) in game.history { effects.paint(pen, item, age) }
