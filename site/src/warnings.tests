@@ -136,8 +136,8 @@ test "both warnings fit between the longest name and its sips, and the row doesn
 
 // The height of the ink just below a landing's dot, which is a little less than the type's size.
 fn writing_height(tab: BrowserTab, column: F64, row: F64, ink: TestColor) -> F64 {
-  corner = pixel_of(tab, column, row) + Vector(-25.0, 5.0)
-  across = List.filled_by(50, x => corner.x + F64(x))
+  corner = pixel_of(tab, column, row) + Vector(-40.0, 5.0)
+  across = List.filled_by(80, x => corner.x + F64(x))
   thirds = List.filled_by(54, y => corner.y + F64(y) / 3.0)
   F64(thirds.count(y => across.any(x => is_inked(tab, x, y, ink)))) / 3.0
 }

@@ -44,6 +44,6 @@ pub fn paint_warning(pen: Pen, prospect: Prospect, size: Int) {
   landing = prospect.landing else return
   words = prospect.warning()
   if words.is_empty() { return }
-  below = project(landing.position) + Vector(0.0, 24.0)
+  below = project(landing.position) + Vector(0.0, 13.0 + 0.65 * F64(size))
   brush.write(pen, words, below, F64(size), color_of(prospect.outlooks()[0]))
 }
