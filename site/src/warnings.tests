@@ -149,6 +149,28 @@ test "on a phone, the floor's warnings are at least 11 pixels tall" {
   expect writing_height(tab, 18.7, 55.0, red) >= 11.0
 }
 
+test "the longest warning is wholly in the picture beside either wall" {
+  set_time_limit(120s)
+  (screen, size, depth) = each((laptop, 17.0, 24.0), (phone, 12.0, 13.0))
+  (room, column, force, landing) = each((1, 40, 100, (114.0, 42.0)), (10, 66, 70, (18.7, 55.0)))
+  tab = open_room(room, screen: screen)
+  aim(tab, column, 42, force)
+  start = pixel_of(tab, landing.0, landing.1) + Vector(0.0, depth)
+  (left, right) = (end_of_writing(tab, start, -1.0, red), end_of_writing(tab, start, 1.0, red))
+
+  // The three dots lie below this line, and are as wide as the type's size.
+  expect left >= 2.0 and right + size <= tab.bounding_box(canvas).width
+  expect right - left > 10.0 * size
+}
+
+test "a warning that would cover another goes on the next line" {
+  set_time_limit(120s)
+  tab = open_room(2)
+  aim(tab, 16, 35, 85)
+  expect warnings_under(tab, 88.9, 37.4, red) == 2
+  expect warnings_under(tab, 103.8, 38.7, blue) == 0 and warnings_under(tab, 103.8, 42.0, blue) == 1
+}
+
 test "How to play says what the number in a warning counts" {
   tab = open_cafe()
   tab.click("How to play")
