@@ -62,9 +62,17 @@ pub fn shade_round(pen: Pen, left: F64, right: F64) {
 // A number from 0 to 1 that looks random, and is the same in every frame.
 pub fn scatter(seed: Int) -> F64 { ((F64(seed) * 12.9898).sin() * 43758.5453).floor_mod(1.0) }
 
+fn set_type(pen: Pen, size: F64) { pen.font = "bold {size.round()}px system-ui, sans-serif" }
+
+// The width and height that `write` needs for some words, with their edge.
+pub fn measure(pen: Pen, words: Str, size: F64) -> Vector {
+  set_type(pen, size)
+  Vector(pen.measure_text(words).width + size / 2.0, size * 1.25)
+}
+
 // Centered words, with a dark edge that keeps them legible on anything.
 pub fn write(pen: Pen, words: Str, center: Vector, size: F64, color: Str) {
-  pen.font = "bold {size.round()}px system-ui, sans-serif"
+  set_type(pen, size)
   pen.text_align = :center
   pen.text_baseline = :middle
   pen.stroke_style = "rgb(35 22 16 / 0.85)"

@@ -6,6 +6,7 @@ import ../rules/forecast { Outlook, Prospect }
 import ../rules/vector { Vector }
 import ./brush { Pen }
 import ./camera { project }
+import ./lettering { Patch }
 import ./wash { Tint }
 
 // The floor is in shadow where no cup would lift, and is brighter for each kind that would.
@@ -40,10 +41,33 @@ pub fn paint_prospect(pen: Pen, prospect: Prospect) {
   brush.fill(pen, color)
 }
 
-pub fn paint_warning(pen: Pen, prospect: Prospect, size: Int) {
-  landing = prospect.landing else return
+// A warning begins this far below the middle of its landing, which clears the dot there.
+const warning_drop = 13.0
+
+data Warning { words: Text, color: Text, wanted: Patch }
+
+pub fn paint_warnings(pen: Pen, prospects: [Prospect], size: F64) {
+  // The furthest are placed first, so that one which gives way moves down, and not over its own
+  // dot.
+  warnings = prospects.filter_map(it => warning_for(pen, it, size)).sorted_by(it => it.wanted.top)
+  for index, patch in lettering.arrange(warnings.map(it => it.wanted)) {
+    brush.write(pen, warnings[index].words, patch.center(), size, warnings[index].color)
+  }
+}
+
+fn warning_for(pen: Pen, prospect: Prospect, size: F64) -> Warning? {
+  landing = try prospect.landing
   words = prospect.warning()
-  if words.is_empty() { return }
-  below = project(landing.position) + Vector(0.0, 13.0 + 0.65 * F64(size))
-  brush.write(pen, words, below, F64(size), color_of(prospect.outlooks()[0]))
+  if words.is_empty() { return none }
+
+  extent = brush.measure(pen, words, size)
+  corner = project(landing.position) + Vector(-extent.x / 2.0, warning_drop)
+  wanted = Patch {
+    left: corner.x.round().to_int_clamped(),
+    top: corner.y.round().to_int_clamped(),
+    width: extent.x.ceil().to_int_clamped(),
+    height: extent.y.ceil().to_int_clamped(),
+  }
+
+  Warning { words, color: color_of(prospect.outlooks()[0]), wanted }
 }

@@ -1,7 +1,9 @@
 // What keeps the floor's warnings readable on any screen. Lengths are in the picture's units.
+import ../rules/vector { Vector }
 import ./camera
 
 const picture_width = camera.width.to_int_clamped()
+const picture_height = camera.height.to_int_clamped()
 
 const usual_size = 17
 
@@ -16,4 +18,31 @@ pub fn type_size(canvas_width: Int) -> Int {
   claim if canvas_width >= 200 { result * (canvas_width - 1) >= 11 * picture_width }
 
   max(usual_size, (smallest_type * picture_width).ceil_div(max(canvas_width, narrowest_canvas)))
+}
+
+// The rectangle that a warning takes up.
+pub data Patch { left: Int, top: Int, width: Int, height: Int }
+
+pub fn Patch.center(self) -> Vector {
+  Vector(F64(@left), F64(@top)) + Vector(F64(@width), F64(@height)) / 2.0
+}
+
+// Where each warning goes, given where it would go if nothing were in the way.
+pub fn arrange(wanted: [Patch]) -> List<Patch> {
+  // No warning is dropped or shrunk, and each is wholly inside the picture, unless it's larger.
+  claim result.size == wanted.size
+  claim every i, patch in result {
+    patch.width == wanted[i].width and patch.height == wanted[i].height
+  }
+
+  claim every patch in result {
+    if patch.width <= picture_width and patch.height <= picture_height {
+      patch.left >= 0
+        and patch.left + patch.width <= picture_width
+        and patch.top >= 0
+        and patch.top + patch.height <= picture_height
+    }
+  }
+
+  wanted
 }

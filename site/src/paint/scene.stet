@@ -75,7 +75,7 @@ fn paint_contents(pen: Pen, seconds: F64, warning_size: Int) {
 
   paint_uprights(pen, game.attempt, seconds)
   if game.foreseen is some(foreseen) {
-    for prospect in foreseen.prospects { chalk.paint_warning(pen, prospect, warning_size) }
+    chalk.paint_warnings(pen, foreseen.prospects, F64(warning_size))
   }
 
   for (item, age) in game.history { effects.paint(pen, item, age) }
