@@ -44,5 +44,28 @@ pub fn arrange(wanted: [Patch]) -> List<Patch> {
     }
   }
 
-  wanted
+  var placed = List<Patch>()
+  for patch in wanted { placed.push(patch.moved_inside().moved_clear_of(placed)) }
+
+  placed
+}
+
+fn Patch.moved_inside(self) -> Patch {
+  Patch {
+    ..self,
+    left: max(0, min(@left, picture_width - @width)),
+    top: max(0, min(@top, picture_height - @height)),
+  }
+}
+
+// Moves up or down to the nearest free line. If there's none, an overlap is better than no warning.
+fn Patch.moved_clear_of(self, others: [Patch]) -> Patch {
+  tops = [@top] + others.flat_map(other => [other.top + other.height, other.top - @height])
+  choices = tops.map(top => Patch { ..self, top }.moved_inside())
+  free = choices.filter(choice => not others.any(other => other.overlaps(choice)))
+  free.min_by(choice => (choice.top - @top).abs()) else self
+}
+
+fn Patch.overlaps(self, other: Patch) -> Bool {
+  -@width < @left - other.left < other.width and -@height < @top - other.top < other.height
 }
