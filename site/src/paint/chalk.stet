@@ -47,8 +47,7 @@ const warning_drop = 13.0
 data Warning { words: Text, color: Text, wanted: Patch }
 
 pub fn paint_warnings(pen: Pen, prospects: [Prospect], size: F64) {
-  // The furthest are placed first, so that one which gives way moves down, and not over its own
-  // dot.
+  // The furthest are placed first, so that one which gives way moves down, away from its dot.
   warnings = prospects.filter_map(it => warning_for(pen, it, size)).sorted_by(it => it.wanted.top)
   for index, patch in lettering.arrange(warnings.map(it => it.wanted)) {
     brush.write(pen, warnings[index].words, patch.center(), size, warnings[index].color)

@@ -17,6 +17,9 @@ pub fn type_size(canvas_width: Int) -> Int {
   // The type is at least 11 pixels of the screen, even if the canvas's width was rounded up.
   claim if canvas_width >= 200 { result * (canvas_width - 1) >= 11 * picture_width }
 
+  // The longest warning is under 16 times as wide as its type's size, and has to fit.
+  claim 16 * result <= picture_width
+
   max(usual_size, (smallest_type * picture_width).ceil_div(max(canvas_width, narrowest_canvas)))
 }
 
