@@ -104,6 +104,11 @@ pub fn Cup.bounce(edit self, clearance: Clearance) {
   }
 }
 
+// Takes back a cup's movement through the air. Its hop still ends on time.
+pub fn Cup.hold_at(edit self, position: Vector) {
+  if @is_airborne() { @position = position }
+}
+
 pub fn Cup.is_touching_down(self) -> Bool { @footing is :air(hop) and hop.steps_taken >= hop.steps }
 
 pub fn Cup.land(edit self) {

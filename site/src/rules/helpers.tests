@@ -1,3 +1,5 @@
+import ./cup
+import ./floor { steps_per_second }
 import ./level { Level, Thump }
 import ./room { Room, rectangle }
 import ./round { Round }
@@ -19,4 +21,20 @@ pub fn continued(take attempt: Round, thumps: [Thump]) -> Round {
   }
 
   attempt
+}
+
+// Plays a thump, and watches at every step that no cup is in a wall or has jumped one.
+pub fn thump_and_watch(edit attempt: Round, thump: Thump) {
+  attempt.strike(thump)
+  for _ in 0..4 * steps_per_second {
+    if attempt.stage() != :shaking { break }
+    before = attempt.tea_set.cups
+    attempt.step()
+    for index, piece in attempt.tea_set.cups {
+      expect attempt.level.room.clearance(piece.position).distance > cup.radius - 0.5
+      expect piece.is_served() or piece.position.distance_to(before[index].position) <= 6.0
+    }
+  }
+
+  expect attempt.stage() != :shaking
 }

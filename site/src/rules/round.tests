@@ -1,6 +1,7 @@
 import ./cup
-import ./helpers { played, simple }
+import ./helpers { played, simple, thump_and_watch }
 import ./level { Zone }
+import ./levels
 import ./room { Pillar, Room, oval }
 import ./vector { Vector }
 
@@ -78,5 +79,22 @@ test "whatever the thumps, the floor comes to rest and no cup leaves the room" (
     }
 
     expect round.stage() != :shaking
+  }
+}
+
+test "a cup that comes down on another in a corner isn't shoved into the wall" {
+  var round = Round(levels.all[1])
+  for thump in [Thump(102, 47, 64), Thump(66, 60, 60), Thump(43, 13, 26), Thump(33, 38, 47)] {
+    thump_and_watch(edit round, thump)
+  }
+}
+
+test "a cup that's squeezed between another and a corner isn't left standing in the wall" {
+  var round = Round(levels.all[3])
+  for thump in [
+    Thump(28, 13, 69), Thump(69, 34, 56), Thump(100, 26, 32), Thump(56, 24, 38), Thump(87, 28, 36),
+    Thump(84, 27, 37), Thump(28, 30, 57), Thump(29, 19, 42),
+  ] {
+    thump_and_watch(edit round, thump)
   }
 }

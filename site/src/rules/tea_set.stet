@@ -10,6 +10,12 @@ pub const saucer_reach = 5.5
 // A cup passes over another if it's at least this much higher.
 const headroom = 3.5
 
+// In a corner, a cup that bounces off one wall may overlap the other by a little.
+const least_clearance = cup.radius - 0.5
+
+// The most that a step of flight and a neighbor's shove add up to. It's too short to cross a wall.
+const longest_stride = 6.0
+
 pub type TeaSet { pub readonly cups: List<Cup>, pub readonly saucers: List<Vector> }
   // Each saucer accepts one cup.
   claim every i in 0..@cups.size {
@@ -75,15 +81,22 @@ fn TeaSet.moved(self, index: Int, boards: Floor, plan: Room) -> Cup {
 
   mover.fly()
   if @nearest_neighbor(index, mover) is some(clearance) { mover.bounce(clearance) }
-
-  // The walls come last, so that a neighbor can't push a cup through one.
   mover.bounce(plan.clearance(mover.position))
+
+  // A neighbor's shove can be too deep for one bounce to undo, in a corner or at a thin wall.
+  start = @cups[index].position
+  if not can_move(start, mover.position, plan) { mover.hold_at(start) }
+
   if mover.is_touching_down() {
     mover.land()
     if @free_saucer_at(mover.position) is some(saucer) { mover.settle_on(saucer, @saucers[saucer]) }
   }
 
   mover
+}
+
+fn can_move(from: Vector, to: Vector, plan: Room) -> Bool {
+  plan.clearance(to).distance > least_clearance and from.distance_to(to) <= longest_stride
 }
 
 // How far the cup at `index`, which has become `mover`, is from the nearest cup at its own height.

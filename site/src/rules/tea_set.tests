@@ -1,3 +1,5 @@
+import ./floor { Jolt }
+import ./levels
 import ./room { Pillar, rectangle }
 
 const hall = Room { outline: rectangle(2.5, 2.5, 125.5, 77.5) }
@@ -53,4 +55,18 @@ test "a cup bounces off a pillar" {
   expect 62.0
     < after_thump(TeaSet([(:teacup, start)], []), plan: pillared).cups[0].position.x
     < 73.3
+}
+
+test "a cup that comes down on another isn't shoved through the kitchen's wall" {
+  kitchen = levels.all[6].room
+  boards = Floor(kitchen)
+
+  // The wall is at 52.5. The china is at the top of a hop, a little nearer to it than the mug.
+  var china = Cup(:china, Vector(49.8, 20.0))
+  china.feel(Jolt { strength: 24.0 })
+  for _ in 0..36 { china.fly() }
+
+  var set = TeaSet { cups: [china, Cup(:mug, Vector(49.75, 20.0))], saucers: [] }
+  while set.cups[0].is_airborne() { set.step(boards, kitchen) }
+  expect set.cups[0].position.x < 52.5
 }
