@@ -1,5 +1,4 @@
-import random
-import ./helpers { continued, played, simple }
+import ./helpers { allowed_thump, continued, played, simple }
 import ./levels
 import ./vector { Vector }
 
@@ -87,15 +86,6 @@ fn spills_by_hop(take attempt: Round, thump: Thump) -> List<List<Int>> {
   }
 
   spills
-}
-
-// Most generated thumps would be refused, or too soft to spill.
-fn allowed_thump(attempt: Round, seed: u32) -> Thump {
-  var dice = random.new(seed)
-  loop {
-    thump = Thump(dice.below(128), dice.below(80), 10 + dice.below(91))
-    if attempt.refusal(thump.spot) is none { return thump }
-  }
 }
 
 test "in any room, the floor and the slip warn of just what then happens" (

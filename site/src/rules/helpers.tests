@@ -1,3 +1,4 @@
+import random
 import ./cup
 import ./floor { steps_per_second }
 import ./level { Level, Thump }
@@ -21,6 +22,15 @@ pub fn continued(take attempt: Round, thumps: [Thump]) -> Round {
   }
 
   attempt
+}
+
+// Most generated thumps would be refused, or too soft to spill.
+pub fn allowed_thump(attempt: Round, seed: u32) -> Thump {
+  var dice = random.new(seed)
+  loop {
+    thump = Thump(dice.below(128), dice.below(80), 10 + dice.below(91))
+    if attempt.refusal(thump.spot) is none { return thump }
+  }
 }
 
 // Plays a thump, and watches at every step that no cup is in a wall or has jumped one.
