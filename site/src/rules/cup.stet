@@ -51,6 +51,15 @@ pub fn Cup.saucer(self) -> Int? {
 pub fn Cup.spilled(self) -> Int { full - @sips }
 
 pub fn Cup.lift(self) -> F64 {
+  claim result == match (@kind, @footing) {
+    (:china, :saucer(_)) => 24.0
+    (:china, _) => 12.0
+    (:teacup, :saucer(_)) => 36.0
+    (:teacup, _) => 18.0
+    (:mug, :saucer(_)) => 64.0
+    (:mug, _) => 32.0
+  }
+
   if @is_served() { @kind.lift * saucer_grip } else { @kind.lift }
 }
 
@@ -61,12 +70,27 @@ pub fn Cup.height(self) -> F64 {
 
 pub fn Hop.progress(self) -> F64 { F64(@steps_taken) / F64(@steps) }
 
+// The first sip goes at 2.2 times a cup's lift, and another for each 0.6 more, up to all five. The
+// margins leave room for rounding.
+pub spec fn is_fair_spill(sips: Int, vigor: F64) -> Bool {
+  match sips {
+    0 => vigor < 2.2001
+    1 => 2.1999 < vigor < 2.8001
+    2 => 2.7999 < vigor < 3.4001
+    3 => 3.3999 < vigor < 4.0001
+    4 => 3.9999 < vigor < 4.6001
+    5 => 4.5999 < vigor
+    else => false
+  }
+}
+
 // This is the only way into the air.
 pub fn Cup.feel(edit self, jolt: Jolt) {
   require not @is_airborne()
   claim @is_airborne() == (jolt.strength >= old @lift())
   claim @is_airborne() or identical(self, old self)
   claim @sips == old @sips
+  claim if @footing is :air(hop) { is_fair_spill(hop.spill, jolt.strength / old @lift()) }
 
   if jolt.strength >= @lift() { @footing = :air(toss(jolt.strength / @lift(), jolt.lean)) }
 }

@@ -1,7 +1,7 @@
 // One try at a level. The player thumps, the floor shakes for a while, and they thump again.
 import ./floor { Floor, steps_per_second }
 import ./level { Level, Spot, Thump }
-import ./tea_set { TeaSet, moves_fairly }
+import ./tea_set { TeaSet, moves_fairly, serves_fairly, spills_fairly }
 
 const weight_radius = 4.0
 
@@ -76,6 +76,12 @@ pub fn Round.step(edit self) {
   claim every i in 0..@tea_set.cups.size {
     moves_fairly((old @tea_set.cups)[i], @tea_set.cups[i], @floor)
   }
+
+  claim every i in 0..@tea_set.cups.size {
+    spills_fairly((old @tea_set.cups)[i], @tea_set.cups[i], @floor)
+  }
+
+  claim every i in 0..@tea_set.cups.size { serves_fairly(old @tea_set, @tea_set, i) }
 
   // Whatever the numbers for lift are, boards that are still or sinking never disturb a cup.
   claim every i, before in old @tea_set.cups {

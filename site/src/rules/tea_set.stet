@@ -32,6 +32,8 @@ pub type TeaSet { pub readonly cups: List<Cup>, pub readonly saucers: List<Vecto
 
 // A cup that begins in the very middle of a saucer is already served.
 pub fn TeaSet.new(cups: [(Kind, Vector)], saucers: [Vector]) -> TeaSet {
+  claim result.cups.size == cups.size and every piece in result.cups { piece.sips == 5 }
+
   var set = TeaSet { cups: [], saucers }
   for (kind, position) in cups {
     var piece = Cup(kind, position)
@@ -63,22 +65,103 @@ pub spec fn moves_fairly(before: Cup, after: Cup, boards: Floor) -> Bool {
       or if is_lifted { after.is_airborne() } else { identical(after, before) })
 }
 
+// The jolt that tosses a cup settles what it will spill. It loses just that, or all that it has
+// left, as it lands, and loses nothing at any other time.
+pub spec fn spills_fairly(before: Cup, after: Cup, boards: Floor) -> Bool {
+  vigor = boards.jolt_at(before.position).strength / before.lift()
+  match (before.footing, after.footing) {
+    (:air(hop), :air(next)) => after.sips == before.sips and next.spill == hop.spill
+    (:air(hop), _) => after.sips == max(before.sips - hop.spill, 0)
+    (_, :air(hop)) => after.sips == before.sips and cup.is_fair_spill(hop.spill, vigor)
+    else => after.sips == before.sips
+  }
+}
+
+// A cup that lands within reach of a saucer is only left on the boards if another cup had that
+// saucer, either as the step began or by its end.
+pub spec fn serves_fairly(before: TeaSet, after: TeaSet, index: Int) -> Bool {
+  require 0 <= index < before.cups.size == after.cups.size
+
+  piece = after.cups[index]
+  if before.cups[index].is_airborne() and piece.footing is :boards {
+    every saucer, center in after.saucers {
+      if center.distance_to(piece.position) <= 5.5 {
+        any other in 0..after.cups.size {
+          before.cups[other].saucer() == saucer or after.cups[other].saucer() == saucer
+        }
+      }
+    }
+  }
+}
+
 pub fn TeaSet.step(edit self, boards: Floor, plan: Room) {
-  claim @cups.size == old @cups.size
+  claim @cups.size == old @cups.size and identical(@saucers, old @saucers)
   claim every i in 0..@cups.size { moves_fairly((old @cups)[i], @cups[i], boards) }
+  claim every i in 0..@cups.size { spills_fairly((old @cups)[i], @cups[i], boards) }
+  claim every i in 0..@cups.size { serves_fairly(old self, self, i) }
   claim @spilled() >= old @spilled()
 
-  for index in 0..@cups.size { @cups[index] = @moved(index, boards, plan) }
+  for index in 0..@cups.size {
+    invariant every i in index..@cups.size { identical(@cups[i], (old @cups)[i]) }
+    invariant every i in 0..index {
+      if (old @cups)[i].is_airborne() and @cups[i].footing is :boards {
+        every saucer, center in @saucers {
+          if center.distance_to(@cups[i].position) <= 5.5 {
+            any other in 0..@cups.size {
+              (old @cups)[other].saucer() == saucer
+                or (other < index and @cups[other].saucer() == saucer)
+            }
+          }
+        }
+      }
+    }
+
+    @cups[index] = @moved(index, boards, plan)
+  }
 }
 
 // What a cup will be after the next step.
 fn TeaSet.moved(self, index: Int, boards: Floor, plan: Room) -> Cup {
+  require 0 <= index < @cups.size
+  claim moves_fairly(@cups[index], result, boards)
+  claim spills_fairly(@cups[index], result, boards)
+  claim if result.saucer() is some(saucer) {
+    identical(result, @cups[index])
+      or (0 <= saucer < @saucers.size
+        and identical(result.position, @saucers[saucer])
+        and not @is_taken(saucer))
+  }
+
+  claim if @cups[index].is_airborne() and result.footing is :boards {
+    every saucer, center in @saucers {
+      if center.distance_to(result.position) <= 5.5 { @is_taken(saucer) }
+    }
+  }
+
   var mover = @cups[index]
   if not mover.is_airborne() {
     mover.feel(boards.jolt_at(mover.position))
     return mover
   }
 
+  mover = @flown(index, plan)
+  if mover.is_touching_down() {
+    mover.land()
+    if @free_saucer_at(mover.position) is some(saucer) { mover.settle_on(saucer, @saucers[saucer]) }
+  }
+
+  mover
+}
+
+// A cup that's in the air, one step further along its hop.
+fn TeaSet.flown(self, index: Int, plan: Room) -> Cup {
+  require 0 <= index < @cups.size and @cups[index].is_airborne()
+  claim result.sips == @cups[index].sips
+  claim @cups[index].footing is :air(hop)
+    and result.footing is :air(next)
+    and next.spill == hop.spill
+
+  var mover = @cups[index]
   mover.fly()
   if @nearest_neighbor(index, mover) is some(clearance) { mover.bounce(clearance) }
   mover.bounce(plan.clearance(mover.position))
@@ -86,12 +169,6 @@ fn TeaSet.moved(self, index: Int, boards: Floor, plan: Room) -> Cup {
   // A neighbor's shove can be too deep for one bounce to undo, in a corner or at a thin wall.
   start = @cups[index].position
   if not can_move(start, mover.position, plan) { mover.hold_at(start) }
-
-  if mover.is_touching_down() {
-    mover.land()
-    if @free_saucer_at(mover.position) is some(saucer) { mover.settle_on(saucer, @saucers[saucer]) }
-  }
-
   mover
 }
 
@@ -112,6 +189,11 @@ fn TeaSet.nearest_neighbor(self, index: Int, mover: Cup) -> Clearance? {
 }
 
 fn TeaSet.free_saucer_at(self, point: Vector) -> Int? {
+  // No saucer takes a cup from further off.
+  claim if result is some(saucer) {
+    @saucers.get(saucer) is some(center) and center.distance_to(point) <= 5.5
+  }
+
   for saucer, center in @saucers {
     if center.distance_to(point) <= saucer_reach and not @is_taken(saucer) { return saucer }
   }
