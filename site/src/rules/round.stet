@@ -28,6 +28,8 @@ pub type Round {
 }
 
 pub fn Round.new(puzzle: Level) -> Round {
+  claim result.thumps == 0 and result.tea_set.spilled() == 0
+
   Round {
     level: puzzle,
     floor: Floor(puzzle.room),
@@ -43,12 +45,29 @@ pub fn Round.stage(self) -> Stage {
     every cup in @tea_set.cups { cup.is_served() and cup.sips > 0 }
   }
 
+  // Once the floor is at rest, a dry cup always loses, and otherwise serving them all always wins.
+  spec is_at_rest = @shaken_for is none
+  spec has_dry_cup = any cup in @tea_set.cups { cup.sips == 0 }
+  spec is_all_served = every cup in @tea_set.cups { cup.footing is :saucer(_) }
+  claim (result == :shaking) == not is_at_rest
+  claim (result == :lost) == (is_at_rest and has_dry_cup)
+  claim (result == :won) == (is_at_rest and is_all_served and not has_dry_cup)
+
   if @shaken_for is not none { return :shaking }
   if @tea_set.cups.any(cup => cup.sips == 0) { return :lost }
   if @tea_set.cups.all(cup => cup.is_served()) { :won } else { :aiming }
 }
 
 pub fn Round.refusal(self, spot: Spot) -> Refusal? {
+  // The weight lands anywhere inside the tape that's clear of the walls and the china, and nowhere
+  // else.
+  spec is_inside_tape = @level.reach.left <= spot.column <= @level.reach.right
+    and @level.reach.back <= spot.row <= @level.reach.front
+  spec is_clear = not (@level.room.clearance(spot.center()).distance < 4.0
+    or (any cup in @tea_set.cups { cup.position.distance_to(spot.center()) < 9.0 })
+    or (any saucer in @tea_set.saucers { saucer.distance_to(spot.center()) < 9.0 }))
+  claim (result is none) == (@stage() == :aiming and is_inside_tape and is_clear)
+
   if @stage() != :aiming { return :not_now }
   center = spot.center()
   if @level.room.clearance(center).distance < weight_radius { return :off_the_floor }
@@ -91,6 +110,7 @@ pub fn Round.step(edit self) {
   }
 
   claim @tea_set.spilled() >= old @tea_set.spilled()
+  claim @thumps == old @thumps
 
   steps = (@shaken_for else panic("the floor is shaking")) + 1
   @floor.step()

@@ -13,6 +13,13 @@ pub table Goal  | label: Str {
 }
 
 pub fn Goal.is_met_by(self, attempt: Round) -> Bool {
+  claim result
+    == (attempt.stage() == :won and match self {
+      :serve_all => true
+      :make_par => attempt.thumps <= attempt.level.solution.size
+      :spill_nothing => every cup in attempt.tea_set.cups { cup.sips == 5 }
+    })
+
   if attempt.stage() != :won { return false }
   match self {
     :serve_all => true
@@ -21,7 +28,18 @@ pub fn Goal.is_met_by(self, attempt: Round) -> Bool {
   }
 }
 
-pub fn earned_by(attempt: Round) -> Stars { Goal.all.count(goal => goal.is_met_by(attempt)) }
+pub fn earned_by(attempt: Round) -> Stars {
+  spec made_par = attempt.thumps <= attempt.level.solution.size
+  spec is_all_full = every cup in attempt.tea_set.cups { cup.sips == 5 }
+  claim result == match (attempt.stage(), made_par, is_all_full) {
+    (:won, true, true) => 3
+    (:won, true, false) | (:won, false, true) => 2
+    (:won, false, false) => 1
+    else => 0
+  }
+
+  Goal.all.count(goal => goal.is_met_by(attempt))
+}
 
 // Scores are kept by the room's name, so that rooms can be added or reordered.
 pub type Scores { best: Map<Text, Stars> = Map() }
