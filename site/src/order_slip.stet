@@ -30,7 +30,7 @@ view CupRow(piece: Cup, outlooks: [Outlook]) {
   <li class="kind-{piece.kind.name}">
     <Icon name={icons.coffee}/>
     <span class="kind">{piece.kind.label}</span>
-    if piece.is_served() and outlooks.all(coming => coming == :stays) {
+    if forecast.stays_served(piece, outlooks) {
       <span class="fate served">"served"</span>
     } else {
       <span class="fates">

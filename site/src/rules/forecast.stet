@@ -85,6 +85,14 @@ pub fn Prospect.outlooks(self) -> List<Outlook> {
     @landing is some(landing) and landing.is_served and landing.spill <= 0 and not @hops_again
   }
 
+  // Each cup with no warning gets just one word, and it's the right one.
+  claim match @landing {
+    none => result == [:stays]
+    some(landing) if landing.spill > 0 or @hops_again =>
+      result == [:spills] or result == [:echoes] or result == [:spills, :echoes]
+    some(landing) => result == [if landing.is_served { :lands } else { :hops }]
+  }
+
   landing = @landing else return [:stays]
   var warnings = List<Outlook>()
   if landing.spill > 0 { warnings.push(:spills) }
@@ -93,11 +101,21 @@ pub fn Prospect.outlooks(self) -> List<Outlook> {
   if landing.is_served { [:lands] } else { [:hops] }
 }
 
+// The slip calls a cup "served" in place of its outlooks, which are empty if there's no forecast.
+pub fn stays_served(piece: Cup, outlooks: [Outlook]) -> Bool {
+  claim if result { piece.footing is :saucer(_) }
+  claim if any coming in outlooks { coming != :stays } { not result }
+  claim if piece.footing is :saucer(_) and (outlooks.is_empty() or outlooks == [:stays]) { result }
+
+  piece.is_served() and outlooks.all(coming => coming == :stays)
+}
+
 // What's written on the floor where a cup lands. It's empty if there's nothing to warn of.
 pub fn Prospect.warning(self) -> Text {
   claim result.starts_with("spills ") == (@first_spill() > 0)
   claim result.ends_with("and again…") == (@landing is not none and @hops_again)
   claim @first_spill() > 0 or result == "" or result == "and again…"
+  claim if 1 <= @first_spill() <= 5 { result.starts_with("spills {@first_spill()} sip") }
 
   landing = @landing else return ""
   if landing.spill <= 0 {

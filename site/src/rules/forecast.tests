@@ -107,3 +107,6 @@ test "in any room, the floor and the slip warn of just what then happens" (
     expect spill == 0 or chalked.starts_with("spills {spill} sip")
   }
 }
+
+expect [Outlook.stays, :hops, :lands, :echoes, :spills].map(it => it.label)
+  == ["stays", "hops", "on target", "hops again", "spills"]
