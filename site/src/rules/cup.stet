@@ -24,6 +24,9 @@ const sloppy_vigor = 2.2
 const vigor_per_sip = 0.6
 const wildest_vigor = 3.5
 
+// In steps.
+pub const longest_hop = 108
+
 pub data Hop { velocity: Vector, peak: F64, spill: Sips, steps: Int, steps_taken: Int = 0 }
 
 // A saucer is named by its position in the tea set's list.
@@ -68,6 +71,11 @@ pub fn Cup.height(self) -> F64 {
   4.0 * hop.peak * hop.progress() * (1.0 - hop.progress())
 }
 
+// This is 0 for a cup that's standing.
+pub spec fn Cup.steps_to_landing(self) -> Int {
+  if @footing is :air(hop) { hop.steps - hop.steps_taken } else { 0 }
+}
+
 pub fn Hop.progress(self) -> F64 { F64(@steps_taken) / F64(@steps) }
 
 // The first sip goes at 2.2 times a cup's lift, and another for each 0.6 more, up to all five. The
@@ -91,6 +99,7 @@ pub fn Cup.feel(edit self, jolt: Jolt) {
   claim @is_airborne() or identical(self, old self)
   claim @sips == old @sips
   claim if @footing is :air(hop) { is_fair_spill(hop.spill, jolt.strength / old @lift()) }
+  claim if @footing is :air(hop) { hop.steps_taken == 0 and 0 < hop.steps <= longest_hop }
 
   if jolt.strength >= @lift() { @footing = :air(toss(jolt.strength / @lift(), jolt.lean)) }
 }

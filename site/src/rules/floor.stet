@@ -28,6 +28,7 @@ pub type Floor {
   pub readonly heights: List<F64>,
   speeds: List<F64>,
 }
+  claim @freedom.size == @heights.size == @speeds.size == columns * rows
 
 pub fn Floor.new(plan: Room) -> Floor {
   Floor {
@@ -82,12 +83,26 @@ pub fn Floor.muffle(edit self, share: F64) {
   for edit speed in @speeds { speed *= share }
 }
 
+pub fn Floor.stop(edit self) {
+  claim @is_still()
+
+  @heights.fill(0.0)
+  @speeds.fill(0.0)
+}
+
+pub spec fn Floor.is_still(self) -> Bool {
+  (every height in @heights { height == 0.0 }) and (every speed in @speeds { speed == 0.0 })
+}
+
 // While the boards are gathering speed they only carry what's on them. They throw it as they begin
 // to slow, so that's the only time at which a jolt has any strength.
 pub fn Floor.jolt_at(self, point: Vector) -> Jolt {
+  claim never panics
+  claim if @is_still() { result.strength == 0.0 }
+
   speed = @speed_at(point)
   is_slowing = blend(point, cell => sag(@heights, cell)) < 0.0
-  if speed <= 0.0 or not is_slowing { return Jolt { strength: 0.0 } }
+  if not (speed > 0.0 and is_slowing) { return Jolt { strength: 0.0 } }
 
   // A rising wave travels down its own slope. Doubling that lets a fan of waves push as one does.
   lean = @slope_at(point) * (-2.0 * wave_speed / speed)
@@ -115,7 +130,12 @@ pub fn Floor.speed_at(self, point: Vector) -> F64 { sample(@speeds, point) }
 pub fn Floor.height_at(self, point: Vector) -> F64 { sample(@heights, point) }
 
 // Reads a list that has a number for each cell, at a point that may be between cells.
-pub fn sample(cells: [F64], point: Vector) -> F64 { blend(point, cell => cells[cell]) }
+pub fn sample(cells: [F64], point: Vector) -> F64 {
+  require cells.size == columns * rows
+  claim if every value in cells { value == 0.0 } { not (result > 0.0) }
+
+  blend(point, cell => cells[cell])
+}
 
 // The grid's outermost cells are always wall, so a point beyond them reads as they do.
 fn blend(point: Vector, value_of: fn(Int) -> F64) -> F64 {

@@ -1,4 +1,5 @@
 // One try at a level. The player thumps, the floor shakes for a while, and they thump again.
+import ./cup { longest_hop }
 import ./floor { Floor, steps_per_second }
 import ./level { Level, Spot, Thump }
 import ./tea_set { TeaSet, moves_fairly, serves_fairly, spills_fairly }
@@ -26,6 +27,18 @@ pub type Round {
   // The steps since the last thump, or none once everything has come to rest.
   shaken_for: Int?,
 }
+  // Every thump is over within four seconds.
+  claim if @shaken_for is some(steps) { 0 <= steps < 4 * steps_per_second }
+  // That's because no cup is tossed once the floor has been stopped.
+  claim if @shaken_for is some(steps) {
+    every piece in @tea_set.cups {
+      steps + piece.steps_to_landing() <= shaking_steps + longest_hop
+    }
+  }
+  // Each thump begins from rest, as its forecast supposes.
+  claim if @shaken_for is none {
+    @floor.is_still() and every piece in @tea_set.cups { not piece.is_airborne() }
+  }
 
 pub fn Round.new(puzzle: Level) -> Round {
   claim result.thumps == 0 and result.tea_set.spilled() == 0
@@ -111,11 +124,14 @@ pub fn Round.step(edit self) {
 
   claim @tea_set.spilled() >= old @tea_set.spilled()
   claim @thumps == old @thumps
+  claim if @shaken_for is some(steps) { old @shaken_for == steps - 1 }
 
   steps = (@shaken_for else panic("the floor is shaking")) + 1
   @floor.step()
-  if steps > ringing_steps {
-    @floor.muffle(if steps < shaking_steps { muffling } else { 0.0 })
+  if steps >= shaking_steps {
+    @floor.stop()
+  } else if steps > ringing_steps {
+    @floor.muffle(muffling)
   }
 
   @tea_set.step(@floor, @level.room)

@@ -29,6 +29,12 @@ pub type TeaSet { pub readonly cups: List<Cup>, pub readonly saucers: List<Vecto
       0 <= saucer < @saucers.size and identical(@cups[i].position, @saucers[saucer])
     }
   }
+  // A cup is only in the air until its hop is over.
+  claim every piece in @cups { is_mid_hop_or_standing(piece) }
+
+spec fn is_mid_hop_or_standing(piece: Cup) -> Bool {
+  if piece.footing is :air(hop) { 0 <= hop.steps_taken < hop.steps <= cup.longest_hop }
+}
 
 // A cup that begins in the very middle of a saucer is already served.
 pub fn TeaSet.new(cups: [(Kind, Vector)], saucers: [Vector]) -> TeaSet {
@@ -94,11 +100,16 @@ pub spec fn serves_fairly(before: TeaSet, after: TeaSet, index: Int) -> Bool {
   }
 }
 
+pub spec fn comes_down(before: Cup, after: Cup) -> Bool {
+  if before.is_airborne() { after.steps_to_landing() == before.steps_to_landing() - 1 }
+}
+
 pub fn TeaSet.step(edit self, boards: Floor, plan: Room) {
   claim @cups.size == old @cups.size and identical(@saucers, old @saucers)
   claim every i in 0..@cups.size { moves_fairly((old @cups)[i], @cups[i], boards) }
   claim every i in 0..@cups.size { spills_fairly((old @cups)[i], @cups[i], boards) }
   claim every i in 0..@cups.size { serves_fairly(old self, self, i) }
+  claim every i in 0..@cups.size { comes_down((old @cups)[i], @cups[i]) }
   claim @spilled() >= old @spilled()
 
   for index in 0..@cups.size {
@@ -125,6 +136,7 @@ fn TeaSet.moved(self, index: Int, boards: Floor, plan: Room) -> Cup {
   require 0 <= index < @cups.size
   claim moves_fairly(@cups[index], result, boards)
   claim spills_fairly(@cups[index], result, boards)
+  claim comes_down(@cups[index], result) and is_mid_hop_or_standing(result)
   claim if result.saucer() is some(saucer) {
     identical(result, @cups[index])
       or (0 <= saucer < @saucers.size
@@ -159,7 +171,8 @@ fn TeaSet.flown(self, index: Int, plan: Room) -> Cup {
   claim result.sips == @cups[index].sips
   claim @cups[index].footing is :air(hop)
     and result.footing is :air(next)
-    and next.spill == hop.spill
+    and (next.spill, next.steps) == (hop.spill, hop.steps)
+    and next.steps_taken == hop.steps_taken + 1
 
   var mover = @cups[index]
   mover.fly()
