@@ -2,12 +2,18 @@
 import math { pi }
 import ./level { Level, Thump, Zone }
 import ./room { Pillar, Room, oval, rectangle }
+import ./round
 import ./vector { Vector }
 
 pub const all: List<Level> = [
   first_order, tea_for_two, builders_mug, cross_purposes, in_the_shade, off_the_wall,
   kitchen_door, oval_room, bay_window, rush_hour,
 ]
+
+// The build works this out. It's what Round's claim that cups stay in the room asks of a level.
+const is_all_china_inside: Bool = all.all(puzzle => round.has_china_inside(puzzle))
+
+pub proof fn china_begins_inside() { claim is_all_china_inside }
 
 fn at(x: F64, y: F64) -> Vector { Vector(x, y) }
 

@@ -9,13 +9,15 @@ pub const rows = 80
 pub data Pillar { center: Vector, radius: F64 }
 
 // The outline's corners go clockwise as seen from above. A curved wall is many short straight ones.
-pub data Room { outline: List<Vector>, pillars: List<Pillar> = [] }
+pub data Room { outline: List<Vector>, pillars: List<Pillar> = [] } where outline.size >= 3
 
 // How far a point is from the nearest wall or pillar, and which way leads from that to open floor.
 // The distance is negative for a point that's outside the room or inside a pillar.
 pub data Clearance { distance: F64, away: Vector }
 
 pub fn Room.clearance(self, point: Vector) -> Clearance {
+  claim never panics
+
   var nearest = @wall_clearance(point)
   for pillar in @pillars {
     distance = point.distance_to(pillar.center) - pillar.radius
@@ -58,6 +60,8 @@ fn Room.surrounds(self, point: Vector) -> Bool {
 pub data Wall { from: Vector, to: Vector }
 
 pub fn Room.wall(self, index: Int) -> Wall {
+  require 0 <= index < @outline.size
+
   Wall { from: @outline[index], to: @outline[(index + 1) % @outline.size] }
 }
 

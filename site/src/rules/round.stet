@@ -2,7 +2,7 @@
 import ./cup { longest_hop }
 import ./floor { Floor, steps_per_second }
 import ./level { Level, Spot, Thump }
-import ./tea_set { TeaSet, moves_fairly, serves_fairly, spills_fairly }
+import ./tea_set { TeaSet, is_in_room, keeps_off_walls, moves_fairly, serves_fairly, spills_fairly }
 
 const weight_radius = 4.0
 
@@ -39,8 +39,19 @@ pub type Round {
   claim if @shaken_for is none {
     @floor.is_still() and every piece in @tea_set.cups { not piece.is_airborne() }
   }
+  // No cup ever leaves the room.
+  claim identical(@tea_set.saucers, @level.saucers)
+  claim if has_china_inside(@level) {
+    every piece in @tea_set.cups { is_in_room(piece.position, @level.room) }
+  }
+
+pub fn has_china_inside(puzzle: Level) -> Bool {
+  puzzle.cups.all(((_, place)) => is_in_room(place, puzzle.room))
+    and puzzle.saucers.all(place => is_in_room(place, puzzle.room))
+}
 
 pub fn Round.new(puzzle: Level) -> Round {
+  claim identical(result.level, puzzle)
   claim result.thumps == 0 and result.tea_set.spilled() == 0
 
   Round {
@@ -80,6 +91,7 @@ pub fn Round.refusal(self, spot: Spot) -> Refusal? {
     or (any cup in @tea_set.cups { cup.position.distance_to(spot.center()) < 9.0 })
     or (any saucer in @tea_set.saucers { saucer.distance_to(spot.center()) < 9.0 }))
   claim (result is none) == (@stage() == :aiming and is_inside_tape and is_clear)
+  claim never panics
 
   if @stage() != :aiming { return :not_now }
   center = spot.center()
@@ -111,6 +123,10 @@ pub fn Round.step(edit self) {
 
   claim every i in 0..@tea_set.cups.size {
     spills_fairly((old @tea_set.cups)[i], @tea_set.cups[i], @floor)
+  }
+
+  claim every i in 0..@tea_set.cups.size {
+    keeps_off_walls((old @tea_set.cups)[i], @tea_set.cups[i], @level.room)
   }
 
   claim every i in 0..@tea_set.cups.size { serves_fairly(old @tea_set, @tea_set, i) }

@@ -39,6 +39,8 @@ spec fn is_mid_hop_or_standing(piece: Cup) -> Bool {
 // A cup that begins in the very middle of a saucer is already served.
 pub fn TeaSet.new(cups: [(Kind, Vector)], saucers: [Vector]) -> TeaSet {
   claim result.cups.size == cups.size and every piece in result.cups { piece.sips == 5 }
+  claim identical(result.saucers[..], saucers)
+  claim every i, piece in result.cups { piece.is_served() or identical(piece.position, cups[i].1) }
 
   var set = TeaSet { cups: [], saucers }
   for (kind, position) in cups {
@@ -104,12 +106,25 @@ pub spec fn comes_down(before: Cup, after: Cup) -> Bool {
   if before.is_airborne() { after.steps_to_landing() == before.steps_to_landing() - 1 }
 }
 
+// A cup's radius is 2.7, so one that's here is inside the room, give or take half a cell of its
+// rim.
+pub fn is_in_room(place: Vector, plan: Room) -> Bool { plan.clearance(place).distance > 2.2 }
+
+// Apart from sliding into a saucer, a cup only moves within the room, and by too little to cross a
+// wall.
+pub spec fn keeps_off_walls(before: Cup, after: Cup, plan: Room) -> Bool {
+  after.is_served()
+    or identical(after.position, before.position)
+    or (is_in_room(after.position, plan) and before.position.distance_to(after.position) <= 6.0)
+}
+
 pub fn TeaSet.step(edit self, boards: Floor, plan: Room) {
   claim @cups.size == old @cups.size and identical(@saucers, old @saucers)
   claim every i in 0..@cups.size { moves_fairly((old @cups)[i], @cups[i], boards) }
   claim every i in 0..@cups.size { spills_fairly((old @cups)[i], @cups[i], boards) }
   claim every i in 0..@cups.size { serves_fairly(old self, self, i) }
   claim every i in 0..@cups.size { comes_down((old @cups)[i], @cups[i]) }
+  claim every i in 0..@cups.size { keeps_off_walls((old @cups)[i], @cups[i], plan) }
   claim @spilled() >= old @spilled()
 
   for index in 0..@cups.size {
@@ -137,6 +152,7 @@ fn TeaSet.moved(self, index: Int, boards: Floor, plan: Room) -> Cup {
   claim moves_fairly(@cups[index], result, boards)
   claim spills_fairly(@cups[index], result, boards)
   claim comes_down(@cups[index], result) and is_mid_hop_or_standing(result)
+  claim keeps_off_walls(@cups[index], result, plan)
   claim if result.saucer() is some(saucer) {
     identical(result, @cups[index])
       or (0 <= saucer < @saucers.size
@@ -168,7 +184,7 @@ fn TeaSet.moved(self, index: Int, boards: Floor, plan: Room) -> Cup {
 // A cup that's in the air, one step further along its hop.
 fn TeaSet.flown(self, index: Int, plan: Room) -> Cup {
   require 0 <= index < @cups.size and @cups[index].is_airborne()
-  claim result.sips == @cups[index].sips
+  claim result.sips == @cups[index].sips and keeps_off_walls(@cups[index], result, plan)
   claim @cups[index].footing is :air(hop)
     and result.footing is :air(next)
     and (next.spill, next.steps) == (hop.spill, hop.steps)
