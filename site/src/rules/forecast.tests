@@ -1,4 +1,4 @@
-import ./helpers { allowed_thump, continued, played, simple }
+import ./helpers { allowed_thump, any_position, continued, played, simple, tracks }
 import ./levels
 import ./vector { Vector }
 
@@ -110,3 +110,31 @@ test "in any room, the floor and the slip warn of just what then happens" (
 
 expect [Outlook.stays, :hops, :lands, :echoes, :spills].map(it => it.label)
   == ["stays", "hops", "on target", "hops again", "spills"]
+
+test "in any room, a cup flies along its dots and lands where they end" (
+  seed: u32,
+  is_partway: Bool,
+) {
+  set_time_limit(120s)
+  start = any_position(seed, is_partway)
+  thump = allowed_thump(start, seed)
+  prospects = forecast_for(start, thump).prospects
+  for index, track in tracks(start, thump) {
+    prospect = prospects[index]
+    takeoff = track.find_where(it => it.is_airborne()) else {
+      expect prospect == Prospect {} and track.last() == start.tea_set.cups[index]
+      continue
+    }
+
+    hop = track[takeoff..]
+    steps = hop.find_where(it => not it.is_airborne()) else panic("every hop ends")
+    expect prospect.flight
+      == hop[..steps].map(it => Waypoint { position: it.position, height: it.height() })
+
+    landed = hop[steps]
+    spill = start.tea_set.cups[index].sips - landed.sips
+    expect prospect.landing
+      == Landing { position: landed.position, is_served: landed.is_served(), spill }
+    expect prospect.hops_again == hop[steps..].any(it => it != landed)
+  }
+}

@@ -1,7 +1,8 @@
 import random
-import ./cup
+import ./cup { Cup }
 import ./floor { steps_per_second }
 import ./level { Level, Thump }
+import ./levels
 import ./room { Room, rectangle }
 import ./round { Round }
 import ./vector { Vector }
@@ -31,6 +32,29 @@ pub fn allowed_thump(attempt: Round, seed: u32) -> Thump {
     thump = Thump(dice.below(128), dice.below(80), 10 + dice.below(91))
     if attempt.refusal(thump.spot) is none { return thump }
   }
+}
+
+// A round that's waiting for a thump, in one of the rooms. Partway through, its cups have been
+// scattered, and in a room that takes several thumps, some may be on saucers.
+pub fn any_position(seed: u32, is_partway: Bool) -> Round {
+  puzzle = levels.all[seed % levels.all.size]
+  if not is_partway { return Round(puzzle) }
+
+  nearly_won = played(puzzle, puzzle.solution[..puzzle.par() - 1])
+  scattered = continued(nearly_won, [allowed_thump(nearly_won, ~seed)])
+  if scattered.stage() == :aiming { scattered } else { nearly_won }
+}
+
+// For each cup, what it is after every step when the thump is really played.
+pub fn tracks(take attempt: Round, thump: Thump) -> List<List<Cup>> {
+  var found = List.filled(attempt.tea_set.cups.size, List<Cup>())
+  attempt.strike(thump)
+  while attempt.stage() == :shaking {
+    attempt.step()
+    for index, piece in attempt.tea_set.cups { found[index].push(piece) }
+  }
+
+  found
 }
 
 // Plays a thump, and watches at every step that no cup is in a wall or has jumped one.
