@@ -5,17 +5,20 @@ import ./rules/forecast
 import ./rules/level { Spot, least_force, most_force }
 import ./rules/levels
 import ./rules/news { News }
-import ./rules/round { Round }
+import ./rules/play { Play }
 import ./rules/vector { Vector }
-import ./rules/weight { Weight }
 import ./sounds
 
 const hurried_pace = 4.0
 
 pub var level_index = progress.first_unserved()
-pub var attempt = Round(levels.all[@level_index])
+
+// This is private, so that no other file can keep a copy of it to go back to.
+var current = Play(levels.all[@level_index])
+pub live attempt = @current.attempt
+pub live ball = @current.ball
+
 pub var aim = @attempt.level.opening
-pub var ball = Weight(@aim)
 
 // All that has happened in this round, each with its age in seconds.
 pub var history = List<(News, F64)>()
@@ -25,7 +28,7 @@ pub var history = List<(News, F64)>()
 var steps_due = 0.0
 var is_hurried = false
 
-pub live is_ready = @attempt.stage() == :aiming and not @ball.is_falling()
+pub live is_ready = @current.is_ready()
 pub live refusal = @attempt.refusal(@aim.spot)
 pub live can_swing = @is_ready and @refusal is none
 pub live foreseen = if @can_swing { forecast.of(@attempt, @aim) } else { none }
@@ -34,9 +37,8 @@ pub fn begin(index: Int) {
   puzzle = levels.all[index]
   @level_index = index
   @history = []
-  @attempt = Round(puzzle)
+  @current = Play(puzzle)
   @aim = puzzle.opening
-  @ball = Weight(puzzle.opening)
 }
 
 pub fn aim_at(spot: Spot) { @aim.spot = spot }
@@ -45,7 +47,7 @@ pub fn set_force(force: Int) { @aim.force = force.clamp(least_force, most_force)
 
 pub fn swing() {
   sounds.wake()
-  if @can_swing { @ball.release(@aim) }
+  @current.swing(@aim)
 }
 
 // Plays the rest of this thump faster. The outcome is the same.
@@ -64,24 +66,12 @@ pub fn advance(seconds: F64, pull: Vector) {
 }
 
 fn step(pull: Vector) {
-  if @ball.step(@aim, pull) is some(thump) {
-    @attempt.strike(thump) catch _ { panic("nothing moves while the weight falls") }
-    announce(:thumped(thump))
+  for item in @current.step(@aim, pull) {
+    if item is :won { progress.record(@attempt) }
+    announce(item)
   }
 
-  if @attempt.stage() == :shaking { shake() } else { @is_hurried = false }
-}
-
-fn shake() {
-  before = @attempt.tea_set.cups
-  @attempt.step()
-  for item in news.between(before, @attempt.tea_set.cups) { announce(item) }
-
-  if @attempt.stage() == :lost { announce(:lost) }
-  if @attempt.stage() == :won {
-    progress.record(@attempt)
-    announce(:won)
-  }
+  if @current.attempt.stage() != :shaking { @is_hurried = false }
 }
 
 fn announce(item: News) {

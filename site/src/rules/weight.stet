@@ -28,6 +28,8 @@ fn hoist_for(aim: Thump) -> F64 { 9.0 + 0.2 * F64(aim.force) }
 
 pub fn Weight.is_falling(self) -> Bool { @fall is not none }
 
+pub fn Weight.coming_thump(self) -> Thump? { @fall?.thump }
+
 pub fn Weight.release(edit self, thump: Thump) {
   @fall = Fall { thump, start: @position, start_height: @height }
   @velocity = Vector {}
