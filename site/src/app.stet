@@ -6,11 +6,19 @@ import ./game
 import ./help
 import ./order_slip
 import ./room_picker
+import ./rules/play { Play }
 import ./sounds
 import ./stage
 import ./verdict
 
 const config = site.Config { base: "./", wasm: ["site/src/rules/forecast"] }
+
+// Tea only comes back with a new round, and only Start over, the row of rooms and the card that
+// ends a round can begin one.
+claim never uses Play.new except [game.begin, game.current]
+claim never uses game.begin except [commands.enter_room]
+claim never uses commands.enter_room except [commands.run, room_picker.Rooms, verdict.Card]
+claim never uses commands.run except [commands.press, order_slip.Controls]
 
 view Page() {
   <main class="light" on.keydown={commands.press(event)}>

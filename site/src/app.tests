@@ -25,6 +25,29 @@ test "spilled tea stays spilled until the round is started over" {
   expect tally(tab) == ["0 of 1", "0 par 1", "0"] and tab.count(css(".sips .gone")) == 0
 }
 
+// This looks for the keys and buttons itself, so it notices any that's added, such as an undo.
+test "no key or button puts tea back, apart from Start over and the rooms" {
+  set_time_limit(120s)
+  tab = open_cafe()
+  swing_with(tab, 50)
+  tab.type("Force", "10")
+  for command in commands.keys.filter(it => it.label != "Start over") {
+    tab.press_in(player.canvas, command.keys)
+    wait_for_calm()
+    expect tally(tab)[2] == "1"
+  }
+
+  buttons = "main button:enabled:not(nav *)"
+  labels = tab.texts(css("{buttons}:not(.icon)")) + ["Turn sound off", "How to play"]
+  expect labels.has("Swing") and labels.size == tab.count(css(buttons))
+  for label in labels.filter(it => it != "Start over") {
+    tab.click(role(:button, label))
+    tab.press("escape")
+    wait_for_calm()
+    expect tally(tab)[2] == "1"
+  }
+}
+
 test "starting over calls off a swing, whether or not the weight has landed" {
   set_time_limit(120s)
   tab = open_cafe()

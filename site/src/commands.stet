@@ -47,6 +47,8 @@ fn is_for_focused_control(key: Str) -> Bool {
 }
 
 pub fn run(order: Order) {
+  claim order == :start_over or game.begin never called
+
   match order {
     :nudge(across, ahead) =>
       pointer.pin(Spot(game.aim.spot.column + across, game.aim.spot.row + ahead))
