@@ -21,6 +21,11 @@ pub data Forecast { jolts: List<F64>, prospects: List<Prospect> }
 
 // This is none for a thump that would be refused.
 pub fn of(attempt: Round, thump: Thump) -> Forecast? {
+  claim never panics
+  claim terminates
+  claim (result is none) == (attempt.refusal(thump.spot) is not none)
+  claim if result is some(foreseen) { foreseen.prospects.size == attempt.tea_set.cups.size }
+
   if attempt.refusal(thump.spot) is not none { return none }
   cups = attempt.tea_set.cups
   var foreseen =
@@ -38,10 +43,11 @@ pub fn of(attempt: Round, thump: Thump) -> Forecast? {
 
 // This runs as Wasm to keep up with the pointer, so it takes plain data in place of a Round.
 export fn rehearse(puzzle: Level, thump: Thump) -> Forecast {
-  var attempt = Round(puzzle)
-  attempt.strike(thump) catch _ { panic("only an allowed thump is rehearsed") }
+  var attempt = Round.rehearsing(puzzle, thump)
   var jolts = floor.flat(), prospects = List.filled(puzzle.cups.size, Prospect {})
   while attempt.stage() == :shaking {
+    decreases attempt.most_steps_left()
+
     attempt.step()
     attempt.floor.record_strongest(edit jolts)
     for index, piece in attempt.tea_set.cups { prospects[index].follow(piece) }

@@ -109,13 +109,30 @@ pub fn Round.strike(edit self, thump: Thump) {
   claim if fails { identical(self, old self) } else { @thumps == old @thumps + 1 }
 
   if @refusal(thump.spot) is some(reason) { fail reason }
+  @set_shaking(thump)
+}
+
+// A new round in which a thump has just landed, for a forecast. The real round has allowed that
+// thump.
+pub fn Round.rehearsing(puzzle: Level, thump: Thump) -> Round {
+  var rehearsal = Round(puzzle)
+  rehearsal.set_shaking(thump)
+  rehearsal
+}
+
+fn Round.set_shaking(edit self, thump: Thump) {
   @floor.dent(thump.spot.center(), F64(thump.force))
   @thumps += 1
   @shaken_for = 0
 }
 
+pub spec fn Round.most_steps_left(self) -> Int {
+  if @shaken_for is some(steps) { 4 * steps_per_second - steps } else { 0 }
+}
+
 pub fn Round.step(edit self) {
   require @shaken_for is not none
+  claim never panics
   claim @tea_set.cups.size == old @tea_set.cups.size
   claim every i in 0..@tea_set.cups.size {
     moves_fairly((old @tea_set.cups)[i], @tea_set.cups[i], @floor)
@@ -141,8 +158,9 @@ pub fn Round.step(edit self) {
   claim @tea_set.spilled() >= old @tea_set.spilled()
   claim @thumps == old @thumps
   claim if @shaken_for is some(steps) { old @shaken_for == steps - 1 }
+  claim 0 <= @most_steps_left() < old @most_steps_left()
 
-  steps = (@shaken_for else panic("the floor is shaking")) + 1
+  steps = (@shaken_for else never) + 1
   @floor.step()
   if steps >= shaking_steps {
     @floor.stop()
