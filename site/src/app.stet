@@ -11,6 +11,9 @@ import ./sounds
 import ./stage
 import ./verdict
 
+// Every index, sum and requirement in the page has to be proved safe.
+must only panic explicitly
+
 const config = site.Config { base: "./", wasm: ["site/src/rules/forecast"] }
 
 // Tea only comes back with a new round, and only Start over, the row of rooms and the card that

@@ -4,10 +4,13 @@ import widgets/shortcuts { Command }
 import ./game
 import ./pointer
 import ./rules/level { Spot }
+import ./rules/levels
+
+pub type Notch = Int where -1 <= it <= 1
 
 pub type Order =
-  | nudge(across: Int, ahead: Int)
-  | add_force(Int)
+  | nudge(across: Notch, ahead: Notch)
+  | add_force(Notch)
   | swing
   | let_go
   | hint
@@ -29,7 +32,9 @@ pub const keys: List<Command<Order>> = [
 var listener = shortcuts.Listener()
 
 // A hint is the place of the solution's first thump, so it's only good until a cup may have moved.
-pub live has_hint = game.is_ready and game.attempt.thumps == 0
+live is_first_thump = game.is_ready and game.attempt.thumps == 0
+live hint = if @is_first_thump { game.attempt.level.solution.first() } else { none }
+pub live has_hint = @hint is not none
 
 pub fn press(event: KeyEvent) {
   if is_for_focused_control(event.key) { return }
@@ -56,14 +61,14 @@ pub fn run(order: Order) {
     :swing if game.is_ready => pointer.swing()
     :swing => game.hurry()
     :let_go => pointer.cancel()
-    :hint => if @has_hint { pointer.pin(game.attempt.level.solution[0].spot) }
+    :hint => if @hint is some(thump) { pointer.pin(thump.spot) }
     :start_over => enter_room(game.level_index)
   }
 
   focus_floor()
 }
 
-pub fn enter_room(index: Int) {
+pub fn enter_room(index: levels.Index) {
   pointer.cancel()
   game.begin(index)
   focus_floor()

@@ -33,7 +33,7 @@ pub live refusal = @attempt.refusal(@aim.spot)
 pub live can_swing = @is_ready and @refusal is none
 pub live foreseen = if @can_swing { forecast.of(@attempt, @aim) } else { none }
 
-pub fn begin(index: Int) {
+pub fn begin(index: levels.Index) {
   puzzle = levels.all[index]
   @level_index = index
   @history = []

@@ -13,11 +13,9 @@ pub view Slip() {
       <p>{game.attempt.level.advice}</p>
     </hgroup>
     <ul class="cups">
-      for index, piece in game.attempt.tea_set.cups key index {
-        <CupRow
-          piece={piece}
-          outlooks={game.foreseen.map(it => it.prospects[index].outlooks()) else []}
-        />
+      rows = forecast.with_outlooks(game.attempt.tea_set.cups, game.foreseen)
+      for index, (piece, outlooks) in rows key index {
+        <CupRow piece={piece} outlooks={outlooks}/>
       }
     </ul>
     <Tally/>

@@ -1,7 +1,7 @@
 // Aiming by mouse or finger: press on the floor, pull back for force, and let go to swing.
 import ./game
 import ./paint/camera
-import ./rules/level { Force, Spot, least_force }
+import ./rules/level { Force, Spot, least_force, most_force }
 import ./rules/vector { Vector }
 
 // These are in pixels of the screen. A drag that's shorter than the slack is only a tap.
@@ -49,8 +49,8 @@ pub fn move(event: PointerEvent) {
   held = @grip else return hover(event)
   if held.pointer_id != event.id { return }
   @grip = Grip { ..held, drag: Vector(event.x, event.y) - held.start }
-  pulled_force =
-    least_force + ((@drag.length() - slack) / pixels_per_force).round().to_int_clamped()
+  pulled_force = least_force
+    + ((@drag.length() - slack) / pixels_per_force).round().to_int_clamped(0, most_force)
   game.set_force(if @is_pulling { pulled_force } else { held.force_before })
 }
 

@@ -35,7 +35,7 @@ fn paint_fade(pen: Pen, top: F64, bottom: F64, top_color: Str, bottom_color: Str
   pen.fill_rect(0, top, width, bottom - top + 1.0)
 }
 
-fn paint_tower(pen: Pen, index: Int) {
+fn paint_tower(pen: Pen, index: Size) {
   left = F64(index) * 60.0 - 10.0
   top = 72.0 + 100.0 * brush.scatter(index + 40)
   brush.block(pen, left, top, 54.0, skyline - top, "rgb(96 134 150 / 0.4)")
@@ -45,7 +45,7 @@ fn paint_tower(pen: Pen, index: Int) {
   }
 }
 
-fn paint_scaffold(pen: Pen, left: F64, stories: Int) {
+fn paint_scaffold(pen: Pen, left: F64, stories: Size) {
   for bay in 0..4 * stories {
     corner = Vector(left + F64(bay % 4) * 40.0, skyline - F64(bay / 4 + 1) * 29.0)
     brush.trace_line(pen, [corner, corner + Vector(40.0, 29.0)])

@@ -3,6 +3,7 @@ import browser
 import ../rules/cup { Kind }
 import ../rules/floor
 import ../rules/forecast { Outlook, Prospect }
+import ../rules/room { columns, rows }
 import ../rules/vector { Vector }
 import ./brush { Pen }
 import ./camera { project }
@@ -11,6 +12,8 @@ import ./wash { Tint }
 
 // The floor is in shadow where no cup would lift, and is brighter for each kind that would.
 pub fn tint_at(jolts: [F64], point: Vector) -> Tint {
+  require jolts.size == columns * rows
+
   jolt = floor.sample(jolts, point)
   warmth = 0.4 * lifts(jolt, :china) + 0.26 * lifts(jolt, :teacup) + 0.3 * lifts(jolt, :mug) - 0.4
   if warmth < 0.0 {
@@ -62,10 +65,10 @@ fn warning_for(pen: Pen, prospect: Prospect, size: F64) -> Warning? {
   extent = brush.measure(pen, words, size)
   corner = project(landing.position) + Vector(-extent.x / 2.0, warning_drop)
   wanted = Patch {
-    left: corner.x.round().to_int_clamped(),
-    top: corner.y.round().to_int_clamped(),
-    width: extent.x.ceil().to_int_clamped(),
-    height: extent.y.ceil().to_int_clamped(),
+    left: lettering.whole(corner.x.round()),
+    top: lettering.whole(corner.y.round()),
+    width: lettering.whole(extent.x.ceil()),
+    height: lettering.whole(extent.y.ceil()),
   }
 
   Warning { words, color: color_of(prospect.outlooks()[0]), wanted }

@@ -1,7 +1,7 @@
 // Dust, splashes, stains and sparkles. None of these has any effect on the game.
 import browser
 import math { tau }
-import ../rules/cup { Cup }
+import ../rules/cup { Cup, Sips }
 import ../rules/level { Thump }
 import ../rules/news { News }
 import ../rules/vector { Vector }
@@ -66,7 +66,7 @@ fn paint_sparkles(pen: Pen, center: Vector, age: F64) {
   brush.write(pen, "Served!", project(center, above: 11.0 + 3.0 * age), 22.0, "#fff0a8")
 }
 
-fn paint_splash(pen: Pen, center: Vector, sips: Int, age: F64) {
+fn paint_splash(pen: Pen, center: Vector, sips: Sips, age: F64) {
   share = min(age / 0.55, 1.0)
   for drop in 0..7 * sips {
     landing = center + Vector.at_angle(tau * scatter(drop)) * (4.0 + 6.0 * scatter(drop + 50))

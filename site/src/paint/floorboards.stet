@@ -33,6 +33,8 @@ pub fn paint(pen: Pen, boards: Floor) {
 }
 
 fn edge(boards: Floor, row: Int, left: Int, right: Int) -> List<Vector> {
+  require 0 <= left <= right <= columns
+
   List.filled_by(right - left + 1, offset => {
     point = Vector(F64(left + offset), F64(row))
     camera.project(point, above: rise_at(boards, point))

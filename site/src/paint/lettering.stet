@@ -23,8 +23,14 @@ pub fn type_size(canvas_width: Int) -> Int {
   max(usual_size, (smallest_type * picture_width).ceil_div(max(canvas_width, narrowest_canvas)))
 }
 
+// This is far beyond the picture, and only keeps sums of lengths from overflowing.
+const longest = 1_000_000_000
+pub type Length = Int where -longest <= it <= longest
+
+pub fn whole(length: F64) -> Length { length.to_int_clamped(-longest, longest) }
+
 // The rectangle that a warning takes up.
-pub data Patch { left: Int, top: Int, width: Int, height: Int }
+pub data Patch { left: Length, top: Length, width: Length, height: Length }
 
 pub fn Patch.center(self) -> Vector {
   Vector(F64(@left), F64(@top)) + Vector(F64(@width), F64(@height)) / 2.0
@@ -64,7 +70,7 @@ fn Patch.moved_inside(self) -> Patch {
 // Moves up or down to the nearest free line. If there's none, an overlap is better than no warning.
 fn Patch.moved_clear_of(self, others: [Patch]) -> Patch {
   tops = [@top] + others.flat_map(other => [other.top + other.height, other.top - @height])
-  choices = tops.map(top => Patch { ..self, top }.moved_inside())
+  choices = tops.map(top => Patch { ..self, top: top.clamp(-longest, longest) }.moved_inside())
   free = choices.filter(choice => not others.any(other => other.overlaps(choice)))
   free.min_by(choice => (choice.top - @top).abs()) else self
 }

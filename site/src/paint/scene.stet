@@ -2,7 +2,7 @@
 import browser
 import ../game
 import ../rules/cup { Cup }
-import ../rules/room { Pillar, Room }
+import ../rules/room { Pillar, Room, columns, rows }
 import ../rules/round { Round }
 import ./backdrop
 import ./brush { Pen }
@@ -100,6 +100,8 @@ fn Easel.paint_floor(edit self, attempt: Round) {
 }
 
 fn Easel.paint_jolts(edit self, jolts: [F64]) {
+  require jolts.size == columns * rows
+
   if @mapped_jolts != jolts {
     wash.mix(@jolt_map, point => chalk.tint_at(jolts, point))
     @mapped_jolts = jolts

@@ -35,10 +35,12 @@ fn outward(wall: Wall) -> Vector {
 
 // The outer face runs the other way, and is mitered where it meets its neighbors.
 fn outer_face(plan: Room, index: Int) -> Wall {
+  require 0 <= index < plan.outline.size
+
   Wall { from: outer_corner(plan, index + 1), to: outer_corner(plan, index) }
 }
 
-fn outer_corner(plan: Room, index: Int) -> Vector {
+fn outer_corner(plan: Room, index: Size) -> Vector {
   count = plan.outline.size
   (before, after) = (plan.wall((index - 1).floor_mod(count)), plan.wall(index % count))
   miter = (outward(before) + outward(after)).direction()
@@ -61,6 +63,8 @@ fn paint_band(pen: Pen, face: Wall, low: F64, high: F64, color: Str) {
 }
 
 fn paint_brickwork(pen: Pen, plan: Room, index: Int) {
+  require 0 <= index < plan.outline.size
+
   (wall, outer) = (plan.wall(index), outer_face(plan, index))
   top = height_of(plan, wall)
   paint_band(pen, outer, foundation, top, brick)
@@ -69,6 +73,8 @@ fn paint_brickwork(pen: Pen, plan: Room, index: Int) {
 }
 
 fn paint_inside(pen: Pen, plan: Room, index: Int) {
+  require 0 <= index < plan.outline.size
+
   (wall, outer) = (plan.wall(index), outer_face(plan, index))
   top = height_of(plan, wall)
   if top == full_height and faces_camera(wall) { decorate(pen, wall, index) }
@@ -77,7 +83,7 @@ fn paint_inside(pen: Pen, plan: Room, index: Int) {
 }
 
 // A long wall is divided into bays, and each piece of a curved one is a bay by itself.
-fn decorate(pen: Pen, wall: Wall, index: Int) {
+fn decorate(pen: Pen, wall: Wall, index: Size) {
   shade = 9.0 * outward(wall).x.abs()
   paint_band(pen, wall, 0.0, full_height, "hsl(36 58% {82.0 - shade}%)")
   paint_band(pen, wall, 0.0, 5.6, "hsl(172 34% {30.0 - shade / 2.0}%)")

@@ -111,6 +111,8 @@ pub fn Floor.jolt_at(self, point: Vector) -> Jolt {
 
 // Raises each cell's record to the strength with which it's rising now.
 pub fn Floor.record_strongest(self, edit records: [F64]) {
+  require records.size == columns * rows
+
   for cell, speed in @speeds {
     if speed * jolt_per_speed > records[cell] { records[cell] = speed * jolt_per_speed }
   }

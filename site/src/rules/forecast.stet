@@ -3,6 +3,7 @@
 import ./cup { Cup }
 import ./floor
 import ./level { Level, Thump }
+import ./room { columns, rows }
 import ./round { Round }
 import ./vector { Vector }
 
@@ -17,7 +18,7 @@ pub data Prospect {
 }
 
 // The strongest jolt that each cell gets, and a prospect for each cup.
-pub data Forecast { jolts: List<F64>, prospects: List<Prospect> }
+pub data Forecast { jolts: List<F64>, prospects: List<Prospect> } where jolts.size == columns * rows
 
 // This is none for a thump that would be refused.
 pub fn of(attempt: Round, thump: Thump) -> Forecast? {
@@ -107,7 +108,28 @@ pub fn Prospect.outlooks(self) -> List<Outlook> {
   if landing.is_served { [:lands] } else { [:hops] }
 }
 
-// The slip calls a cup "served" in place of its outlooks, which are empty if there's no forecast.
+// The slip's rows. Each cup is beside its own outlooks, and has none if there's no forecast.
+pub fn with_outlooks(cups: [Cup], foreseen: Forecast?) -> List<(Cup, List<Outlook>)> {
+  require if foreseen is some(known) { known.prospects.size == cups.size }
+  claim result.size == cups.size
+  claim every i, (piece, outlooks) in result {
+    identical(piece, cups[i])
+      and if foreseen is some(known) {
+        outlooks == known.prospects[i].outlooks()
+      } else {
+        outlooks.is_empty()
+      }
+  }
+
+  var pairs = List<(Cup, List<Outlook>)>()
+  for index, piece in cups {
+    pairs.push((piece, foreseen.map(it => it.prospects[index].outlooks()) else []))
+  }
+
+  pairs
+}
+
+// The slip calls a cup "served" in place of its outlooks, if it's going to stay on its saucer.
 pub fn stays_served(piece: Cup, outlooks: [Outlook]) -> Bool {
   claim if result { piece.footing is :saucer(_) }
   claim if any coming in outlooks { coming != :stays } { not result }

@@ -10,6 +10,8 @@ pub const all: List<Level> = [
   kitchen_door, oval_room, bay_window, rush_hour,
 ]
 
+pub type Index = Int where 0 <= it < all.size
+
 // The build works this out. It's what Round's claim that cups stay in the room asks of a level.
 const is_all_china_inside: Bool = all.all(puzzle => round.has_china_inside(puzzle))
 

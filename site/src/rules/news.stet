@@ -1,5 +1,5 @@
 // What has just happened in a round, for the effects and the sound to react to.
-import ./cup { Cup }
+import ./cup { Cup, Sips }
 import ./level { Thump }
 import ./vector { Vector }
 
@@ -7,11 +7,13 @@ pub type News =
   | thumped(Thump)
   | tossed(Cup)
   | landed(piece: Cup, touchdown: Vector)
-  | spilled(piece: Cup, sips: Int)
+  | spilled(piece: Cup, sips: Sips)
   | won
   | lost
 
 pub fn between(before: [Cup], after: [Cup]) -> List<News> {
+  require before.size == after.size
+
   var found = List<News>()
   for index, piece in after {
     was = before[index]

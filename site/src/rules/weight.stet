@@ -19,6 +19,8 @@ pub type Weight {
   velocity: Vector = Vector {},
   fall: Fall? = none,
 }
+  // A weight never falls for longer than it should.
+  claim if @fall is some(fall) { 0 <= fall.steps_taken < falling_steps }
 
 pub fn Weight.new(aim: Thump) -> Weight {
   Weight { trolley: aim.spot.center(), position: aim.spot.center(), height: hoist_for(aim) }
@@ -49,6 +51,8 @@ pub fn Weight.step(edit self, aim: Thump, pull: Vector) -> Thump? {
 }
 
 fn Weight.swing(edit self, fall: Fall) -> Thump? {
+  require 0 < fall.steps_taken <= falling_steps
+
   // It gathers speed, and comes down more steeply at the end.
   share = (F64(fall.steps_taken) / F64(falling_steps)).powi(2)
   target = fall.thump.spot.center()
