@@ -1,6 +1,12 @@
 // These read the picture back.
 import test_tabs { TestColor, wait }
-import ./player { color_at, open_cafe, swing_with }
+import ./paint/chalk
+import ./player { click_floor, color_at, open_cafe, swing_with }
+import ./rules/forecast
+import ./rules/level { Thump }
+import ./rules/levels
+import ./rules/round { Round }
+import ./rules/vector { Vector }
 
 with test_tabs
 
@@ -36,6 +42,25 @@ test "a board is shaded brighter for each kind of cup that it would lift" {
     wood = color_at(tab, 52.0, 58.0)  // This is twenty cells from the mark.
     expect wood.r > wood.g > wood.b and wood.g > brightness + 15
     brightness = wood.g
+  }
+}
+
+test "each board is painted with its own shade, which follows the mark" {
+  set_time_limit(120s)
+  tab = open_cafe()
+  places = List.filled_by(14, index => Vector(10.5 + 8.0 * F64(index), 62.0))
+
+  // A thump on the cup would be refused, so this leaves the boards bare.
+  click_floor(tab, 64, 42)
+  bare = places.map(place => color_at(tab, place.x, place.y))
+  for column in [40, 100] {
+    click_floor(tab, column, 42)
+    foreseen = forecast.of(Round(levels.all[0]), Thump(column, 42, 27)) else panic("it's allowed")
+    for index, place in places {
+      tint = chalk.tint_at(foreseen.jolts, place)
+      shaded = F64(bare[index].g) * (1.0 - tint.opacity) + F64(tint.green) * tint.opacity
+      expect F64(color_at(tab, place.x, place.y).g).is_near(shaded, 4.0)
+    }
   }
 }
 
