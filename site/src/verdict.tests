@@ -27,6 +27,45 @@ test "the best score outlasts a worse round and a reload, which opens the next r
   expect room_name(tab) == "Tea for Two"
 }
 
+test "a round that misses a goal saves only the stars that it earned" {
+  set_time_limit(120s)
+  tab = open_cafe()
+  swing_with(tab, 10)
+  swing_with(tab, 45)
+  expect tab.texts(css(".verdict .met")) == ["Every cup served"]
+  expect tab.is_visible(role(:button, "Room 1: First Order, 1 star"))
+  tab.click("Try again")
+  swing_with(tab, 45)
+  tab.reload()
+  expect tab.is_visible(role(:button, "Room 1: First Order, 2 stars"))
+  expect tab.count(css("nav .earned")) == 2
+}
+
+test "Next room goes onward, even if an earlier room hasn't been served" {
+  set_time_limit(120s)
+  tab = open_cafe()
+  choose_room(tab, 2)
+  tab.click("Hint")
+  swing_with(tab, 41)
+  tab.click("Next room")
+  expect room_name(tab) == "The Builder's Mug"
+}
+
+test "two tabs that win different rooms at the same time both keep their stars" {
+  set_time_limit(120s)
+  (first, second) = (open_cafe(), open_cafe())
+  first.type("Force", "39")
+  choose_room(second, 2)
+  second.click("Hint")
+  second.type("Force", "41")
+  for tab in [first, second] { tab.click("Swing") }
+  player.wait_for_calm()
+
+  first.reload()
+  expect first.is_visible(role(:button, "Room 1: First Order, 3 stars"))
+  expect first.is_visible(role(:button, "Room 2: Tea for Two, 3 stars"))
+}
+
 test "a cup that runs dry ends the round with no stars" {
   set_time_limit(120s)
   tab = open_cafe()
