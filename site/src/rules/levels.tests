@@ -28,3 +28,41 @@ test "every level begins with a thump that's allowed, and that doesn't give the 
   puzzle = all[each(0..all.size)]
   expect played(puzzle, [puzzle.opening]).stage() == :aiming
 }
+
+// The claim that cups stay in goes by Room.clearance, so these check that against plain geometry.
+fn places_all_over() -> List<Vector> {
+  List.filled_by(128 * 80, cell => Vector(F64(cell % 128) + 0.25, F64(cell / 128) + 0.5))
+}
+
+// This is negative inside the box.
+fn distance_from_box(place: Vector, left: F64, back: F64, right: F64, front: F64) -> F64 {
+  (across, ahead) = (max(left - place.x, place.x - right), max(back - place.y, place.y - front))
+  if across > 0.0 and ahead > 0.0 { Vector(across, ahead).length() } else { max(across, ahead) }
+}
+
+test "the kitchen's clearance is measured to its outer walls or to either half of its thin one" {
+  for place in places_all_over() {
+    from_thin_wall = min(
+      distance_from_box(place, 52.5, 0.0, 57.5, 34.5),
+      distance_from_box(place, 52.5, 47.5, 57.5, 80.0),
+    )
+    expected = min(from_thin_wall, -distance_from_box(place, 6.5, 4.5, 121.5, 75.5))
+    measured = kitchen_door.room.clearance(place).distance
+    expect if expected > 0.0 { measured.is_near(expected, 0.001) } else { measured <= 0.001 }
+  }
+}
+
+test "the bay's clearance is positive just inside its curve and its square corners" {
+  for place in places_all_over() {
+    past_curve = place.x - (6.5 + (place.y - 40.0).powi(2) / 26.0)
+    at_most = min(past_curve, -distance_from_box(place, 6.5, 4.5, 121.5, 75.5))
+    measured = Room { outline: bay_window.room.outline }.clearance(place).distance
+    expect measured <= max(at_most, 0.0) + 0.001
+
+    // The curve is made of straight walls, which cut up to a fifth of a cell off it.
+    expect measured > 0.0 or at_most < 0.2
+
+    // From this column on, a straight wall is always nearer than the curve.
+    expect place.x < 62.0 or at_most < 0.0 or measured.is_near(at_most, 0.001)
+  }
+}

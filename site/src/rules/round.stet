@@ -83,8 +83,7 @@ pub fn Round.stage(self) -> Stage {
 }
 
 pub fn Round.refusal(self, spot: Spot) -> Refusal? {
-  // The weight lands anywhere inside the tape that's clear of the walls and the china, and nowhere
-  // else.
+  // The weight lands just where it's inside the tape, and clear of the walls and the china.
   spec is_inside_tape = @level.reach.left <= spot.column <= @level.reach.right
     and @level.reach.back <= spot.row <= @level.reach.front
   spec is_clear = not (@level.room.clearance(spot.center()).distance < 4.0
@@ -112,8 +111,7 @@ pub fn Round.strike(edit self, thump: Thump) {
   @set_shaking(thump)
 }
 
-// A new round in which a thump has just landed, for a forecast. The real round has allowed that
-// thump.
+// A new round in which a thump has just landed, for the forecast of one that's been allowed.
 pub fn Round.rehearsing(puzzle: Level, thump: Thump) -> Round {
   var rehearsal = Round(puzzle)
   rehearsal.set_shaking(thump)

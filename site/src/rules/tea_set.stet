@@ -106,12 +106,10 @@ pub spec fn comes_down(before: Cup, after: Cup) -> Bool {
   if before.is_airborne() { after.steps_to_landing() == before.steps_to_landing() - 1 }
 }
 
-// A cup's radius is 2.7, so one that's here is inside the room, give or take half a cell of its
-// rim.
+// A cup's radius is 2.7, so this lets its rim overlap a wall by half a cell.
 pub fn is_in_room(place: Vector, plan: Room) -> Bool { plan.clearance(place).distance > 2.2 }
 
-// Apart from sliding into a saucer, a cup only moves within the room, and by too little to cross a
-// wall.
+// Unless it slides into a saucer, a cup moves within the room, and by too little to cross a wall.
 pub spec fn keeps_off_walls(before: Cup, after: Cup, plan: Room) -> Bool {
   after.is_served()
     or identical(after.position, before.position)
