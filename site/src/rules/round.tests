@@ -98,3 +98,10 @@ test "a cup that's squeezed between another and a corner isn't left standing in 
     thump_and_watch(edit round, thump)
   }
 }
+
+test "a mug that comes down between a served cup and the wall doesn't share its saucer" {
+  set = played(levels.all[7], [Thump(25, 40, 61)]).tea_set
+  (teacup, mug) = (set.cups[0], set.cups[1])
+  expect teacup.is_served() and not mug.is_served()
+  expect mug.position.distance_to(teacup.position) > 2.0 * cup.radius - 0.1
+}
