@@ -57,7 +57,8 @@ pub fn tracks(take attempt: Round, thump: Thump) -> List<List<Cup>> {
   found
 }
 
-// Plays a thump, and watches at every step that no cup is in a wall or has jumped one.
+// Plays a thump, and watches at every step that no cup is in a wall or has jumped one, and that the
+// cups stand apart.
 pub fn thump_and_watch(edit attempt: Round, thump: Thump) {
   attempt.strike(thump)
   for _ in 0..4 * steps_per_second {
@@ -68,7 +69,19 @@ pub fn thump_and_watch(edit attempt: Round, thump: Thump) {
       expect attempt.level.room.clearance(piece.position).distance > cup.radius - 0.5
       expect piece.is_served() or piece.position.distance_to(before[index].position) <= 6.0
     }
+
+    expect_apart(attempt.tea_set.cups)
   }
 
   expect attempt.stage() != :shaking
+}
+
+// No cup stands in another, whether it's on the boards or on a saucer.
+pub fn expect_apart(cups: [Cup]) {
+  standing = cups.filter(it => not it.is_airborne())
+  for index, piece in standing {
+    for other in standing[..index] {
+      expect piece.position.distance_to(other.position) > 2.0 * cup.radius - 0.1
+    }
+  }
 }

@@ -10,7 +10,7 @@ import ./room { Room }
 import ./round { Round }
 import ./vector { Vector }
 
-test "in every room, the floor comes to rest and no cup leaves" (seed: u32) {
+test "in every room, the floor comes to rest, and cups stay in and apart" (seed: u32) {
   set_time_limit(120s)
   var attempt = Round(levels.all[each(0..levels.all.size)])
   for turn in [seed, ~seed] {
@@ -60,7 +60,7 @@ fn sharp_corners(plan: Room) -> List<Vector> {
 
 expect levels.all[6..].map(puzzle => sharp_corners(puzzle.room).size) == [12, 0, 4, 0]
 
-test "in every room, cups that are crowded at a corner stay out of its walls" (seed: u32) {
+test "in every room, cups that are crowded at a corner stay in and apart" (seed: u32) {
   set_time_limit(120s)
   puzzle = crowded_at_a_corner(levels.all[each(0..levels.all.size)], seed)
   var attempt = Round(puzzle)

@@ -1,4 +1,6 @@
+import random
 import ./floor { Jolt }
+import ./helpers { expect_apart }
 import ./levels
 import ./room { Pillar, rectangle }
 
@@ -69,4 +71,45 @@ test "a cup that comes down on another isn't shoved through the kitchen's wall" 
   var set = TeaSet { cups: [china, Cup(:mug, Vector(49.75, 20.0))], saucers: [] }
   while set.cups[0].is_airborne() { set.step(boards, kitchen) }
   expect set.cups[0].position.x < 52.5
+}
+
+fn place_near(center: Vector, edit dice: random.Rng, within: F64) -> Vector {
+  center + Vector(dice.float() - 0.5, dice.float() - 0.5) * (2.0 * within)
+}
+
+// As many cups as any room has, all tossed at one place beside a corner or a pillar. Some have the
+// same hop, and so come down together.
+fn pile_up(plan: Room, seed: u32, has_saucer: Bool) -> TeaSet {
+  var dice = random.new(seed), cups = List<Cup>()
+  snags = plan.outline + plan.pillars.map(it => it.center)
+  var target = Vector {}
+  while plan.clearance(target).distance < cup.radius {
+    target = place_near(snags[dice.below(snags.size)], edit dice, 8.0)
+  }
+
+  most_cups = levels.all.map(it => it.cups.size).max() else panic("there are rooms")
+  while cups.size < most_cups {
+    place = place_near(target, edit dice, 16.0)
+    is_free = cups.all(it => it.position.distance_to(place) > 2.0 * cup.radius)
+    if not is_free or plan.clearance(place).distance < cup.radius { continue }
+
+    (vigor, length) = [(2.0, 23.0), (2.5, 32.0), (3.0, 41.0), (3.5, 50.0)][dice.below(4)]
+    var piece = Cup(:china, place)
+    piece.feel(Jolt { strength: vigor * piece.lift(), lean: (target - place) / length })
+    cups.push(piece)
+  }
+
+  TeaSet { cups, saucers: if has_saucer { [target] } else { [] } }
+}
+
+test "in any room, cups that are tossed at one place come down apart" (
+  seed: u32,
+  has_saucer: Bool,
+) {
+  set_time_limit(120s)
+  plan = levels.all[seed % levels.all.size].room
+  still_boards = Floor(hall)
+  var set = pile_up(plan, seed, has_saucer)
+  while set.cups.any(it => it.is_airborne()) { set.step(still_boards, plan) }
+  expect_apart(set.cups)
 }
