@@ -24,8 +24,8 @@ const sloppy_vigor = 2.2
 const vigor_per_sip = 0.6
 const wildest_vigor = 3.5
 
-// In steps.
-pub const longest_hop = 108
+// In steps. The wildest toss takes 108, and the rest is for a cup that has nowhere to land yet.
+pub const longest_hop = 120
 
 pub data Hop { velocity: Vector, peak: F64, spill: Sips, steps: Int, steps_taken: Int = 0 }
 
@@ -72,8 +72,8 @@ pub fn Cup.height(self) -> F64 {
 }
 
 // This is 0 for a cup that's standing.
-pub spec fn Cup.steps_to_landing(self) -> Int {
-  if @footing is :air(hop) { hop.steps - hop.steps_taken } else { 0 }
+pub spec fn Cup.most_steps_to_landing(self) -> Int {
+  if @footing is :air(hop) { longest_hop - hop.steps_taken } else { 0 }
 }
 
 pub fn Hop.progress(self) -> F64 { F64(@steps_taken) / F64(@steps) }
@@ -99,7 +99,7 @@ pub fn Cup.feel(edit self, jolt: Jolt) {
   claim @is_airborne() or identical(self, old self)
   claim @sips == old @sips
   claim if @footing is :air(hop) { is_fair_spill(hop.spill, jolt.strength / old @lift()) }
-  claim if @footing is :air(hop) { hop.steps_taken == 0 and 0 < hop.steps <= longest_hop }
+  claim if @footing is :air(hop) { hop.steps_taken == 0 and 0 < hop.steps <= 108 }
 
   if jolt.strength >= @lift() { @footing = :air(toss(jolt.strength / @lift(), jolt.lean)) }
 }
@@ -137,12 +137,19 @@ pub fn Cup.bounce(edit self, clearance: Clearance) {
   }
 }
 
-// Takes back a cup's movement through the air. Its hop still ends on time.
-pub fn Cup.hold_at(edit self, position: Vector) {
+// Moves a cup in the air somewhere else, without changing its speed.
+pub fn Cup.divert_to(edit self, position: Vector) {
   if @is_airborne() { @position = position }
 }
 
 pub fn Cup.is_touching_down(self) -> Bool { @footing is :air(hop) and hop.steps_taken >= hop.steps }
+
+// Makes a hop one step longer, if it can be.
+pub fn Cup.linger(edit self) {
+  if edit @footing is :air(hop) {
+    if hop.steps < longest_hop { hop.steps += 1 }
+  }
+}
 
 pub fn Cup.land(edit self) {
   :air(hop) = @footing else return

@@ -32,7 +32,7 @@ pub type Round {
   // That's because no cup is tossed once the floor has been stopped.
   claim if @shaken_for is some(steps) {
     every piece in @tea_set.cups {
-      steps + piece.steps_to_landing() <= shaking_steps + longest_hop
+      steps + piece.most_steps_to_landing() <= shaking_steps + longest_hop
     }
   }
   // Each thump begins from rest, as its forecast supposes.

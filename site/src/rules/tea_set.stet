@@ -16,6 +16,9 @@ const least_clearance = cup.radius - 0.5
 // The most that a step of flight and a neighbor's shove add up to. It's too short to cross a wall.
 const longest_stride = 6.0
 
+// The middles of two cups that touch are this far apart, less a little for rounding.
+const least_spacing = 2.0 * cup.radius - 0.01
+
 pub type TeaSet { pub readonly cups: List<Cup>, pub readonly saucers: List<Vector> }
   // Each saucer accepts one cup.
   claim every i in 0..@cups.size {
@@ -102,8 +105,14 @@ pub spec fn serves_fairly(before: TeaSet, after: TeaSet, index: Int) -> Bool {
   }
 }
 
+// A hop goes on by a step at a time. It never ends early, and is only made longer at its very end.
 pub spec fn comes_down(before: Cup, after: Cup) -> Bool {
-  if before.is_airborne() { after.steps_to_landing() == before.steps_to_landing() - 1 }
+  match (before.footing, after.footing) {
+    (:air(hop), :air(next)) =>
+      next.steps_taken == hop.steps_taken + 1 and next.steps == max(hop.steps, next.steps_taken + 1)
+    (:air(hop), _) => hop.steps_taken + 1 == hop.steps
+    else => true
+  }
 }
 
 // A cup's radius is 2.7, so this lets its rim overlap a wall by half a cell.
@@ -171,6 +180,10 @@ fn TeaSet.moved(self, index: Int, boards: Floor, plan: Room) -> Cup {
   }
 
   mover = @flown(index, plan)
+
+  // If another cup has just slid into a saucer, this one may need more time to get out of its way.
+  is_over_another = not is_clear_of(@neighbors_at(0.0, index), mover.position)
+  if mover.is_touching_down() and is_over_another { mover.linger() }
   if mover.is_touching_down() {
     mover.land()
     if @free_saucer_at(mover.position) is some(saucer) { mover.settle_on(saucer, @saucers[saucer]) }
@@ -190,12 +203,16 @@ fn TeaSet.flown(self, index: Int, plan: Room) -> Cup {
 
   var mover = @cups[index]
   mover.fly()
-  if @nearest_neighbor(index, mover) is some(clearance) { mover.bounce(clearance) }
+  neighbors = @neighbors_at(mover.height(), index)
+  if clearance_from(neighbors, mover.position) is some(clearance) { mover.bounce(clearance) }
   mover.bounce(plan.clearance(mover.position))
 
-  // A neighbor's shove can be too deep for one bounce to undo, in a corner or at a thin wall.
+  // One bounce can undo another, and leave a cup in a wall or in a neighbor.
   start = @cups[index].position
-  if not can_move(start, mover.position, plan) { mover.hold_at(start) }
+  if not (can_move(start, mover.position, plan) and is_clear_of(neighbors, mover.position)) {
+    mover.divert_to(stride_to_free_place(start, neighbors, plan))
+  }
+
   mover
 }
 
@@ -203,16 +220,40 @@ fn can_move(from: Vector, to: Vector, plan: Room) -> Bool {
   plan.clearance(to).distance > least_clearance and from.distance_to(to) <= longest_stride
 }
 
-// How far the cup at `index`, which has become `mover`, is from the nearest cup at its own height.
-fn TeaSet.nearest_neighbor(self, index: Int, mover: Cup) -> Clearance? {
-  var gaps = List<Clearance>()
-  for other_index, other in @cups {
-    if other_index == index or (other.height() - mover.height()).abs() >= headroom { continue }
-    offset = mover.position - other.position
-    gaps.push(Clearance { distance: offset.length() - cup.radius, away: offset.direction() })
+// A stride toward the nearest free place, which may be `start` itself.
+fn stride_to_free_place(start: Vector, neighbors: [Vector], plan: Room) -> Vector {
+  claim identical(result, start) or can_move(start, result, plan)
+
+  // These places are about half a cell apart, and spiral out to three strides.
+  for turn in 0..3600 {
+    offset = Vector.at_angle(2.4 * F64(turn)) * (0.3 * F64(turn).sqrt())
+    (place, next) = (start + offset, start + offset.limited_to(longest_stride - 0.01))
+    is_free = is_clear_of(neighbors, place) and plan.clearance(place).distance > least_clearance
+    if is_free and can_move(start, next, plan) { return next }
   }
 
-  gaps.min_by(gap => gap.distance)
+  start
+}
+
+// Where the cups are that the one at `index` would hit at this height.
+fn TeaSet.neighbors_at(self, height: F64, index: Int) -> List<Vector> {
+  var places = List<Vector>()
+  for other_index, other in @cups {
+    if other_index != index and (other.height() - height).abs() < headroom {
+      places.push(other.position)
+    }
+  }
+
+  places
+}
+
+fn clearance_from(neighbors: [Vector], place: Vector) -> Clearance? {
+  offset = place - try neighbors.min_by(neighbor => neighbor.distance_to(place))
+  Clearance { distance: offset.length() - cup.radius, away: offset.direction() }
+}
+
+fn is_clear_of(neighbors: [Vector], place: Vector) -> Bool {
+  neighbors.all(neighbor => neighbor.distance_to(place) >= least_spacing)
 }
 
 fn TeaSet.free_saucer_at(self, point: Vector) -> Int? {

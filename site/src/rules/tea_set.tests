@@ -102,14 +102,24 @@ fn pile_up(plan: Room, seed: u32, has_saucer: Bool) -> TeaSet {
   TeaSet { cups, saucers: if has_saucer { [target] } else { [] } }
 }
 
+fn come_down(take set: TeaSet, plan: Room) -> List<Cup> {
+  still_boards = Floor(hall)
+  while set.cups.any(it => it.is_airborne()) { set.step(still_boards, plan) }
+  set.cups
+}
+
 test "in any room, cups that are tossed at one place come down apart" (
   seed: u32,
   has_saucer: Bool,
 ) {
   set_time_limit(120s)
   plan = levels.all[seed % levels.all.size].room
-  still_boards = Floor(hall)
-  var set = pile_up(plan, seed, has_saucer)
-  while set.cups.any(it => it.is_airborne()) { set.step(still_boards, plan) }
-  expect_apart(set.cups)
+  expect_apart(come_down(pile_up(plan, seed, has_saucer), plan))
+}
+
+// Each of these is drawn only once in hundreds of piles.
+test "a cup gets out from among three others, or from where one has just slid into a saucer" {
+  (seed, has_saucer) = each((u32(1721), false), (u32(6202), true))
+  plan = levels.all[0].room
+  expect_apart(come_down(pile_up(plan, seed, has_saucer), plan))
 }
