@@ -84,3 +84,14 @@ test "the hint finds the oval room's focus, and is only for the first thump" {
   swing_with(tab, 10)
   expect tab.is_disabled("Hint") and tab.is_enabled("Swing")
 }
+
+test "holding Space through a thump doesn't dismiss the card that ends the round" {
+  set_time_limit(120s)
+  tab = open_cafe()
+  tab.type("Force", "39")
+  tab.key_down("space")
+  wait_for_calm()
+  tab.key_repeat("space")
+  tab.key_up("space")
+  expect tab.is_visible("Tea is served!") and tally(tab) == ["1 of 1", "1 par 1", "0"]
+}
