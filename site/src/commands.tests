@@ -1,4 +1,4 @@
-import test_tabs { BrowserTab, role, wait }
+import test_tabs { BrowserTab, open_tab, role, wait }
 import ./player { fates, open_cafe, point_at, status, swing_with, tally, wait_for_calm }
 
 with test_tabs
@@ -94,4 +94,36 @@ test "holding Space through a thump doesn't dismiss the card that ends the round
   tab.key_repeat("space")
   tab.key_up("space")
   expect tab.is_visible("Tea is served!") and tally(tab) == ["1 of 1", "1 par 1", "0"]
+}
+
+// A swing here wins the round, so the card's button takes the focus while the key may be down.
+fn screen_after(control: Str, key: Str, repeats: Int) -> Text {
+  tab = open_tab("/", browser: "with {repeats} repeats")
+  tab.set_frame_rate(5)
+  tab.type("Force", "39")
+  tab.focus(control)
+  tab.key_down(key)
+  wait_for_calm()
+  for _ in 0..repeats { tab.key_repeat(key) }
+  tab.key_up(key)
+  wait(600ms)
+  seen = tab.screen()
+  tab.close()
+  seen
+}
+
+test "on any control, holding Space or Enter does just what one press does" {
+  set_time_limit(120s)
+  key = each("space", "enter")
+  control = each(
+    player.canvas,
+    "Force",
+    "Swing",
+    "Hint",
+    "Start over",
+    "Turn sound off",
+    "How to play",
+    "Room 2: Tea for Two, 0 stars",
+  )
+  expect screen_after(control, key, 1) == screen_after(control, key, 0)
 }
