@@ -37,11 +37,11 @@ live hint = if @is_first_thump { game.attempt.level.solution.first() } else { no
 pub live has_hint = @hint is not none
 
 pub fn press(event: KeyEvent) {
+  // Holding Space mustn't waste a thump as soon as the floor has settled, or press a button that
+  // has taken the focus since.
+  if event.repeat and event.key == " " { return event.prevent_default() }
   if is_for_focused_control(event.key) { return }
-  order = @listener.press(event, keys) else return
-
-  // Holding Space mustn't waste a thump as soon as the floor has settled.
-  if not (event.repeat and order == :swing) { run(order) }
+  if @listener.press(event, keys) is some(order) { run(order) }
 }
 
 // A button keeps Space, and the slider keeps the arrows.
