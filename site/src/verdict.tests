@@ -93,13 +93,26 @@ test "a pillar spares the served china while the mug is thumped home" {
   expect tab.is_visible(role(:button, "Room 5: In the Shade, 3 stars"))
 }
 
-test "serving the last room that's left adds up all the stars" {
-  set_time_limit(120s)
-  tab = open_cafe()
+fn serve_last_room(tab: BrowserTab) {
   others = levels.all[1..].map(puzzle => "\"{puzzle.name}\":2").join(",")
   tab.store(:local, "scores", "\{\"best\":\{{others}}}")
   swing_with(tab, 39)
+}
+
+test "serving the last room that's left adds up all the stars" {
+  set_time_limit(120s)
+  tab = open_cafe()
+  serve_last_room(tab)
   expect tab.is_visible("Every room has had its tea. You have 21 of 30 stars.")
+}
+
+test "on a small phone held sideways, the last card's buttons aren't cut off" {
+  set_time_limit(120s)
+  tab = open_cafe()
+  tab.resize(640, 360)
+  serve_last_room(tab)
+  (stage, button) = (tab.bounding_box(css(".stage")), tab.bounding_box(role(:button, "Next room")))
+  expect button.y + button.height <= stage.y + stage.height
 }
 
 test "saved scores that make no sense count as none" {
