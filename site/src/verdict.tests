@@ -1,4 +1,4 @@
-import test_tabs { BrowserTab, css, role }
+import test_tabs { BoundingBox, BrowserTab, css, role }
 import ./player { click_floor, choose_room, fates, open_cafe, status, swing_with, tally }
 
 with test_tabs
@@ -113,6 +113,27 @@ test "on a small phone held sideways, the last card's buttons aren't cut off" {
   serve_last_room(tab)
   (stage, button) = (tab.bounding_box(css(".stage")), tab.bounding_box(role(:button, "Next room")))
   expect button.y + button.height <= stage.y + stage.height
+}
+
+fn is_inside(inner: BoundingBox, outer: BoundingBox) -> Bool {
+  inner.x >= outer.x
+    and inner.y >= outer.y
+    and inner.x + inner.width <= outer.x + outer.width
+    and inner.y + inner.height <= outer.y + outer.height
+}
+
+test "in a window of any size, no part of a card is cut off" {
+  set_time_limit(120s)
+  tab = open_cafe()
+  if each(true, false) { serve_last_room(tab) } else { swing_with(tab, 100) }
+  for height in [320, 480, 800] {
+    for width in 320..=1120 by 32 {
+      tab.resize(width, height)
+      stage = tab.bounding_box(css(".stage"))
+      parts = tab.bounding_boxes(css(".verdict, .verdict *"))
+      expect parts.size > 4 and parts.all(part => is_inside(part, stage))
+    }
+  }
 }
 
 test "saved scores that make no sense count as none" {
