@@ -1,7 +1,15 @@
-.stage { position: relative; align-self: start; overflow: hidden; border-radius: 14px; background: #2a4245 }
+.stage {
+  display: grid;
+  grid-template: auto 1fr / minmax(0, 1fr);
+  align-items: start;
+  align-self: start;
+  overflow: hidden;
+  border-radius: 14px;
+  background: #2a4245;
+}
 
 canvas {
-  display: block;
+  grid-area: 1 / 1;
   width: 100%;
   height: auto;
   aspect-ratio: 1000 / 640;
@@ -14,6 +22,7 @@ canvas:focus-visible { outline: none }
 canvas.pulling { cursor: grabbing }
 
 [role=status] {
+  grid-area: 2 / 1;
   display: grid;
   place-items: center;
   min-height: 3.2rem;

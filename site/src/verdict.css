@@ -1,12 +1,12 @@
-/* The card hangs in the sky, where it leaves the floor in view. */
+/* The card hangs in the sky, where it leaves the floor in view. It shares the stage's rows, so that
+   a short stage grows to hold it. */
 .verdict {
-  position: absolute;
-  inset: 0.7rem 0.7rem auto;
+  grid-area: 1 / 1 / 3;
   display: grid;
   justify-items: center;
   gap: 0.7rem;
-  max-width: 25rem;
-  margin: auto;
+  width: min(25rem, 100% - 1.4rem);
+  margin: 0.7rem auto;
   padding: 1rem;
   border-radius: 14px;
   background: var(--paper);
@@ -30,7 +30,7 @@ li:not(.met) { color: var(--faded-ink); text-decoration: line-through }
 
 /* A phone has too little sky, so there the card goes under the picture. */
 @media (max-width: 620px) {
-  .verdict { position: static; max-width: none }
+  .verdict { grid-area: 3 / 1; width: 100%; margin: 0 }
 }
 
 @media (prefers-reduced-motion: no-preference) {
