@@ -6,7 +6,9 @@ import ./game
 import ./help
 import ./order_slip
 import ./room_picker
+import ./rules/forecast
 import ./rules/play { Play }
+import ./rules/round { Round }
 import ./sounds
 import ./stage
 import ./verdict
@@ -18,6 +20,7 @@ const config = site.Config { base: "./", wasm: ["site/src/rules/forecast"] }
 
 // Tea only comes back with a new round, and only Start over, the row of rooms and the card that
 // ends a round can begin one.
+claim never uses Round.new except [Play.new, forecast.rehearse]
 claim never uses Play.new except [game.begin, game.current]
 claim never uses game.begin except [commands.enter_room]
 claim never uses commands.enter_room except [commands.run, room_picker.Rooms, verdict.Card]

@@ -100,6 +100,9 @@ pub fn Floor.jolt_at(self, point: Vector) -> Jolt {
   claim never panics
   claim if @is_still() { result.strength == 0.0 }
 
+  // A faint ripple never counts as a strong one.
+  claim result.strength == 0.0 or result.strength == @speed_at(point) * 27.0
+
   speed = @speed_at(point)
   is_slowing = blend(point, cell => sag(@heights, cell)) < 0.0
   if not (speed > 0.0 and is_slowing) { return Jolt { strength: 0.0 } }

@@ -87,7 +87,7 @@ pub fn Prospect.outlooks(self) -> List<Outlook> {
   claim result.has(:echoes) == (@landing is not none and @hops_again)
   claim result.size > 0 and (result[0] == :spills) == result.has(:spills)
 
-  // A cup that's called on target ends the thump on a saucer, with all of its tea.
+  // A cup that's called on target is forecast to end the thump on a saucer, and to spill nothing.
   claim if result.has(:lands) {
     @landing is some(landing) and landing.is_served and landing.spill <= 0 and not @hops_again
   }

@@ -55,5 +55,8 @@ pub fn Scores.record(edit self, room: Str, stars: Stars) {
   // Playing again never costs a star, in this room or any other.
   claim every other, before in old @best { @best_in(other) >= before }
 
+  // Nor does it earn one for a room that wasn't played.
+  claim every other, after in @best { other == room or after == old @best_in(other) }
+
   if stars > @best_in(room) { @best[room] = stars }
 }

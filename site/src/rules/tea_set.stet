@@ -68,10 +68,11 @@ pub fn TeaSet.spilled(self) -> Int { @cups.sum(it => it.spilled()) }
 pub fn TeaSet.is_taken(self, saucer: Int) -> Bool { @cups.any(it => it.saucer() == saucer) }
 
 // A standing cup takes off if the wave beneath it is strong enough, and otherwise doesn't change at
-// all. No cup gains tea.
+// all. No cup gains tea, or becomes a kind that has another lift.
 pub spec fn moves_fairly(before: Cup, after: Cup, boards: Floor) -> Bool {
   is_lifted = boards.jolt_at(before.position).strength >= before.lift()
   after.sips <= before.sips
+    and after.kind == before.kind
     and (before.is_airborne()
       or if is_lifted { after.is_airborne() } else { identical(after, before) })
 }
@@ -167,6 +168,11 @@ fn TeaSet.moved(self, index: Int, boards: Floor, plan: Room) -> Cup {
         and not @is_taken(saucer))
   }
 
+  // A cup only slides into a saucer that's within reach of where its flight ended.
+  claim if @cups[index].is_airborne() and result.is_served() {
+    result.position.distance_to(@flown(index, plan).position) <= 5.5
+  }
+
   claim if @cups[index].is_airborne() and result.footing is :boards {
     every saucer, center in @saucers {
       if center.distance_to(result.position) <= 5.5 { @is_taken(saucer) }
@@ -195,7 +201,8 @@ fn TeaSet.moved(self, index: Int, boards: Floor, plan: Room) -> Cup {
 // A cup that's in the air, one step further along its hop.
 fn TeaSet.flown(self, index: Int, plan: Room) -> Cup {
   require 0 <= index < @cups.size and @cups[index].is_airborne()
-  claim result.sips == @cups[index].sips and keeps_off_walls(@cups[index], result, plan)
+  claim result.kind == @cups[index].kind and result.sips == @cups[index].sips
+  claim keeps_off_walls(@cups[index], result, plan)
   claim @cups[index].footing is :air(hop)
     and result.footing is :air(next)
     and (next.spill, next.steps) == (hop.spill, hop.steps)

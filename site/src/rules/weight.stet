@@ -39,6 +39,10 @@ pub fn Weight.release(edit self, thump: Thump) {
 
 // `pull` is how far the player has drawn the weight back. Returns the thump as the weight lands.
 pub fn Weight.step(edit self, aim: Thump, pull: Vector) -> Thump? {
+  // Aiming elsewhere while the weight falls changes neither its place nor its force.
+  claim (result else @coming_thump()) == old @coming_thump()
+  claim result is none or not @is_falling()
+
   if @fall is some(fall) {
     return @swing(Fall { ..fall, steps_taken: fall.steps_taken + 1 })
   }
