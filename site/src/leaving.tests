@@ -1,0 +1,77 @@
+// What a thump earns if the player doesn't stay to watch it.
+import test_tabs { BrowserTab, becomes_true, css, wait }
+import ./player { choose_room, click_floor, open_cafe, status, tally, wait_for_calm }
+
+with test_tabs
+
+type Exit = choose_a_room | start_over | reload
+
+fn leave(tab: BrowserTab, exit: Exit) {
+  match exit {
+    :choose_a_room => choose_room(tab, 2)
+    :start_over => tab.click("Start over")
+    :reload => tab.reload()
+  }
+}
+
+fn stars_of(tab: BrowserTab, room: Int) -> Int {
+  tab.count(css("nav button:nth-child({room}) .earned"))
+}
+
+fn swing_at(tab: BrowserTab, column: Int, row: Int, force: Int) {
+  click_floor(tab, column, row)
+  tab.type("Force", "{force}")
+  tab.click("Swing")
+}
+
+fn has_card(tab: BrowserTab) -> Bool { tab.is_visible(css(".verdict")) }
+
+fn is_shaking(tab: BrowserTab) -> Bool {
+  status(tab) == "Press the floor to hurry the ripples along."
+}
+
+test "a win is kept by a player who leaves once the cup is served, or just after the thump" {
+  set_time_limit(120s)
+  (force, stars, seen) = each((39, 3, "1 of 1"), (39, 3, "0 of 1"), (45, 2, "1 of 1"))
+  tab = open_cafe()
+  swing_at(tab, 40, 42, force)
+  expect becomes_true(3s, () => is_shaking(tab) and tally(tab)[0] == seen)
+  leave(tab, each(Exit.choose_a_room, Exit.start_over, Exit.reload))
+  expect stars_of(tab, 1) == stars and tally(tab)[1] == "0 par 1" and not has_card(tab)
+
+  wait_for_calm()
+  expect stars_of(tab, 1) == stars and stars_of(tab, 2) == 0 and not has_card(tab)
+}
+
+test "leaving while the weight is falling earns nothing" {
+  set_time_limit(120s)
+  tab = open_cafe()
+  swing_at(tab, 40, 42, 39)
+  wait(200ms)
+  expect status(tab) == "Stand clear!"
+  leave(tab, each(Exit.choose_a_room, Exit.start_over, Exit.reload))
+  wait_for_calm()
+  expect stars_of(tab, 1) == 0
+}
+
+test "leaving before an echo tosses the cup off its saucer earns nothing" {
+  set_time_limit(120s)
+  tab = open_cafe()
+  tab.set_frame_rate(30)
+  choose_room(tab, 6)
+  swing_at(tab, 22, 12, 91)
+  expect becomes_true(3s, () => tally(tab)[0] == "1 of 1")
+  leave(tab, each(Exit.choose_a_room, Exit.start_over, Exit.reload))
+  expect stars_of(tab, 6) == 0
+}
+
+test "a player who stays sees the new stars only with the card" {
+  set_time_limit(120s)
+  tab = open_cafe()
+  for (force, before, after) in [(45, 0, 2), (39, 2, 3)] {
+    swing_at(tab, 40, 42, force)
+    expect becomes_true(4s, () => stars_of(tab, 1) != before or has_card(tab))
+    expect stars_of(tab, 1) == after and has_card(tab)
+    tab.click("Try again")
+  }
+}
