@@ -1,6 +1,11 @@
 // What a thump earns if the player doesn't stay to watch it.
+import random
 import test_tabs { BrowserTab, becomes_true, css, wait }
 import ./player { choose_room, click_floor, open_cafe, status, tally, wait_for_calm }
+import ./rules/helpers { played }
+import ./rules/level { Thump }
+import ./rules/levels
+import ./rules/stars { earned_by }
 
 with test_tabs
 
@@ -74,4 +79,35 @@ test "a player who stays sees the new stars only with the card" {
     expect stars_of(tab, 1) == after and has_card(tab)
     tab.click("Try again")
   }
+}
+
+// The last thump is near the solution's, so that some win, some win with a spill, and some miss.
+test "in any room, a thump that has landed earns its stars, however and whenever it's left" (
+  seed: u32,
+) {
+  set_time_limit(120s)
+  var dice = random.new(seed)
+  room = 1 + dice.below(levels.all.size)
+  puzzle = levels.all[room - 1]
+  (opening, ideal) = (puzzle.solution[..puzzle.par() - 1], puzzle.solution[puzzle.par() - 1])
+  last = Thump { ..ideal, force: ideal.force - 3 + dice.below(12) }
+
+  tab = open_cafe()
+  choose_room(tab, room)
+  for thump in opening {
+    swing_at(tab, thump.spot.column, thump.spot.row, thump.force)
+    wait_for_calm()
+  }
+
+  swing_at(tab, last.spot.column, last.spot.row, last.force)
+  expect becomes_true(1s, () => is_shaking(tab))
+  wait(200ms * dice.below(16))
+
+  // Closing the tab is a way to leave too.
+  if Exit.all.get(dice.below(Exit.all.size + 1)) is some(exit) { leave(tab, exit) }
+  tab.close()
+
+  earned = earned_by(played(puzzle, opening + [last]))
+  later = open_cafe()
+  expect stars_of(later, room) == earned and later.count(css("nav .earned")) == earned
 }
