@@ -28,10 +28,19 @@ pub var history = List<(News, F64)>()
 var steps_due = 0.0
 var is_hurried = false
 
+// The room's best score as the weight last landed.
+var stars_before_thump = 0
+
 pub live is_ready = @current.is_ready()
 pub live refusal = @attempt.refusal(@aim.spot)
 pub live can_swing = @is_ready and @refusal is none
 pub live foreseen = if @can_swing { forecast.of(@attempt, @aim) } else { none }
+
+// The stars to show for a room. Those of a thump that's still being watched wait for its card.
+pub fn stars_shown(index: levels.Index) -> Int {
+  is_watched = index == @level_index and @attempt.stage() == :shaking
+  if is_watched { @stars_before_thump } else { progress.best[index] }
+}
 
 pub fn begin(index: levels.Index) {
   puzzle = levels.all[index]
@@ -67,11 +76,19 @@ pub fn advance(seconds: F64, pull: Vector) {
 
 fn step(pull: Vector) {
   for item in @current.step(@aim, pull) {
-    if item is :won { progress.record(@attempt) }
+    if item is :thumped(_) { save_outcome() }
     announce(item)
   }
 
   if @current.attempt.stage() != :shaking { @is_hurried = false }
+}
+
+// Nothing can change a thump once it has landed. Its stars are saved then, so that there's no way
+// to leave that loses them.
+fn save_outcome() {
+  @stars_before_thump = progress.best[@level_index]
+  ending = @attempt.outcome()
+  if ending.stage() == :won { progress.record(ending) }
 }
 
 fn announce(item: News) {

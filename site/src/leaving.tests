@@ -82,12 +82,11 @@ test "a player who stays sees the new stars only with the card" {
 }
 
 // The last thump is near the solution's, so that some win, some win with a spill, and some miss.
-test "in any room, a thump that has landed earns its stars, however and whenever it's left" (
-  seed: u32,
-) {
+test "in any room, a thump that has landed earns its stars, however and whenever it's left" {
   set_time_limit(120s)
-  var dice = random.new(seed)
-  room = 1 + dice.below(levels.all.size)
+  seed = each(0..2 * levels.all.size)
+  var dice = random.new(u64(seed))
+  room = 1 + seed % levels.all.size
   puzzle = levels.all[room - 1]
   (opening, ideal) = (puzzle.solution[..puzzle.par() - 1], puzzle.solution[puzzle.par() - 1])
   last = Thump { ..ideal, force: ideal.force - 3 + dice.below(12) }
@@ -104,7 +103,7 @@ test "in any room, a thump that has landed earns its stars, however and whenever
   wait(200ms * dice.below(16))
 
   // Closing the tab is a way to leave too.
-  if Exit.all.get(dice.below(Exit.all.size + 1)) is some(exit) { leave(tab, exit) }
+  if Exit.all.get(seed % (Exit.all.size + 1)) is some(exit) { leave(tab, exit) }
   tab.close()
 
   earned = earned_by(played(puzzle, opening + [last]))

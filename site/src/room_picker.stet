@@ -1,14 +1,13 @@
 // A button for each room, with the stars that it has earned.
 import ./commands { enter_room }
 import ./game
-import ./progress
 import ./rules/levels
 import ./rules/stars { most_stars }
 
 pub view Rooms() {
   <nav aria-label="Rooms">
     for index, puzzle in levels.all key index {
-      earned = progress.best[index]
+      earned = game.stars_shown(index)
       <button
         class="plain"
         aria-label="Room {index + 1}: {puzzle.name}, {earned.with_noun("star", "stars")}"

@@ -33,11 +33,17 @@ pub fn Play.swing(edit self, thump: Thump) {
     identical(self, old self)
   }
 
+  claim identical(@attempt, old @attempt)
+
   if @is_ready() and @attempt.refusal(thump.spot) is none { @ball.release(thump) }
 }
 
 // `pull` is how far the player has drawn the weight back. Returns what happened in this step.
 pub fn Play.step(edit self, aim: Thump, pull: Vector) -> List<News> {
+  // Only another thump can change how a round will stand when the floor is at rest.
+  claim (any item in result { item is :thumped(_) })
+    or identical(@attempt.outcome(), old @attempt.outcome())
+
   var happened = List<News>()
   if @ball.step(aim, pull) is some(thump) {
     @attempt.strike(thump) catch _ { never }

@@ -171,3 +171,14 @@ pub fn Round.step(edit self) {
   is_at_rest = steps >= shaking_steps and not @tea_set.cups.any(cup => cup.is_airborne())
   @shaken_for = if is_at_rest { none } else { steps }
 }
+
+// What the round will be once the floor is at rest.
+pub fn Round.outcome(take self) -> Round {
+  claim result.stage() != :shaking
+  claim @stage() == :shaking or identical(result, self)
+  decreases @most_steps_left()
+
+  if @stage() != :shaking { return self }
+  @step()
+  @outcome()
+}
