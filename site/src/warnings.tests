@@ -75,6 +75,18 @@ test "a cup that will spill the rest of its tea on later hops has both warnings"
   expect tally(tab)[2] == "5" and player.status(tab) == "A cup has run dry."
 }
 
+test "a cup that will only spill on a later hop is warned of that spill" {
+  set_time_limit(120s)
+  tab = open_room(10)
+  aim(tab, 22, 58, 32)
+  expect slip_says(tab, 1) == ["spills", "hops again"] and slip_says(tab, 2) == ["hops"]
+  expect slip_says(tab, 3) == ["stays"] and slip_says(tab, 4) == ["stays"]
+  expect warnings_under(tab, 43.2, 7.6, red) == 2
+  expect player.color_at(tab, 43.2, 7.6) == TestColor { ..red, a: 255 }
+  swing_with(tab, 32)
+  expect tally(tab)[2] == "3"
+}
+
 test "a cup that will only spill has only that warning" {
   set_time_limit(120s)
   tab = open_room(1)
