@@ -100,7 +100,7 @@ test "in any room, the floor and the slip warn of just what then happens" (
   thump = allowed_thump(start, seed)
   prospects = forecast_for(start, thump).prospects
   for index, spills in spills_by_hop(start, thump) {
-    (spill, hops_again) = (spills.first() else 0, spills.size > 1)
+    (spill, hops_again) = (spills.sum(), spills.size > 1)
     (slip, chalked) = (prospects[index].outlooks(), prospects[index].warning())
     expect slip.has(:echoes) == hops_again and chalked.contains("again") == hops_again
     expect slip.has(:spills) == (spill > 0) and chalked.contains("spills") == (spill > 0)
