@@ -30,7 +30,7 @@ view Guide(on.close) {
         "A cup hops only if the wave beneath it is strong enough. On a saucer, it takes twice the jolt."
       </li>
       <li>
-        "The dots show each cup's first hop. You're warned if it will spill, and if an echo will toss the cup again. The number is what the first hop spills, and later hops may spill more."
+        "The dots show each cup's first hop. You're warned if it will spill, and if an echo will toss the cup again. The number is all that the cup will spill in this thump, however often it hops."
       </li>
       <li>"Any cup fits any saucer, but a saucer takes just one."</li>
       <li>"A wild hop spills sips for good, and a dry cup ends the round."</li>

@@ -85,6 +85,9 @@ test "a cup that will only spill on a later hop is warned of that spill" {
   expect player.color_at(tab, 43.2, 7.6) == TestColor { ..red, a: 255 }
   swing_with(tab, 32)
   expect tally(tab)[2] == "3"
+  aim(tab, 42, 70, 74)
+  expect slip_says(tab, 1) == ["spills", "hops again"]
+  expect slip_says(tab, 2) == ["spills", "hops again"]
 }
 
 test "a cup that will only spill has only that warning" {
@@ -186,5 +189,5 @@ test "a warning that would cover another goes on the next line" {
 test "How to play says what the number in a warning counts" {
   tab = open_cafe()
   tab.click("How to play")
-  expect tab.has_text(css(".guide"), "what the first hop spills, and later hops may spill more")
+  expect tab.has_text(css(".guide"), "all that the cup will spill in this thump")
 }

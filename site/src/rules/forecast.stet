@@ -1,6 +1,6 @@
-// What a thump would do, found by playing it on a copy of the round. It tells only of each cup's
-// first hop, and whether there's another, so that the echoes still hold some surprises.
-import ./cup { Cup }
+// What a thump would do, found by playing it on a copy of the round. It tells of all that each cup
+// will spill, but shows only its first hop, so that the echoes still hold some surprises.
+import ./cup { Cup, Sips }
 import ./floor
 import ./level { Level, Thump }
 import ./room { columns, rows }
@@ -8,13 +8,15 @@ import ./round { Round }
 import ./vector { Vector }
 
 pub data Waypoint { position: Vector, height: F64 }
-pub data Landing { position: Vector, is_served: Bool, spill: Int }
+pub data Landing { position: Vector, is_served: Bool }
 
-// A cup that stays where it is has no flight and no landing.
+// The flight and the landing are the first hop's, and a cup that stays where it is has neither. The
+// spill is the whole thump's.
 pub data Prospect {
   flight: List<Waypoint> = [],
   landing: Landing? = none,
   hops_again: Bool = false,
+  spill: Sips = 0,
 }
 
 // The strongest jolt that each cell gets, and a prospect for each cup.
@@ -27,6 +29,11 @@ pub fn of(attempt: Round, thump: Thump) -> Forecast? {
   claim (result is none) == (attempt.refusal(thump.spot) is not none)
   claim if result is some(foreseen) { foreseen.prospects.size == attempt.tea_set.cups.size }
 
+  // No cup is forecast to spill more than it has left.
+  claim if result is some(foreseen) {
+    every i, piece in attempt.tea_set.cups { foreseen.prospects[i].spill <= piece.sips }
+  }
+
   if attempt.refusal(thump.spot) is not none { return none }
   cups = attempt.tea_set.cups
   var foreseen =
@@ -34,9 +41,7 @@ pub fn of(attempt: Round, thump: Thump) -> Forecast? {
 
   // The rehearsal's cups were full, and the real ones may have less to lose.
   for index, edit prospect in foreseen.prospects {
-    if edit prospect.landing is some(landing) {
-      landing.spill = min(landing.spill, cups[index].sips)
-    }
+    prospect.spill = min(prospect.spill, cups[index].sips)
   }
 
   foreseen
@@ -44,15 +49,23 @@ pub fn of(attempt: Round, thump: Thump) -> Forecast? {
 
 // This runs as Wasm to keep up with the pointer, so it takes plain data in place of a Round.
 export fn rehearse(puzzle: Level, thump: Thump) -> Forecast {
+  // Each cup's spill is all that it has lost by the time the floor is at rest.
+  spec ending = Round.rehearsing(puzzle, thump).outcome()
+  claim result.prospects.size == ending.tea_set.cups.size
+  claim every i, piece in ending.tea_set.cups { result.prospects[i].spill == 5 - piece.sips }
+
   var attempt = Round.rehearsing(puzzle, thump)
   var jolts = floor.flat(), prospects = List.filled(puzzle.cups.size, Prospect {})
   while attempt.stage() == :shaking {
+    invariant identical(attempt.outcome(), ending)
     decreases attempt.most_steps_left()
 
     attempt.step()
     attempt.floor.record_strongest(edit jolts)
     for index, piece in attempt.tea_set.cups { prospects[index].follow(piece) }
   }
+
+  for index, piece in attempt.tea_set.cups { prospects[index].spill = piece.spilled() }
 
   Forecast { jolts, prospects }
 }
@@ -63,11 +76,7 @@ fn Prospect.follow(edit self, piece: Cup) {
   } else if piece.is_airborne() {
     @flight.push(Waypoint { position: piece.position, height: piece.height() })
   } else if not @flight.is_empty() {
-    @landing = Landing {
-      position: piece.position,
-      is_served: piece.is_served(),
-      spill: piece.spilled(),
-    }
+    @landing = Landing { position: piece.position, is_served: piece.is_served() }
   }
 }
 
@@ -79,32 +88,30 @@ pub table Outlook | label: Str {
   spills          | "spills"
 }
 
-fn Prospect.first_spill(self) -> Int { @landing?.spill else 0 }
-
 // All that the slip says of a cup, with the gravest first.
 pub fn Prospect.outlooks(self) -> List<Outlook> {
-  claim result.has(:spills) == (@first_spill() > 0)
-  claim result.has(:echoes) == (@landing is not none and @hops_again)
+  claim result.has(:spills) == (@spill > 0)
+  claim result.has(:echoes) == @hops_again
   claim result.size > 0 and (result[0] == :spills) == result.has(:spills)
 
   // A cup that's called on target is forecast to end the thump on a saucer, and to spill nothing.
   claim if result.has(:lands) {
-    @landing is some(landing) and landing.is_served and landing.spill <= 0 and not @hops_again
+    @landing is some(landing) and landing.is_served and @spill == 0 and not @hops_again
   }
 
   // Each cup with no warning gets just one word, and it's the right one.
   claim match @landing {
-    none => result == [:stays]
-    some(landing) if landing.spill > 0 or @hops_again =>
+    _ if @spill > 0 or @hops_again =>
       result == [:spills] or result == [:echoes] or result == [:spills, :echoes]
+    none => result == [:stays]
     some(landing) => result == [if landing.is_served { :lands } else { :hops }]
   }
 
-  landing = @landing else return [:stays]
   var warnings = List<Outlook>()
-  if landing.spill > 0 { warnings.push(:spills) }
+  if @spill > 0 { warnings.push(:spills) }
   if @hops_again { warnings.push(:echoes) }
   if not warnings.is_empty() { return warnings }
+  landing = @landing else return [:stays]
   if landing.is_served { [:lands] } else { [:hops] }
 }
 
@@ -140,16 +147,15 @@ pub fn stays_served(piece: Cup, outlooks: [Outlook]) -> Bool {
 
 // What's written on the floor where a cup lands. It's empty if there's nothing to warn of.
 pub fn Prospect.warning(self) -> Text {
-  claim result.starts_with("spills ") == (@first_spill() > 0)
-  claim result.ends_with("and again…") == (@landing is not none and @hops_again)
-  claim @first_spill() > 0 or result == "" or result == "and again…"
-  claim if 1 <= @first_spill() <= 5 { result.starts_with("spills {@first_spill()} sip") }
+  claim result.starts_with("spills ") == (@spill > 0)
+  claim result.ends_with("and again…") == @hops_again
+  claim @spill > 0 or result == "" or result == "and again…"
+  claim if @spill > 0 { result.starts_with("spills {@spill} sip") }
 
-  landing = @landing else return ""
-  if landing.spill <= 0 {
+  if @spill == 0 {
     return if @hops_again { "and again…" } else { "" }
   }
 
-  spills = "spills {landing.spill.with_noun("sip", "sips")}"
+  spills = "spills {@spill.with_noun("sip", "sips")}"
   if @hops_again { "{spills}, and again…" } else { spills }
 }

@@ -24,10 +24,10 @@ test "a second hop is announced, but not shown" {
     != played(by_the_wall, [Thump(25, 40, 35)]).tea_set.cups[0].position
 }
 
-test "the floor's words give the first hop's spill, a second hop, or both" {
+test "the floor's words give the whole thump's spill, a second hop, or both" {
   (oval, first, rush) = (Round(levels.all[7]), Round(levels.all[0]), Round(levels.all[9]))
   expect warnings_for(oval, Thump(40, 43, 52)) == ["spills 1 sip, and again…", ""]
-  expect warnings_for(oval, Thump(35, 54, 87)) == ["spills 2 sips, and again…", ""]
+  expect warnings_for(oval, Thump(35, 54, 87)) == ["spills 5 sips, and again…", ""]
   expect warnings_for(first, Thump(40, 42, 45)) == ["spills 1 sip"]
   expect warnings_for(first, Thump(40, 42, 100)) == ["spills 5 sips, and again…"]
   expect warnings_for(rush, Thump(66, 42, 70))
@@ -36,6 +36,21 @@ test "the floor's words give the first hop's spill, a second hop, or both" {
   crossed = played(levels.all[3], [Thump(96, 56, 17)])
   expect warnings_for(crossed, Thump(74, 56, 40)) == ["", "spills 1 sip, and again…"]
   expect warnings_for(crossed, Thump(74, 56, 45)) == ["", "spills 1 sip"]
+}
+
+test "a spill on a later hop is counted, up to what the cup has left" {
+  (rush, thump) = (levels.all[9], Thump(22, 58, 32))
+  expect warnings_for(Round(rush), thump) == ["spills 3 sips, and again…", "", "", ""]
+
+  spilled = played(rush, [thump])
+  expect spilled.tea_set.cups[0].sips == 2
+  expect warnings_for(spilled, Thump(42, 70, 74))[..2]
+    == ["spills 2 sips, and again…", "spills 3 sips, and again…"]
+}
+
+test "a cup that hops three times without a spill isn't warned of one" {
+  (rush, thump) = (Round(levels.all[9]), Thump(66, 42, 70))
+  expect spills_by_hop(rush, thump)[0] == [0, 0, 0] and warnings_for(rush, thump)[0] == "and again…"
 }
 
 test "a refused thump has no forecast" { expect of(Round(simple), Thump(60, 40, 30)) is none }
@@ -49,7 +64,7 @@ test "the map of jolts is about the thump's force at twenty cells, and weaker fu
 test "a cup isn't forecast to spill more than it has left" {
   attempt = played(Level { ..simple, saucers: [] }, [Thump(40, 40, 42)])
   expect attempt.tea_set.cups[0].sips == 4
-  expect forecast_for(attempt, Thump(75, 40, 100)).prospects[0].landing?.spill == 4
+  expect forecast_for(attempt, Thump(75, 40, 100)).prospects[0].spill == 4
 }
 
 test "what's forecast partway through a round comes true" (thump: Thump) {
@@ -61,12 +76,11 @@ test "what's forecast partway through a round comes true" (thump: Thump) {
   end = continued(start, [thump])
   for index, prospect in foreseen.prospects {
     (before, after) = (start.tea_set.cups[index], end.tea_set.cups[index])
-    spill = before.sips - after.sips
+    expect prospect.spill == before.sips - after.sips
     match prospect.landing {
       none => expect after == before
-      some(landing) if prospect.hops_again => expect spill >= landing.spill
-      some(landing) => expect landing
-        == Landing { position: after.position, is_served: after.is_served(), spill }
+      some(landing) => expect prospect.hops_again
+        or landing == Landing { position: after.position, is_served: after.is_served() }
     }
   }
 }
@@ -132,9 +146,8 @@ test "in any room, a cup flies along its dots and lands where they end" (
       == hop[..steps].map(it => Waypoint { position: it.position, height: it.height() })
 
     landed = hop[steps]
-    spill = start.tea_set.cups[index].sips - landed.sips
-    expect prospect.landing
-      == Landing { position: landed.position, is_served: landed.is_served(), spill }
+    expect prospect.landing == Landing { position: landed.position, is_served: landed.is_served() }
+    expect prospect.spill == start.tea_set.cups[index].sips - hop[hop.size - 1].sips
     expect prospect.hops_again == hop[steps..].any(it => it != landed)
   }
 }
