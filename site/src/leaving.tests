@@ -1,7 +1,9 @@
 // What a thump earns if the player doesn't stay to watch it.
 import random
 import test_tabs { BrowserTab, becomes_true, css, wait }
-import ./player { choose_room, click_floor, open_cafe, status, tally, wait_for_calm }
+import ./player {
+  choose_room, has_card, is_shaking, open_cafe, status, swing_at, tally, wait_for_calm,
+}
 import ./rules/helpers { played }
 import ./rules/level { Thump }
 import ./rules/levels
@@ -21,18 +23,6 @@ fn leave(tab: BrowserTab, exit: Exit) {
 
 fn stars_of(tab: BrowserTab, room: Int) -> Int {
   tab.count(css("nav button:nth-child({room}) .earned"))
-}
-
-fn swing_at(tab: BrowserTab, column: Int, row: Int, force: Int) {
-  click_floor(tab, column, row)
-  tab.type("Force", "{force}")
-  tab.click("Swing")
-}
-
-fn has_card(tab: BrowserTab) -> Bool { tab.is_visible(css(".verdict")) }
-
-fn is_shaking(tab: BrowserTab) -> Bool {
-  status(tab) == "Press the floor to hurry the ripples along."
 }
 
 test "a win is kept by a player who leaves once the cup is served, or just after the thump" {

@@ -23,6 +23,14 @@ pub fn tally(tab: BrowserTab) -> List<Text> { tab.texts(css(".tally dd")) }
 
 pub fn status(tab: BrowserTab) -> Text { tab.texts(css(".stage [role=status]")).join("") }
 
+pub fn is_shaking(tab: BrowserTab) -> Bool {
+  status(tab) == "Press the floor to hurry the ripples along."
+}
+
+pub fn has_card(tab: BrowserTab) -> Bool { tab.is_visible(css(".verdict")) }
+
+pub fn room_name(tab: BrowserTab) -> Text { tab.texts(css(".slip h2")).join("") }
+
 pub const canvas = css("canvas")
 
 // Where a place in the room is on the screen, measured from the canvas's corner.
@@ -53,4 +61,10 @@ pub fn click_floor(tab: BrowserTab, column: Int, row: Int) {
   point_at(tab, column, row)
   tab.pointer_down()
   tab.pointer_up()
+}
+
+pub fn swing_at(tab: BrowserTab, column: Int, row: Int, force: Int) {
+  click_floor(tab, column, row)
+  tab.type("Force", "{force}")
+  tab.click("Swing")
 }

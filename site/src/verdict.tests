@@ -1,9 +1,7 @@
 import test_tabs { BoundingBox, BrowserTab, css, role }
-import ./player { click_floor, choose_room, fates, open_cafe, status, swing_with, tally }
+import ./player { click_floor, choose_room, fates, open_cafe, room_name, status, swing_with, tally }
 
 with test_tabs
-
-fn room_name(tab: BrowserTab) -> Text { tab.texts(css(".slip h2")).join("") }
 
 test "a perfect round earns three stars, and leads to the next room" {
   set_time_limit(120s)

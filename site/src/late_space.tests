@@ -1,0 +1,42 @@
+// A press of Space that was meant to hurry the floor, and comes just too late.
+import test_tabs { BrowserTab, becomes_true, wait }
+import ./player { choose_room, has_card, is_shaking, open_cafe, room_name, swing_at, tally }
+
+with test_tabs
+
+// Returns in the frame in which the floor comes to rest. Frames are a tenth of a second apart.
+fn just_settled(room: Int, thump: (Int, Int, Int), is_hurried: Bool = false) -> BrowserTab {
+  tab = open_cafe()
+  tab.set_frame_rate(10)
+  choose_room(tab, room)
+  swing_at(tab, thump.0, thump.1, thump.2)
+  expect becomes_true(1s, () => is_shaking(tab))
+  if is_hurried { tab.press("space") }
+  expect becomes_true(if is_hurried { 1s } else { 4s }, () => not is_shaking(tab))
+  tab
+}
+
+test "Space doesn't swing a fifth of a second after the floor settles, but does a second later" {
+  set_time_limit(120s)
+  tab = just_settled(4, (96, 56, 17))
+  wait(200ms)
+  tab.press("space")
+  wait(1s)
+  expect tally(tab)[1] == "1 par 2"
+  tab.press("space")
+  wait(1s)
+  expect tally(tab)[1] == "2 par 2"
+}
+
+test "a long press of Space just after a win leaves the card up, and the next goes on" {
+  set_time_limit(120s)
+  tab = just_settled(1, (40, 42, 39))
+  wait(200ms)
+  tab.key_down("space")
+  wait(1s)
+  tab.key_repeat("space")
+  tab.key_up("space")
+  expect has_card(tab) and room_name(tab) == "First Order"
+  tab.press("space")
+  expect not has_card(tab) and room_name(tab) == "Tea for Two"
+}
