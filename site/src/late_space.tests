@@ -40,3 +40,59 @@ test "a long press of Space just after a win leaves the card up, and the next go
   tab.press("space")
   expect not has_card(tab) and room_name(tab) == "Tea for Two"
 }
+
+// In First Order, a force of 10 leaves the round going, 39 wins it and 100 loses it.
+test "wherever Space would swing or leave the card, it waits half a second after the floor" {
+  set_time_limit(120s)
+  (force, control) = each(
+    (10, player.canvas),
+    (10, "Force"),
+    (10, "Swing"),
+    (39, "Next room"),
+    (39, "Try again"),
+    (100, "Try again"),
+  )
+  (is_hurried, delay) = each((false, 0ms), (true, 450ms), (true, 550ms))
+  tab = just_settled(1, (40, 42, force), is_hurried: is_hurried)
+  before = tab.screen()
+  wait(delay)
+  tab.press_in(control, "space")
+  wait(600ms)
+  expect (tab.screen() == before) == (delay <= 500ms)
+}
+
+test "the half second is real time, which goes on in a hidden tab" {
+  set_time_limit(120s)
+  tab = just_settled(1, (40, 42, 39))
+  tab.hide()
+  wait(600ms)
+  tab.show()
+  tab.press("space")
+  expect room_name(tab) == "Tea for Two"
+}
+
+test "the pointer and Enter work as soon as the floor settles" {
+  set_time_limit(120s)
+  (force, control, thumps) = each((10, "Swing", "2 par 1"), (39, "Next room", "0 par 1"))
+  tab = just_settled(1, (40, 42, force))
+  if each(true, false) { tab.click(control) } else { tab.press_in(control, "enter") }
+  wait(600ms)
+  expect tally(tab)[1] == thumps
+}
+
+test "just after the floor settles, Space still presses the other buttons" {
+  set_time_limit(120s)
+  tab = just_settled(1, (40, 42, 10))
+  tab.press_in("Start over", "space")
+  expect tally(tab)[1] == "0 par 1"
+}
+
+test "Space still hurries a thump that lands within that half second" {
+  set_time_limit(120s)
+  tab = just_settled(1, (40, 42, 10))
+  tab.click("Swing")
+  wait(400ms)
+  expect is_shaking(tab)
+  tab.press("space")
+  expect becomes_true(1s, () => not is_shaking(tab))
+}
