@@ -29,6 +29,9 @@ pub const keys: List<Command<Order>> = [
   Command { id: :start_over, label: "Start over", keys: "r" },
 ]
 
+// For this many milliseconds after the floor settles, Space was probably meant to hurry it.
+const late_hurry = 500.0
+
 var listener = shortcuts.Listener()
 
 // A hint is the place of the solution's first thump, so it's only good until a cup may have moved.
@@ -40,15 +43,26 @@ pub fn press(event: KeyEvent) {
   // Holding Space mustn't waste a thump as soon as the floor has settled, or press a button that
   // has taken the focus since.
   if event.repeat and event.key == " " { return event.prevent_default() }
+  if is_late_hurry(event) { return event.prevent_default() }
   if is_for_focused_control(event.key) { return }
   if @listener.press(event, keys) is some(order) { run(order) }
 }
 
+// Such a press mustn't swing or leave the card, but any other button still takes it.
+fn is_late_hurry(event: KeyEvent) -> Bool {
+  settled_at = game.settled_at else return false
+  event.key == " "
+    and event.time_stamp <= settled_at + late_hurry
+    and not is_focus_on("button:not(.swing, .verdict *)")
+}
+
 // A button keeps Space, and the slider keeps the arrows.
 fn is_for_focused_control(key: Str) -> Bool {
-  focused = document.active_element else return false
-  (key == " " and focused.matches("button"))
-    or (key.starts_with("Arrow") and focused.matches("input"))
+  (key == " " and is_focus_on("button")) or (key.starts_with("Arrow") and is_focus_on("input"))
+}
+
+fn is_focus_on(selector: Str) -> Bool {
+  document.active_element is some(focused) and focused.matches(selector)
 }
 
 pub fn run(order: Order) {

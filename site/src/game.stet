@@ -28,6 +28,9 @@ pub var history = List<(News, F64)>()
 var steps_due = 0.0
 var is_hurried = false
 
+// The time of the frame in which the floor last came to rest, until the next thump lands.
+pub var settled_at: F64? = none
+
 // The room's best score as the weight last landed.
 var stars_before_thump = 0
 
@@ -62,25 +65,32 @@ pub fn swing() {
 // Plays the rest of this thump faster. The outcome is the same.
 pub fn hurry() { @is_hurried = @attempt.stage() == :shaking }
 
-// `pull` is how far the player has drawn the weight back, in cells.
-pub fn advance(seconds: F64, pull: Vector) {
+// `now` is the frame's time in milliseconds, and `pull` is how far the player has drawn the weight
+// back, in cells.
+pub fn advance(now: F64, seconds: F64, pull: Vector) {
   for edit entry in @history { entry.1 += seconds }
 
   pace = if @is_hurried { hurried_pace } else { 1.0 }
   @steps_due += seconds * pace * F64(steps_per_second)
   while @steps_due >= 1.0 {
     @steps_due -= 1.0
-    step(pull)
+    step(now, pull)
   }
 }
 
-fn step(pull: Vector) {
+fn step(now: F64, pull: Vector) {
+  was_shaking = @attempt.stage() == :shaking
   for item in @current.step(@aim, pull) {
     if item is :thumped(_) { save_outcome() }
     announce(item)
   }
 
-  if @current.attempt.stage() != :shaking { @is_hurried = false }
+  if @attempt.stage() == :shaking {
+    @settled_at = none
+  } else {
+    @is_hurried = false
+    if was_shaking { @settled_at = now }
+  }
 }
 
 // Nothing can change a thump once it has landed. Its stars are saved then, so that there's no way

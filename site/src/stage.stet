@@ -14,7 +14,7 @@ fn animate(canvas: HTMLCanvasElement) {
   loop {
     easel.paint(last_frame / 1000.0)
     now = await Window.next_frame()
-    game.advance(min((now - last_frame) / 1000.0, longest_frame), pointer.pull)
+    game.advance(now, min((now - last_frame) / 1000.0, longest_frame), pointer.pull)
     last_frame = now
   }
 }
