@@ -28,3 +28,15 @@ test "on a short screen, the guide opens at its title, and its button can be rea
   if is_by_keys { tab.press("enter") } else { tab.click(back) }
   expect not tab.is_visible(role(:dialog))
 }
+
+test "in a window of any size, the guide opens at its title, wherever it was last left" {
+  set_time_limit(120s)
+  tab = open_cafe()
+  width = each(280, 390, 640, 1280)
+  for height in [160, 240, 320, 480, 640, 900] {
+    tab.resize(width, height)
+    tab.press_in(role(:button, "How to play"), "enter")
+    expect is_in_view(tab, title, height)
+    tab.press_in(back, "enter")
+  }
+}
