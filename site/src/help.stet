@@ -20,7 +20,8 @@ pub view Button() {
 
 view Guide(on.close) {
   <dialog.Dialog class="guide" aria-label="How to play" on.close={on.close()}>
-    <h2>"How to play"</h2>
+    // Otherwise the button at the end would take the focus, and scroll the guide down to itself.
+    <h2 tabindex="-1" autofocus>"How to play"</h2>
     <p>
       "The café next to the building site has a new way to serve tea. Thump the floor, and let the ripples hop every cup onto a saucer."
     </p>
