@@ -2,7 +2,10 @@
 import ./cup { longest_hop }
 import ./floor { Floor, steps_per_second }
 import ./level { Level, Spot, Thump }
-import ./tea_set { TeaSet, is_in_room, keeps_off_walls, moves_fairly, serves_fairly, spills_fairly }
+import ./tea_set {
+  TeaSet, comes_down, is_in_room, keeps_off_walls, lands_on_time, moves_fairly, serves_fairly,
+  spills_fairly,
+}
 
 const weight_radius = 4.0
 
@@ -145,6 +148,10 @@ pub fn Round.step(edit self) {
   }
 
   claim every i in 0..@tea_set.cups.size { serves_fairly(old @tea_set, @tea_set, i) }
+  claim every i in 0..@tea_set.cups.size {
+    comes_down((old @tea_set.cups)[i], @tea_set.cups[i])
+      and lands_on_time(old @tea_set, @tea_set, i)
+  }
 
   // Whatever the numbers for lift are, boards that are still or sinking never disturb a cup.
   claim every i, before in old @tea_set.cups {

@@ -1,5 +1,5 @@
 import ./cup
-import ./helpers { played, simple, thump_and_watch }
+import ./helpers { played, simple, thump_and_watch, tracks }
 import ./level { Zone }
 import ./levels
 import ./room { Pillar, Room, oval }
@@ -104,4 +104,13 @@ test "a mug that comes down between a served cup and the wall doesn't share its 
   (teacup, mug) = (set.cups[0], set.cups[1])
   expect teacup.is_served() and not mug.is_served()
   expect mug.position.distance_to(teacup.position) > 2.0 * cup.radius - 0.1
+}
+
+test "a cup that lands beside a wall takes just the steps that it was given as it took off" {
+  puzzle = levels.all[0]
+  track = tracks(Round(puzzle), Thump(72, 50, 45))[0]
+  flight = track[(track.find_where(it => it.is_airborne()) else panic("it hops"))..]
+  :air(hop) = flight[0].footing else panic("it has just taken off")
+  expect flight.find_where(it => not it.is_airborne()) == hop.steps
+  expect puzzle.room.clearance(flight[hop.steps].position).distance.is_near(2.86, 0.005)
 }

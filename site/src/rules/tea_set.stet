@@ -116,6 +116,29 @@ pub spec fn comes_down(before: Cup, after: Cup) -> Bool {
   }
 }
 
+// A hop ends on time, unless the cup would come down in another, as that was when the step began or
+// by its end.
+pub spec fn lands_on_time(before: TeaSet, after: TeaSet, index: Int) -> Bool {
+  require 0 <= index < before.cups.size == after.cups.size
+
+  piece = after.cups[index]
+  if is_held_up(before.cups[index], piece) {
+    any other in 0..after.cups.size {
+      other != index
+        and (is_in_the_way(before.cups[other], piece) or is_in_the_way(after.cups[other], piece))
+    }
+  }
+}
+
+spec fn is_held_up(before: Cup, after: Cup) -> Bool {
+  before.footing is :air(hop) and after.footing is :air(next) and next.steps != hop.steps
+}
+
+// The other cup is on or near the floor, and nearer than a cup's width.
+spec fn is_in_the_way(other: Cup, lander: Cup) -> Bool {
+  other.height() < 3.5 and not (other.position.distance_to(lander.position) >= 5.4)
+}
+
 // A cup's radius is 2.7, so this lets its rim overlap a wall by half a cell.
 pub fn is_in_room(place: Vector, plan: Room) -> Bool { plan.clearance(place).distance > 2.2 }
 
@@ -132,6 +155,7 @@ pub fn TeaSet.step(edit self, boards: Floor, plan: Room) {
   claim every i in 0..@cups.size { spills_fairly((old @cups)[i], @cups[i], boards) }
   claim every i in 0..@cups.size { serves_fairly(old self, self, i) }
   claim every i in 0..@cups.size { comes_down((old @cups)[i], @cups[i]) }
+  claim every i in 0..@cups.size { lands_on_time(old self, self, i) }
   claim every i in 0..@cups.size { keeps_off_walls((old @cups)[i], @cups[i], plan) }
   claim @spilled() >= old @spilled()
 
@@ -166,6 +190,10 @@ fn TeaSet.moved(self, index: Int, boards: Floor, plan: Room) -> Cup {
       or (0 <= saucer < @saucers.size
         and identical(result.position, @saucers[saucer])
         and not @is_taken(saucer))
+  }
+
+  claim if is_held_up(@cups[index], result) {
+    any other in 0..@cups.size { other != index and is_in_the_way(@cups[other], result) }
   }
 
   // A cup only slides into a saucer that's within reach of where its flight ended.
@@ -244,6 +272,14 @@ fn stride_to_free_place(start: Vector, neighbors: [Vector], plan: Room) -> Vecto
 
 // Where the cups are that the one at `index` would hit at this height.
 fn TeaSet.neighbors_at(self, height: F64, index: Int) -> List<Vector> {
+  claim every place in result {
+    any other in 0..@cups.size {
+      other != index
+        and identical(@cups[other].position, place)
+        and (@cups[other].height() - height).abs() < 3.5
+    }
+  }
+
   var places = List<Vector>()
   for other_index, other in @cups {
     if other_index != index and (other.height() - height).abs() < headroom {
@@ -267,6 +303,14 @@ fn TeaSet.free_saucer_at(self, point: Vector) -> Int? {
   // No saucer takes a cup from further off.
   claim if result is some(saucer) {
     @saucers.get(saucer) is some(center) and center.distance_to(point) <= 5.5
+  }
+
+  // The saucer that's found is free, and none that's free and within reach is missed.
+  claim if result is some(saucer) { not @is_taken(saucer) }
+  claim if result is none {
+    every saucer, center in @saucers {
+      if center.distance_to(point) <= 5.5 { @is_taken(saucer) }
+    }
   }
 
   for saucer, center in @saucers {
