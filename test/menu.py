@@ -1,0 +1,46 @@
+#!/usr/bin/env -S python3 -B
+"""The browser's menu stays shut while the pointer is held down on the floor."""
+from chromium import open_cafe
+
+LEFT, RIGHT = 1, 2
+
+
+def mouse(tab, kind, place, button, held):
+    tab.call("Input.dispatchMouseEvent", type=kind, x=place[0], y=place[1], button=button,
+             buttons=held, clickCount=1)
+
+
+def right_click(tab, place, held):
+    mouse(tab, "mousePressed", place, "right", held | RIGHT)
+    mouse(tab, "mouseReleased", place, "right", held)
+
+
+def menu_opens(tab, ask):
+    tab.run("window.request = null; addEventListener('contextmenu', it => request = it, true)")
+    ask()
+    tab.wait_until("request")
+    return not tab.run("request.defaultPrevented")
+
+
+def pull(tab, across):
+    """Presses at (40, 42), and returns where the pointer is after pulling that far to the left."""
+    box = tab.run("document.querySelector('canvas').getBoundingClientRect().toJSON()")
+    start = (box["x"] + box["width"] * 0.332, box["y"] + box["height"] * 0.598)
+    end = (start[0] - across, start[1])
+    mouse(tab, "mousePressed", start, "left", LEFT)
+    mouse(tab, "mouseMoved", end, "left", LEFT)
+    return end
+
+
+def expect_tally(tab, served, thumps):
+    tab.wait_until("document.querySelector('.verdict')")
+    tally = tab.run("[...document.querySelectorAll('.tally dd')].map(it => it.textContent)")
+    assert tally[:2] == [served, thumps], tally
+
+
+with open_cafe() as tab:
+    place = pull(tab, 72)
+    assert not menu_opens(tab, lambda: right_click(tab, place, LEFT)), "it opened during a pull"
+    mouse(tab, "mouseReleased", place, "left", 0)
+    expect_tally(tab, "1 of 1", "1 par 1")
+    assert menu_opens(tab, lambda: right_click(tab, place, 0)), "it stayed shut after the pull"
