@@ -1,5 +1,7 @@
 #!/usr/bin/env -S python3 -B
 """The browser's menu stays shut while the pointer is held down on the floor."""
+import itertools
+
 from chromium import open_cafe
 
 LEFT, RIGHT = 1, 2
@@ -44,3 +46,15 @@ with open_cafe() as tab:
     mouse(tab, "mouseReleased", place, "left", 0)
     expect_tally(tab, "1 of 1", "1 par 1")
     assert menu_opens(tab, lambda: right_click(tab, place, 0)), "it stayed shut after the pull"
+
+# A pull may leave the picture, the focus may move, and a key may call the pull off.
+with open_cafe() as tab:
+    keys = [None, ("Tab", 9), ("Escape", 27), ("r", 82)]
+    for across, key, is_by_key in itertools.product([0, 72, 315], keys, [False, True]):
+        place = pull(tab, across)
+        if key:
+            tab.press(*key)
+        ask = lambda: tab.press("ContextMenu", 93) if is_by_key else right_click(tab, place, LEFT)
+        assert not menu_opens(tab, ask), f"it opened with {(across, key, is_by_key)}"
+        mouse(tab, "mouseReleased", place, "left", 0)
+        tab.press("r", 82)
