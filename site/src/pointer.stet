@@ -1,4 +1,5 @@
 // Aiming by mouse or finger: press on the floor, pull back for force, and let go to swing.
+import browser
 import ./game
 import ./paint/camera
 import ./rules/level { Force, Spot, least_force, most_force }
@@ -13,6 +14,9 @@ const longest_pull = 200.0
 data Grip { pointer_id: Int, start: Vector, drag: Vector = Vector {}, force_before: Force }
 
 var grip: Grip? = none
+
+// The pointer that's down on the floor. It still is after a key has ended its grip.
+var held_pointer: Int? = none
 
 // The mark follows the mouse until it's pinned, which frees the mouse to go to the controls.
 pub var is_pinned = false
@@ -38,6 +42,7 @@ pub fn press(event: PointerEvent) {
   if event.button != 0 or @grip is not none { return }
   game.hurry()
   pin(spot_under(event))
+  @held_pointer = event.id
   @grip = Grip {
     pointer_id: event.id,
     start: Vector(event.x, event.y),
@@ -65,6 +70,7 @@ pub fn leave() {
 }
 
 pub fn release(event: PointerEvent) {
+  if @held_pointer == event.id { @held_pointer = none }
   if @grip?.pointer_id != event.id { return }
   if @is_pulling { return swing() }
   @grip = none
@@ -82,16 +88,23 @@ pub fn cancel() {
   let_go()
 }
 
+// For a pointer whose release won't be reported.
+pub fn abandon() {
+  @held_pointer = none
+  cancel()
+}
+
 fn let_go() {
   @grip = none
   @is_pinned = false
   @resting_spot = none
 }
 
-// A button that's let go in another window may never be reported.
-task cancel_on_leaving {
-  run while @grip is not none
+// A button that's let go in the browser's menu, or in another window, may never be reported.
+task guard_release {
+  run while @held_pointer is not none
 
+  window.on_contextmenu(event => event.prevent_default())
   await Window.wait_for(["blur"])
-  cancel()
+  abandon()
 }
