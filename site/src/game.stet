@@ -49,6 +49,7 @@ pub fn begin(index: levels.Index) {
   puzzle = levels.all[index]
   @level_index = index
   @history = []
+  sounds.hush()
   @current = Play(puzzle)
   @aim = puzzle.opening
 }

@@ -9,11 +9,27 @@ pub live is_on = @saved_is_on.value
 
 var audio: AudioContext? = none
 
+// Every tone goes through this, so that they can all be cut off.
+var mixer: GainNode? = none
+
 pub fn toggle() { @saved_is_on.set(not @is_on) }
 
 // A browser only lets sound start from a click or a key, so call this from one.
 pub fn wake() {
   if @audio is none and window.supports("AudioContext") { @audio = AudioContext() }
+}
+
+// Silences every tone that's ringing or is still to come.
+pub fn hush() {
+  if @mixer.take() is some(node) { node.disconnect() }
+}
+
+fn mixer_for(context: AudioContext) -> GainNode {
+  if @mixer is some(node) { return node }
+  node = GainNode(context)
+  node.connect(context.destination)
+  @mixer = node
+  node
 }
 
 // The pitch is in hertz, and ends multiplied by the bend. Times are in seconds.
@@ -79,7 +95,7 @@ fn sound(context: AudioContext, tone: Tone) {
   fader.gain.exponential_ramp_to_value_at_time(0.001, end)
 
   source.connect(fader)
-  fader.connect(context.destination)
+  fader.connect(mixer_for(context))
   source.start(start)
   source.stop(end)
 }
