@@ -70,12 +70,12 @@ pub fn run(order: Order) {
 
   match order {
     :nudge(across, ahead) =>
-      pointer.pin(Spot(game.aim.spot.column + across, game.aim.spot.row + ahead))
-    :add_force(amount) => game.set_force(game.aim.force + amount)
+      pointer.pin(Spot(game.chosen_blow.spot.column + across, game.chosen_blow.spot.row + ahead))
+    :add_force(amount) => game.set_force(game.chosen_blow.force + amount)
     :swing if game.is_ready => pointer.swing()
     :swing => game.hurry()
     :let_go => pointer.cancel()
-    :hint => if @hint is some(thump) { pointer.pin(thump.spot) }
+    :hint => if @hint is some(thump) { pointer.pin(thump.first().spot) }
     :start_over => enter_room(game.level_index)
   }
 

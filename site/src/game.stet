@@ -2,7 +2,7 @@
 import ./progress
 import ./rules/floor { steps_per_second }
 import ./rules/forecast
-import ./rules/level { Spot, least_force, most_force }
+import ./rules/level { Side, Spot }
 import ./rules/levels
 import ./rules/news { News }
 import ./rules/play { Play }
@@ -20,6 +20,10 @@ pub live ball = @current.ball
 
 pub var aim = @attempt.level.opening
 
+// The weight that the pointer, the keys and the force's slider work on.
+pub var chosen = Side.left
+pub live chosen_blow = @aim.blow(@chosen)
+
 // All that has happened in this round, each with its age in seconds.
 pub var history = List<(News, F64)>()
 
@@ -35,8 +39,8 @@ pub var settled_at: F64? = none
 var stars_before_thump = 0
 
 pub live is_ready = @current.is_ready()
-pub live refusal = @attempt.refusal(@aim.spot)
-pub live can_swing = @is_ready and @refusal is none
+pub live objection = @attempt.objection(@aim)
+pub live can_swing = @is_ready and @objection is none
 pub live foreseen = if @can_swing { forecast.of(@attempt, @aim) } else { none }
 
 // The stars to show for a room. Those of a thump that's still being watched wait for its card.
@@ -54,9 +58,9 @@ pub fn begin(index: levels.Index) {
   @aim = puzzle.opening
 }
 
-pub fn aim_at(spot: Spot) { @aim.spot = spot }
+pub fn aim_at(spot: Spot) { @aim.set_spot(@chosen, spot) }
 
-pub fn set_force(force: Int) { @aim.force = force.clamp(least_force, most_force) }
+pub fn set_force(force: Int) { @aim.set_force(@chosen, force) }
 
 pub fn swing() {
   sounds.wake()

@@ -2,10 +2,9 @@
 import random
 import test_tabs { BrowserTab, becomes_true, css, wait }
 import ./player {
-  choose_room, has_card, is_shaking, open_cafe, status, swing_at, tally, wait_for_calm,
+  choose_room, has_card, is_shaking, open_cafe, status, swing_at, swing_thump, tally, wait_for_calm,
 }
 import ./rules/helpers { played }
-import ./rules/level { Thump }
 import ./rules/levels
 import ./rules/stars { earned_by }
 
@@ -79,16 +78,17 @@ test "in any room, a thump that has landed earns its stars, however and whenever
   room = 1 + seed % levels.all.size
   puzzle = levels.all[room - 1]
   (opening, ideal) = (puzzle.solution[..puzzle.par() - 1], puzzle.solution[puzzle.par() - 1])
-  last = Thump { ..ideal, force: ideal.force - 3 + dice.below(12) }
+  var last = ideal
+  last.set_force(:left, ideal.blow(:left).force - 3 + dice.below(12))
 
   tab = open_cafe()
   choose_room(tab, room)
   for thump in opening {
-    swing_at(tab, thump.spot.column, thump.spot.row, thump.force)
+    swing_thump(tab, thump)
     wait_for_calm()
   }
 
-  swing_at(tab, last.spot.column, last.spot.row, last.force)
+  swing_thump(tab, last)
   expect becomes_true(1s, () => is_shaking(tab))
   wait(200ms * dice.below(16))
 

@@ -81,10 +81,10 @@ view Controls() {
         type="range"
         min={least_force}
         max={most_force}
-        value={Int(game.aim.force)}
+        value={Int(game.chosen_blow.force)}
         on.input={game.set_force(value)}
       />
-      <b>"{game.aim.force}"</b>
+      <b>"{game.chosen_blow.force}"</b>
     </div>
     <button class="swing" disabled={not game.can_swing} on.click={commands.run(:swing)}>
       "Swing"

@@ -1,6 +1,7 @@
 // What a player does and sees, for the page tests.
 import test_tabs { BrowserTab, TestColor, css, open_tab, wait }
 import ./paint/camera
+import ./rules/level { Thump }
 import ./rules/vector { Vector }
 
 pub fn open_cafe() -> BrowserTab {
@@ -61,6 +62,11 @@ pub fn click_floor(tab: BrowserTab, column: Int, row: Int) {
   point_at(tab, column, row)
   tab.pointer_down()
   tab.pointer_up()
+}
+
+pub fn swing_thump(tab: BrowserTab, thump: Thump) {
+  blow = thump.first()
+  swing_at(tab, blow.spot.column, blow.spot.row, blow.force)
 }
 
 pub fn swing_at(tab: BrowserTab, column: Int, row: Int, force: Int) {

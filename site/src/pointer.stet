@@ -46,7 +46,7 @@ pub fn press(event: PointerEvent) {
   @grip = Grip {
     pointer_id: event.id,
     start: Vector(event.x, event.y),
-    force_before: game.aim.force,
+    force_before: game.chosen_blow.force,
   }
 }
 
@@ -61,7 +61,7 @@ pub fn move(event: PointerEvent) {
 
 fn hover(event: PointerEvent) {
   if @is_pinned or event.touch { return }
-  @resting_spot = @resting_spot else game.aim.spot
+  @resting_spot = @resting_spot else game.chosen_blow.spot
   game.aim_at(spot_under(event))
 }
 

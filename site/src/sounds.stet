@@ -43,8 +43,8 @@ pub fn play(item: News) {
 
 fn tones_for(item: News) -> List<Tone> {
   match item {
-    :thumped(thump) => [
-      Tone { pitch: 130.0, bend: 0.25, volume: 0.2 + F64(thump.force) / 220.0, length: 0.8 },
+    :thumped(blow) => [
+      Tone { pitch: 130.0, bend: 0.25, volume: 0.2 + F64(blow.force) / 220.0, length: 0.8 },
       Tone { pitch: 320.0, bend: 0.3, volume: 0.2, length: 0.15 },
     ]
     :tossed(piece) => [Tone { pitch: pitch_of(piece.kind) / 6.0, bend: 2.2, length: 0.25 }]

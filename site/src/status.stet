@@ -4,17 +4,18 @@ import ./pointer
 import ./rules/round { Refusal }
 
 pub live line = match game.attempt.stage() {
-  :aiming if game.is_ready => game.refusal.map(reason => objection(reason)) else advice()
+  :aiming if game.is_ready => game.objection.map(it => complaint(it.reason)) else advice()
   :aiming => "Stand clear!"
   :shaking => "Press the floor to hurry the ripples along."
   :won => "Tea is served."
   :lost => "A cup has run dry."
 }
 
-table objection(reason: Refusal) -> Text {
+table complaint(reason: Refusal) -> Text {
   :off_the_floor => "The weight needs open floor, clear of walls and pillars."
   :out_of_reach  => "The crane only reaches inside the striped tape."
   :near_china    => "Mind the china! Aim a little further off."
+  :wrong_weights => "This room's crane has other weights."
   :not_now       => "Wait for the floor to settle."
 }
 

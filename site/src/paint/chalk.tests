@@ -40,7 +40,7 @@ fn strewn_with_cups(puzzle: Level, thump: Thump, seed: u32) -> Level {
   while cups.size < 12 {
     place = Vector(F64(dice.below(128)), F64(dice.below(80)))
     if puzzle.room.clearance(place).distance > 3.0
-        and place.distance_to(thump.spot.center()) > 9.0 {
+        and thump.sides().all(side => place.distance_to(thump.blow(side).spot.center()) > 9.0) {
       cups.push((Kind.all[cups.size % Kind.all.size], place))
     }
   }

@@ -2,7 +2,7 @@
 import browser
 import math { tau }
 import ../rules/cup { Cup, Sips }
-import ../rules/level { Thump }
+import ../rules/level { Blow }
 import ../rules/news { News }
 import ../rules/vector { Vector }
 import ./brush { Pen, scatter }
@@ -16,7 +16,7 @@ pub fn paint(pen: Pen, item: News, age: F64) {
   if age >= lifetime { return }
   pen.global_alpha = min(1.0, 2.0 * (1.0 - age / lifetime))
   match item {
-    :thumped(thump) => paint_dust(pen, thump, age)
+    :thumped(blow) => paint_dust(pen, blow, age)
     :landed(piece, _) => if piece.is_served() { paint_sparkles(pen, piece.position, age) }
     :spilled(piece, sips) => paint_splash(pen, piece.position, sips, age)
     :tossed(_) | :won | :lost => {}
@@ -27,8 +27,8 @@ pub fn paint(pen: Pen, item: News, age: F64) {
 
 // How far a thump has knocked the picture down.
 pub fn recoil(item: News, age: F64) -> F64 {
-  :thumped(thump) = item else return 0.0
-  F64(thump.force) * 0.07 * max(1.0 - age / 0.25, 0.0) * (age * 50.0).cos()
+  :thumped(blow) = item else return 0.0
+  F64(blow.force) * 0.07 * max(1.0 - age / 0.25, 0.0) * (age * 50.0).cos()
 }
 
 // A cup is in the middle of its saucer as soon as it lands, but it's shown sliding there.
@@ -45,10 +45,10 @@ pub fn shown_position(piece: Cup, history: [(News, F64)]) -> Vector {
 // This goes from 0 to 1, quickly at first.
 fn spread(age: F64) -> F64 { 1.0 - (-5.0 * age).exp() }
 
-fn paint_dust(pen: Pen, thump: Thump, age: F64) {
+fn paint_dust(pen: Pen, blow: Blow, age: F64) {
   for puff in 0..14 {
-    distance = 4.0 + spread(age) * (2.0 + 0.12 * F64(thump.force) * scatter(puff))
-    place = thump.spot.center() + Vector.at_angle(tau * F64(puff) / 14.0) * distance
+    distance = 4.0 + spread(age) * (2.0 + 0.12 * F64(blow.force) * scatter(puff))
+    place = blow.spot.center() + Vector.at_angle(tau * F64(puff) / 14.0) * distance
     size = 5.0 + 10.0 * spread(age) * scatter(puff + 20)
     brush.trace_oval(pen, project(place, above: 3.0 * age), size, size * 0.8)
     brush.fill(pen, "rgb(250 236 210 / {0.7 * (1.0 - spread(age))})")

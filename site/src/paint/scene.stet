@@ -66,7 +66,7 @@ pub fn Easel.paint(edit self, seconds: F64) {
 fn paint_contents(pen: Pen, seconds: F64, warning_size: Int) {
   paint_saucers(pen, game.attempt)
   if game.is_ready {
-    markings.paint_mark(pen, game.aim.spot.center(), game.can_swing)
+    markings.paint_mark(pen, game.chosen_blow.spot.center(), game.can_swing)
   }
 
   if game.foreseen is some(foreseen) {
@@ -94,7 +94,7 @@ fn Easel.paint_floor(edit self, attempt: Round) {
 
   if game.foreseen is some(foreseen) { @paint_jolts(foreseen.jolts) }
   for (item, age) in game.history { effects.paint_stain(pen, item, age) }
-  markings.paint_reach(pen, attempt.level.reach)
+  for side in game.aim.sides() { markings.paint_reach(pen, attempt.level.reach.zone(side)) }
   crane.paint_shadow(pen, game.ball)
   pen.restore()
 }

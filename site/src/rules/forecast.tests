@@ -1,4 +1,5 @@
 import ./helpers { allowed_thump, any_position, continued, played, simple, tracks }
+import ./level { Blow }
 import ./levels
 import ./vector { Vector }
 
@@ -67,9 +68,9 @@ test "a cup isn't forecast to spill more than it has left" {
   expect forecast_for(attempt, Thump(75, 40, 100)).prospects[0].spill == 4
 }
 
-test "what's forecast partway through a round comes true" (thump: Thump) {
+test "what's forecast partway through a round comes true" (blow: Blow) {
   set_time_limit(120s)
-  puzzle = levels.all[9]
+  (puzzle, thump) = (levels.all[9], Thump.single(blow))
   start = played(puzzle, [puzzle.solution[0]])
   expect start.tea_set.served() == 1
   foreseen = of(start, thump) else return

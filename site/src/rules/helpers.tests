@@ -30,7 +30,7 @@ pub fn allowed_thump(attempt: Round, seed: u32) -> Thump {
   var dice = random.new(seed)
   loop {
     thump = Thump(dice.below(128), dice.below(80), 10 + dice.below(91))
-    if attempt.refusal(thump.spot) is none { return thump }
+    if attempt.objection(thump) is none { return thump }
   }
 }
 

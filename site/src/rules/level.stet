@@ -24,10 +24,88 @@ pub fn Spot.nearest(point: Vector) -> Spot {
 
 pub fn Spot.center(self) -> Vector { Vector(F64(@column), F64(@row)) }
 
-pub data Thump { spot: Spot, force: Force }
+// Where one weight lands, and how hard.
+pub data Blow { spot: Spot, force: Force }
 
-pub fn Thump.new(column: Int, row: Int, force: Force) -> Thump {
-  Thump { spot: Spot(column, row), force }
+pub fn Blow.new(column: Int, row: Int, force: Force) -> Blow {
+  Blow { spot: Spot(column, row), force }
+}
+
+// A lone weight counts as the left one.
+pub type Side = left | right
+
+// The steps between a pair's landings. It's negative if the left weight lands first.
+pub const longest_gap = 60
+pub type Gap = Int where -longest_gap <= it <= longest_gap
+
+// Each weight of a pair is half a ton.
+const most_paired_force = 50
+
+pub data Pair { left: Blow, right: Blow, gap: Gap }
+  where left.force <= most_paired_force and right.force <= most_paired_force
+
+// All that one swing drops.
+pub type Thump = single(Blow) | pair(Pair)
+
+pub fn Thump.new(column: Int, row: Int, force: Force) -> Thump { :single(Blow(column, row, force)) }
+
+pub fn Thump.paired(left: Blow, right: Blow, gap: Gap) -> Thump {
+  require left.force <= most_paired_force and right.force <= most_paired_force
+
+  :pair(Pair { left, right, gap })
+}
+
+pub fn Thump.is_pair(self) -> Bool { self is :pair(_) }
+
+pub fn Thump.sides(self) -> List<Side> {
+  if @is_pair() { [:left, :right] } else { [:left] }
+}
+
+pub fn Thump.blow(self, side: Side) -> Blow {
+  match self {
+    :single(blow) => blow
+    :pair(pair) => if side == :left { pair.left } else { pair.right }
+  }
+}
+
+pub fn Thump.gap(self) -> Gap {
+  if self is :pair(pair) { pair.gap } else { 0 }
+}
+
+// Of two weights that land together, the right one counts as the later.
+pub fn Thump.first(self) -> Blow {
+  @blow(if @gap() > 0 { :right } else { :left })
+}
+
+pub fn Thump.later_side(self) -> Side {
+  if @gap() > 0 { :left } else { :right }
+}
+
+pub fn Thump.later(self) -> Blow? {
+  if @is_pair() { @blow(@later_side()) } else { none }
+}
+
+pub fn Thump.most_force(self) -> Force {
+  if @is_pair() { most_paired_force } else { most_force }
+}
+
+pub fn Thump.set_spot(edit self, side: Side, spot: Spot) {
+  @set_blow(side, Blow { ..@blow(side), spot })
+}
+
+// A force that's out of range gives the nearest one that this weight has.
+pub fn Thump.set_force(edit self, side: Side, force: Int) {
+  @set_blow(side, Blow { ..@blow(side), force: force.clamp(least_force, @most_force()) })
+}
+
+fn Thump.set_blow(edit self, side: Side, blow: Blow) {
+  require blow.force <= @most_force()
+
+  self = match self {
+    :single(_) => :single(blow)
+    :pair(pair) if side == :left => :pair(Pair { ..pair, left: blow })
+    :pair(pair) => :pair(Pair { ..pair, right: blow })
+  }
 }
 
 // A rectangle of spots, including its edges.
@@ -39,12 +117,21 @@ pub fn Zone.has(self, spot: Spot) -> Bool {
   @left <= spot.column <= @right and @back <= spot.row <= @front
 }
 
+// Where the crane can land each of a room's weights.
+pub type Reach = single(Zone) | pair(left: Zone, right: Zone)
+
+pub fn Reach.zone(self, side: Side) -> Zone {
+  match self {
+    :single(zone) => zone
+    :pair(left, right) => if side == :left { left } else { right }
+  }
+}
+
 pub data Level {
   name: Text = "",
   advice: Text = "",
   room: Room,
-  // Where the crane can land the weight.
-  reach: Zone = everywhere,
+  reach: Reach = :single(everywhere),
   cups: List<(Kind, Vector)>,
   saucers: List<Vector>,
   // Where the weight is aimed as the level begins.

@@ -1,6 +1,6 @@
 // The café's rooms, in the order that they're played.
 import math { pi }
-import ./level { Level, Thump, Zone }
+import ./level { Blow, Level, Thump, Zone }
 import ./room { Pillar, Room, oval, rectangle }
 import ./round
 import ./vector { Vector }
@@ -65,7 +65,7 @@ const in_the_shade = Level {
   name: "In the Shade",
   advice: "The crane only reaches inside the tape. Serve the china, then hide it behind the pillar while you hit hard for the mug.",
   room: Room { outline: hall, pillars: [pillar(52, 34, 6)] },
-  reach: Zone { left: 14, back: 12, right: 40, front: 68 },
+  reach: :single(Zone { left: 14, back: 12, right: 40, front: 68 }),
   cups: [(:china, at(45, 19)), (:mug, at(66, 56))],
   saucers: [at(66, 26), at(82, 58)],
   opening: Thump(27, 40, 20),
@@ -76,7 +76,7 @@ const off_the_wall = Level {
   name: "Off the Wall",
   advice: "The pillar blocks the straight way. Let the back wall return the wave instead.",
   room: Room { outline: hall, pillars: [pillar(58, 30, 7)] },
-  reach: Zone { left: 18, back: 12, right: 46, front: 44 },
+  reach: :single(Zone { left: 18, back: 12, right: 46, front: 44 }),
   cups: [(:china, at(76, 28))],
   saucers: [at(88, 42)],
   opening: Thump(32, 36, 20),
@@ -93,7 +93,7 @@ const kitchen_door = Level {
       at(52.5, 75.5),
     ],
   },
-  reach: Zone { left: 14, back: 12, right: 44, front: 68 },
+  reach: :single(Zone { left: 14, back: 12, right: 44, front: 68 }),
   cups: [(:china, at(74, 29)), (:teacup, at(84, 41)), (:china, at(74, 53))],
   saucers: [at(86, 22), at(106, 41), at(86, 60)],
   opening: Thump(30, 54, 45),
@@ -104,7 +104,7 @@ const oval_room = Level {
   name: "The Oval Room",
   advice: "An oval has two sweet spots. Thump one, and the whole wall sends it to the other, under the mug.",
   room: Room { outline: oval(at(64, 40), 50, 37) },
-  reach: Zone { left: 20, back: 26, right: 44, front: 54 },
+  reach: :single(Zone { left: 20, back: 26, right: 44, front: 54 }),
   cups: [(:teacup, at(68, 48)), (:mug, at(100, 40))],
   saucers: [at(90, 54), at(108.5, 40)],
   opening: Thump(38, 32, 35),
@@ -115,7 +115,7 @@ const bay_window = Level {
   name: "The Bay Window",
   advice: "Thump deep in the bay, and its curve beams a straight wave down both sides of the pillar.",
   room: Room { outline: bay(), pillars: [pillar(36, 40, 7)] },
-  reach: Zone { left: 11, back: 30, right: 25, front: 50 },
+  reach: :single(Zone { left: 11, back: 30, right: 25, front: 50 }),
   cups: [(:teacup, at(70, 24)), (:teacup, at(70, 56))],
   saucers: [at(90, 23), at(90, 57)],
   opening: Thump(22, 34, 35),
@@ -130,6 +130,34 @@ const rush_hour = Level {
   saucers: [at(50, 14), at(62, 64), at(74, 22), at(90, 68)],
   opening: Thump(66, 42, 20),
   solution: [Thump(20, 46, 32), Thump(103, 34, 36), Thump(47, 59, 15)],
+}
+
+pub const heave_together = Level {
+  name: "Heave Together",
+  advice: "Neither weight can lift this mug alone. Time them so that their ripples meet beneath it.",
+  room: Room { outline: hall },
+  reach: :pair(
+    Zone { left: 14, back: 12, right: 30, front: 26 },
+    Zone { left: 98, back: 12, right: 114, front: 26 },
+  ),
+  cups: [(:mug, at(68, 52))],
+  saucers: [at(68, 66)],
+  opening: Thump.paired(Blow(20, 20, 50), Blow(102, 22, 50), 0),
+  solution: [Thump.paired(Blow(20, 20, 50), Blow(102, 22, 50), -19)],
+}
+
+pub const mind_your_head = Level {
+  name: "Mind Your Head",
+  advice: "Drop the second weight as the first ripple passes, and they travel on as one. Don't toss the teacup under it.",
+  room: Room { outline: hall },
+  reach: :pair(
+    Zone { left: 14, back: 36, right: 30, front: 68 },
+    Zone { left: 50, back: 36, right: 60, front: 68 },
+  ),
+  cups: [(:teacup, at(40, 40)), (:mug, at(102, 50))],
+  saucers: [at(51, 24), at(114, 50)],
+  opening: Thump.paired(Blow(20, 52, 25), Blow(56, 58, 20), 0),
+  solution: [Thump.paired(Blow(25, 62, 40), Blow(59, 47, 48), -55)],
 }
 
 // A hall whose left end is a parabola.

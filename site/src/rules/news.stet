@@ -1,10 +1,10 @@
 // What has just happened in a round, for the effects and the sound to react to.
 import ./cup { Cup, Sips }
-import ./level { Thump }
+import ./level { Blow }
 import ./vector { Vector }
 
 pub type News =
-  | thumped(Thump)
+  | thumped(Blow)
   | tossed(Cup)
   | landed(piece: Cup, touchdown: Vector)
   | spilled(piece: Cup, sips: Sips)

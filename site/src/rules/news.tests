@@ -1,4 +1,5 @@
 import ./helpers { simple }
+import ./level { Thump }
 import ./round { Round }
 
 test "a sloppy hop is one toss, one landing and one spill" {

@@ -1,5 +1,5 @@
 // A round together with the weight that hangs over it. The page changes neither by itself.
-import ./level { Level, Spot, Thump }
+import ./level { Level, Thump }
 import ./news { News }
 import ./round { Round }
 import ./vector { Vector }
@@ -7,7 +7,7 @@ import ./weight { Weight }
 
 pub type Play { pub readonly attempt: Round, pub readonly ball: Weight }
   // A weight that's falling is never refused when it lands.
-  claim if @ball.coming_thump() is some(thump) { @attempt.refusal(thump.spot) is none }
+  claim if @ball.coming_thump() is some(thump) { @attempt.objection(thump) is none }
   // Nothing that's done during a round puts tea back in a cup, or takes back a thump.
   claim every method { only_goes_on(old @attempt, @attempt) }
 
@@ -27,7 +27,7 @@ pub fn Play.is_ready(self) -> Bool { @attempt.stage() == :aiming and not @ball.i
 
 // This does nothing if the thump isn't allowed, or if another is on its way.
 pub fn Play.swing(edit self, thump: Thump) {
-  claim if old @is_ready() and old @attempt.refusal(thump.spot) is none {
+  claim if old @is_ready() and old @attempt.objection(thump) is none {
     @ball.coming_thump() == thump
   } else {
     identical(self, old self)
@@ -35,7 +35,7 @@ pub fn Play.swing(edit self, thump: Thump) {
 
   claim identical(@attempt, old @attempt)
 
-  if @is_ready() and @attempt.refusal(thump.spot) is none { @ball.release(thump) }
+  if @is_ready() and @attempt.objection(thump) is none { @ball.release(thump) }
 }
 
 // `pull` is how far the player has drawn the weight back. Returns what happened in this step.
@@ -47,7 +47,7 @@ pub fn Play.step(edit self, aim: Thump, pull: Vector) -> List<News> {
   var happened = List<News>()
   if @ball.step(aim, pull) is some(thump) {
     @attempt.strike(thump) catch _ { never }
-    happened.push(:thumped(thump))
+    happened.push(:thumped(thump.first()))
   }
 
   if @attempt.stage() != :shaking { return happened }

@@ -28,5 +28,5 @@ test "a second swing does nothing while the weight falls, the floor shakes or th
   var heard = news_of(edit play, each(0, 41, 42, 200, 600))
   play.swing(Thump(50, 40, 100))
   heard += news_of(edit play, 600)
-  expect heard.filter(it => it is :thumped(_)) == [:thumped(serving)]
+  expect heard.filter(it => it is :thumped(_)) == [:thumped(serving.first())]
 }

@@ -1,7 +1,7 @@
 // One try at a level. The player thumps, the floor shakes for a while, and they thump again.
 import ./cup { longest_hop }
 import ./floor { Floor, steps_per_second }
-import ./level { Level, Spot, Thump }
+import ./level { Blow, Level, Side, Spot, Thump, longest_gap }
 import ./tea_set {
   TeaSet, comes_down, is_in_room, keeps_off_walls, lands_on_time, moves_fairly, serves_fairly,
   spills_fairly,
@@ -12,12 +12,15 @@ const weight_radius = 4.0
 // The weight has to land at least this far from the middle of any cup or saucer.
 const china_margin = 9.0
 
-// After a thump the floor rings freely, and is then muffled until it's still.
+// After a thump's last landing the floor rings freely, and is then muffled until it's still.
 const ringing_steps = 2 * steps_per_second
 const shaking_steps = ringing_steps + 50
 const muffling = 0.94
 
-pub type Refusal = not_now | off_the_floor | out_of_reach | near_china
+pub type Refusal = not_now | wrong_weights | off_the_floor | out_of_reach | near_china
+
+// Why a thump is refused, and which weight is at fault.
+pub data Objection { side: Side, reason: Refusal }
 
 // A round is won when every cup is served, and lost if one runs dry.
 pub type Stage = aiming | shaking | won | lost
@@ -27,17 +30,21 @@ pub type Round {
   pub readonly floor: Floor,
   pub readonly tea_set: TeaSet,
   pub readonly thumps: Int,
-  // The steps since the last thump, or none once everything has come to rest.
+  // The steps since the thump's last landing, or none once everything has come to rest. It's
+  // negative while a pair's later weight is on its way.
   shaken_for: Int?,
+  later_blow: Blow? = none,
 }
-  // Every thump is over within four seconds.
-  claim if @shaken_for is some(steps) { 0 <= steps < 4 * steps_per_second }
+  // Every thump is over within four seconds of its first landing.
+  claim if @shaken_for is some(steps) { 0 <= steps + longest_gap < 4 * steps_per_second }
   // That's because no cup is tossed once the floor has been stopped.
   claim if @shaken_for is some(steps) {
     every piece in @tea_set.cups {
       steps + piece.most_steps_to_landing() <= shaking_steps + longest_hop
     }
   }
+  // The floor's time doesn't begin to run out until both weights of a pair have landed.
+  claim if @later_blow is not none { @shaken_for is some(steps) and steps <= 0 }
   // Each thump begins from rest, as its forecast supposes.
   claim if @shaken_for is none {
     @floor.is_still() and every piece in @tea_set.cups { not piece.is_airborne() }
@@ -85,10 +92,15 @@ pub fn Round.stage(self) -> Stage {
   if @tea_set.cups.all(cup => cup.is_served()) { :won } else { :aiming }
 }
 
-pub fn Round.refusal(self, spot: Spot) -> Refusal? {
+// Whether a weight may have its mark here.
+pub fn Round.refusal(self, side: Side, spot: Spot) -> Refusal? {
   // The weight lands just where it's inside the tape, and clear of the walls and the china.
-  spec is_inside_tape = @level.reach.left <= spot.column <= @level.reach.right
-    and @level.reach.back <= spot.row <= @level.reach.front
+  spec tape = match (@level.reach, side) {
+    (:single(zone), _) | (:pair(zone, _), :left) | (:pair(_, zone), :right) => zone
+  }
+
+  spec is_inside_tape =
+    tape.left <= spot.column <= tape.right and tape.back <= spot.row <= tape.front
   spec is_clear = not (@level.room.clearance(spot.center()).distance < 4.0
     or (any cup in @tea_set.cups { cup.position.distance_to(spot.center()) < 9.0 })
     or (any saucer in @tea_set.saucers { saucer.distance_to(spot.center()) < 9.0 }))
@@ -98,19 +110,41 @@ pub fn Round.refusal(self, spot: Spot) -> Refusal? {
   if @stage() != :aiming { return :not_now }
   center = spot.center()
   if @level.room.clearance(center).distance < weight_radius { return :off_the_floor }
-  if not @level.reach.has(spot) { return :out_of_reach }
+  if not @level.reach.zone(side).has(spot) { return :out_of_reach }
 
   china = @tea_set.positions()
   if china.any(piece => piece.distance_to(center) < china_margin) { :near_china } else { none }
 }
 
+pub fn Round.objection(self, thump: Thump) -> Objection? {
+  claim (result is none) == match (@level.reach, thump) {
+    (:single(_), :single(blow)) => @refusal(:left, blow.spot) is none
+    (:pair(_, _), :pair(pair)) =>
+      @refusal(:left, pair.left.spot) is none and @refusal(:right, pair.right.spot) is none
+    else => false
+  }
+
+  claim never panics
+
+  if thump.is_pair() != (@level.reach is :pair(_, _)) {
+    return Objection { side: :left, reason: :wrong_weights }
+  }
+
+  for side in thump.sides() {
+    if @refusal(side, thump.blow(side).spot) is some(reason) { return Objection { side, reason } }
+  }
+
+  none
+}
+
+// Lands the first weight. A pair's other follows by itself, as the round is stepped.
 pub fn Round.strike(edit self, thump: Thump) {
   // The weight itself never moves a cup or changes its tea. Only the waves do.
   claim identical(@tea_set, old @tea_set)
-  claim fails == (old @refusal(thump.spot) is not none)
+  claim fails == (old @objection(thump) is not none)
   claim if fails { identical(self, old self) } else { @thumps == old @thumps + 1 }
 
-  if @refusal(thump.spot) is some(reason) { fail reason }
+  if @objection(thump) is some(objection) { fail objection.reason }
   @set_shaking(thump)
 }
 
@@ -122,9 +156,15 @@ pub fn Round.rehearsing(puzzle: Level, thump: Thump) -> Round {
 }
 
 fn Round.set_shaking(edit self, thump: Thump) {
-  @floor.dent(thump.spot.center(), F64(thump.force))
+  @floor.dent(thump.first().spot.center(), F64(thump.first().force))
   @thumps += 1
-  @shaken_for = 0
+  @shaken_for = -thump.gap().abs()
+  @later_blow = thump.later()
+}
+
+// A pair's later blow, if it lands as the next step begins.
+pub fn Round.due_blow(self) -> Blow? {
+  if @shaken_for == 0 { @later_blow } else { none }
 }
 
 pub spec fn Round.most_steps_left(self) -> Int {
@@ -164,6 +204,11 @@ pub fn Round.step(edit self) {
   claim @thumps == old @thumps
   claim if @shaken_for is some(steps) { old @shaken_for == steps - 1 }
   claim 0 <= @most_steps_left() < old @most_steps_left()
+
+  if @due_blow() is some(blow) {
+    @floor.dent(blow.spot.center(), F64(blow.force))
+    @later_blow = none
+  }
 
   steps = (@shaken_for else never) + 1
   @floor.step()

@@ -31,16 +31,21 @@ test "tea that's spilled on the way stays spilled when the cup is served" {
 test "a cup that runs dry loses the round, even on its saucer" {
   round = played(Level { ..simple, saucers: [Vector(110.0, 40.0)] }, [Thump(50, 40, 70)])
   expect round.tea_set.served() == 1 and round.stage() == :lost
-  expect round.refusal(Spot(20, 20)) == :not_now
+  expect round.refusal(:left, Spot(20, 20)) == :not_now
 }
 
 test "the weight is kept off walls and china, and within the crane's reach" {
-  round = Round(Level { ..simple, reach: Zone { left: 0, back: 0, right: 100, front: 50 } })
-  expect round.refusal(Spot(6, 40)) == :off_the_floor and round.refusal(Spot(7, 40)) is none
-  expect round.refusal(Spot(52, 40)) == :near_china and round.refusal(Spot(51, 40)) is none
-  expect round.refusal(Spot(88, 40)) == :near_china and round.refusal(Spot(89, 40)) is none
-  expect round.refusal(Spot(101, 50)) == :out_of_reach and round.refusal(Spot(100, 50)) is none
-  expect round.refusal(Spot(100, 51)) == :out_of_reach
+  round =
+    Round(Level { ..simple, reach: :single(Zone { left: 0, back: 0, right: 100, front: 50 }) })
+  expect round.refusal(:left, Spot(6, 40)) == :off_the_floor
+    and round.refusal(:left, Spot(7, 40)) is none
+  expect round.refusal(:left, Spot(52, 40)) == :near_china
+    and round.refusal(:left, Spot(51, 40)) is none
+  expect round.refusal(:left, Spot(88, 40)) == :near_china
+    and round.refusal(:left, Spot(89, 40)) is none
+  expect round.refusal(:left, Spot(101, 50)) == :out_of_reach
+    and round.refusal(:left, Spot(100, 50)) is none
+  expect round.refusal(:left, Spot(100, 51)) == :out_of_reach
 }
 
 test "there's no second thump while the floor shakes" {
@@ -64,13 +69,13 @@ const crowded = Level {
 }
 
 test "whatever the thumps, the floor comes to rest and no cup leaves the room" (
-  first: Thump,
-  second: Thump,
+  first: Blow,
+  second: Blow,
 ) {
   set_time_limit(120s)
   var round = Round(crowded)
-  for thump in [first, second] {
-    round.strike(thump) catch _ { continue }
+  for blow in [first, second] {
+    round.strike(:single(blow)) catch _ { continue }
     for _ in 0..4 * steps_per_second {
       if round.stage() == :shaking { round.step() }
       expect round.tea_set.cups.all(

@@ -33,7 +33,7 @@ fn crowded_at_a_corner(puzzle: Level, seed: u32) -> Level {
     places = china.map(it => it.1) + [spot.center()]
     mug_fits = plan.clearance(mug).distance > cup.radius - 0.1
     if mug_fits and places.all(place => plan.clearance(place).distance >= 4.0) {
-      opening = Thump { spot, force: 15 + dice.below(25) }
+      opening = Thump(spot.column, spot.row, 15 + dice.below(25))
       return Level { room: plan, cups: china + [(Kind.mug, mug)], saucers: [], opening }
     }
   }

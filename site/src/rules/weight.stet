@@ -23,10 +23,14 @@ pub type Weight {
   claim if @fall is some(fall) { 0 <= fall.steps_taken < falling_steps }
 
 pub fn Weight.new(aim: Thump) -> Weight {
-  Weight { trolley: aim.spot.center(), position: aim.spot.center(), height: hoist_for(aim) }
+  Weight {
+    trolley: aim.first().spot.center(),
+    position: aim.first().spot.center(),
+    height: hoist_for(aim),
+  }
 }
 
-fn hoist_for(aim: Thump) -> F64 { 9.0 + 0.2 * F64(aim.force) }
+fn hoist_for(aim: Thump) -> F64 { 9.0 + 0.2 * F64(aim.first().force) }
 
 pub fn Weight.is_falling(self) -> Bool { @fall is not none }
 
@@ -47,7 +51,7 @@ pub fn Weight.step(edit self, aim: Thump, pull: Vector) -> Thump? {
     return @swing(Fall { ..fall, steps_taken: fall.steps_taken + 1 })
   }
 
-  @trolley = @trolley.toward(aim.spot.center(), 0.15)
+  @trolley = @trolley.toward(aim.first().spot.center(), 0.15)
   @velocity = (@velocity + (@trolley + pull - @position) * tension) * momentum
   @position += @velocity
   @height += (hoist_for(aim) - @height) * 0.03
@@ -59,7 +63,7 @@ fn Weight.swing(edit self, fall: Fall) -> Thump? {
 
   // It gathers speed, and comes down more steeply at the end.
   share = (F64(fall.steps_taken) / F64(falling_steps)).powi(2)
-  target = fall.thump.spot.center()
+  target = fall.thump.first().spot.center()
   @trolley = @trolley.toward(target, 0.15)
   @position = fall.start.toward(target, share * (2.0 - share))
   @height = fall.start_height * (1.0 - share)

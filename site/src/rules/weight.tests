@@ -10,7 +10,7 @@ test "the weight lands once, on the thump that it was released for" (
   for _ in 0..2 * falling_steps {
     landed = weight.step(after, Vector {}) else continue
     landings.push(landed)
-    expect weight.height == 0.0 and weight.position.distance_to(thump.spot.center()) < 0.001
+    expect weight.height == 0.0 and weight.position.distance_to(thump.first().spot.center()) < 0.001
   }
 
   expect landings == [thump]
