@@ -16,6 +16,7 @@ table complaint(reason: Refusal) -> Text {
   :out_of_reach  => "The crane only reaches inside the striped tape."
   :near_china    => "Mind the china! Aim a little further off."
   :wrong_weights => "This room's crane has other weights."
+  :over_a_cup    => "A cup would be under the later weight as it lands."
   :not_now       => "Wait for the floor to settle."
 }
 

@@ -1,11 +1,14 @@
 // Two weights in one thump. A negative gap has the left weight first.
+import random
+import ./cup { Cup }
 import ./floor { Floor }
 import ./forecast { Outlook, Prospect }
 import ./helpers { played, simple }
 import ./level { Blow, Level, Pair, Thump }
 import ./levels { heave_together, mind_your_head }
-import ./round { Objection, Round }
+import ./round { Objection, Refusal, Round }
 import ./stars { earned_by }
+import ./vector { Vector }
 
 fn prospects_of(puzzle: Level, thump: Thump) -> List<Prospect> {
   forecast.of(Round(puzzle), thump)?.prospects else panic("the thump is allowed")
@@ -19,16 +22,16 @@ fn outlooks_of(puzzle: Level, thump: Thump) -> List<Outlook> {
 fn alone(puzzle: Level) -> Level { Level { ..puzzle, reach: simple.reach } }
 
 test "in Heave Together, the mug lifts only if the gap makes the ripples meet beneath it" {
-  (gaps, outlook) = each(
-    ([0, 19].list(), Outlook.stays),
-    ([-16, -22].list(), Outlook.hops),
-    ([-17, -18, -19, -20, -21].list(), Outlook.lands),
-  )
-  for gap in gaps {
-    thump = Thump.paired(Blow(20, 20, 50), Blow(102, 22, 50), gap)
-    expect outlooks_of(heave_together, thump) == [outlook]
-    expect earned_by(played(heave_together, [thump])) == if outlook == :lands { 3 } else { 0 }
+  gap = each(0, 19, -16, -17, -18, -19, -20, -21, -22)
+  outlook = match gap {
+    0 | 19 => Outlook.stays
+    -16 | -22 => Outlook.hops
+    else => Outlook.lands
   }
+
+  thump = Thump.paired(Blow(20, 20, 50), Blow(102, 22, 50), gap)
+  expect outlooks_of(heave_together, thump) == [outlook]
+  expect earned_by(played(heave_together, [thump])) == if outlook == :lands { 3 } else { 0 }
 }
 
 test "in Heave Together, neither weight alone lifts the mug from anywhere in its tape" {
@@ -100,4 +103,61 @@ test "each weight dents the floor at its tick, and the floor rings on from the l
   }
 
   expect attempt.stage() != :shaking
+}
+
+// The cups so many ticks after a lone weight has landed.
+fn cups_after(puzzle: Level, blow: Blow, ticks: Int) -> List<Cup> {
+  var attempt = Round.rehearsing(alone(puzzle), :single(blow))
+  for _ in 0..ticks { attempt.step() }
+
+  attempt.tea_set.cups
+}
+
+test "a pair is refused if the left weight would toss the teacup under the right one" {
+  (left, right) = (Blow(28, 40, 24), Blow(54, 40, 10))
+  var attempt = Round(mind_your_head)
+  for (ticks, distance) in [(37, 9.06), (38, 8.77)] {
+    teacup = cups_after(mind_your_head, left, ticks)[0]
+    expect teacup.is_airborne()
+    expect teacup.position.distance_to(right.spot.center()).is_near(distance, 0.005)
+  }
+
+  for gap in [-38, -60] {
+    thump = Thump.paired(left, right, gap)
+    expect attempt.objection(thump) == Objection { side: :right, reason: :over_a_cup }
+    expect forecast.of(attempt, thump) is none
+    expect attempt.strike(thump) fails Refusal.over_a_cup
+  }
+
+  expect attempt == Round(mind_your_head)
+    and attempt.objection(Thump.paired(left, right, 60)) is none
+
+  allowed = Thump.paired(left, right, -37)
+  ending = played(mind_your_head, [allowed])
+  expect ending.tea_set.cups[0].position.distance_to(Vector(59.5, 40.0)) < 0.1
+  expect ending.objection(allowed) == Objection { side: :right, reason: :near_china }
+}
+
+test "a pair is refused if the right weight would toss the teacup under the left one" {
+  (attempt, left, right) = (Round(mind_your_head), Blow(27, 40, 10), Blow(52, 40, 24))
+  expect attempt.objection(Thump.paired(left, right, 40))
+    == Objection { side: :left, reason: :over_a_cup }
+  expect attempt.objection(Thump.paired(left, right, 30)) is none
+}
+
+test "with the teacup between the marks, just the gaps that would hit it are refused" (seed: u32) {
+  set_time_limit(120s)
+  var dice = random.new(seed)
+  left = Blow(22 + dice.below(9), 36 + dice.below(9), 10 + dice.below(41))
+  right = Blow(50 + dice.below(9), 36 + dice.below(9), 10 + dice.below(41))
+  gap = dice.below(121) - 60
+  (first, later) = if gap < 0 { (left, right) } else { (right, left) }
+  is_hit = cups_after(mind_your_head, first, gap.abs())
+    .any(it => it.position.distance_to(later.spot.center()) < 9.0)
+  expect Round(mind_your_head).objection(Thump.paired(left, right, gap))
+    == if is_hit {
+      Objection { side: if gap < 0 { :right } else { :left }, reason: :over_a_cup }
+    } else {
+      none
+    }
 }

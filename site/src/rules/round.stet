@@ -17,7 +17,7 @@ const ringing_steps = 2 * steps_per_second
 const shaking_steps = ringing_steps + 50
 const muffling = 0.94
 
-pub type Refusal = not_now | wrong_weights | off_the_floor | out_of_reach | near_china
+pub type Refusal = not_now | wrong_weights | off_the_floor | out_of_reach | near_china | over_a_cup
 
 // Why a thump is refused, and which weight is at fault.
 pub data Objection { side: Side, reason: Refusal }
@@ -119,8 +119,9 @@ pub fn Round.refusal(self, side: Side, spot: Spot) -> Refusal? {
 pub fn Round.objection(self, thump: Thump) -> Objection? {
   claim (result is none) == match (@level.reach, thump) {
     (:single(_), :single(blow)) => @refusal(:left, blow.spot) is none
-    (:pair(_, _), :pair(pair)) =>
-      @refusal(:left, pair.left.spot) is none and @refusal(:right, pair.right.spot) is none
+    (:pair(_, _), :pair(pair)) => @refusal(:left, pair.left.spot) is none
+      and @refusal(:right, pair.right.spot) is none
+      and @struck(thump).will_miss_the_cups()
     else => false
   }
 
@@ -134,7 +135,28 @@ pub fn Round.objection(self, thump: Thump) -> Objection? {
     if @refusal(side, thump.blow(side).spot) is some(reason) { return Objection { side, reason } }
   }
 
+  if thump.is_pair() and not @struck(thump).will_miss_the_cups() {
+    return Objection { side: thump.later_side(), reason: :over_a_cup }
+  }
+
   none
+}
+
+// If a pair's later weight is on its way, this plays ahead to see where the cups are as it lands.
+pub fn Round.will_miss_the_cups(take self) -> Bool {
+  claim if @due_blow() is some(blow) {
+    result == not any cup in @tea_set.cups { cup.position.distance_to(blow.spot.center()) < 9.0 }
+  }
+
+  decreases @most_steps_left()
+
+  mark = @later_blow?.spot else return true
+  if @due_blow() is not none {
+    return not @tea_set.cups.any(cup => cup.position.distance_to(mark.center()) < china_margin)
+  }
+
+  @step()
+  @will_miss_the_cups()
 }
 
 // Lands the first weight. A pair's other follows by itself, as the round is stepped.
@@ -145,21 +167,18 @@ pub fn Round.strike(edit self, thump: Thump) {
   claim if fails { identical(self, old self) } else { @thumps == old @thumps + 1 }
 
   if @objection(thump) is some(objection) { fail objection.reason }
-  @set_shaking(thump)
+  self = @struck(thump)
 }
 
 // A new round in which a thump has just landed, for the forecast of one that's been allowed.
-pub fn Round.rehearsing(puzzle: Level, thump: Thump) -> Round {
-  var rehearsal = Round(puzzle)
-  rehearsal.set_shaking(thump)
-  rehearsal
-}
+pub fn Round.rehearsing(puzzle: Level, thump: Thump) -> Round { Round(puzzle).struck(thump) }
 
-fn Round.set_shaking(edit self, thump: Thump) {
+fn Round.struck(take self, thump: Thump) -> Round {
   @floor.dent(thump.first().spot.center(), F64(thump.first().force))
   @thumps += 1
   @shaken_for = -thump.gap().abs()
   @later_blow = thump.later()
+  self
 }
 
 // A pair's later blow, if it lands as the next step begins.
