@@ -16,7 +16,7 @@ pub var level_index = progress.first_unserved()
 // This is private, so that no other file can keep a copy of it to go back to.
 var current = Play(levels.all[@level_index])
 pub live attempt = @current.attempt
-pub live ball = @current.ball
+pub live balls = @current.balls
 
 pub var aim = @attempt.level.opening
 
@@ -35,7 +35,7 @@ var is_hurried = false
 // The time of the frame in which the floor last came to rest, until the next thump lands.
 pub var settled_at: F64? = none
 
-// The room's best score as the weight last landed.
+// The room's best score as the last thump began to land.
 var stars_before_thump = 0
 
 pub live is_ready = @current.is_ready()
@@ -70,8 +70,8 @@ pub fn swing() {
 // Plays the rest of this thump faster. The outcome is the same.
 pub fn hurry() { @is_hurried = @attempt.stage() == :shaking }
 
-// `now` is the frame's time in milliseconds, and `pull` is how far the player has drawn the weight
-// back, in cells.
+// `now` is the frame's time in milliseconds, and `pull` is how far the player has drawn the chosen
+// weight back, in cells.
 pub fn advance(now: F64, seconds: F64, pull: Vector) {
   for edit entry in @history { entry.1 += seconds }
 
@@ -85,12 +85,10 @@ pub fn advance(now: F64, seconds: F64, pull: Vector) {
 
 fn step(now: F64, pull: Vector) {
   was_shaking = @attempt.stage() == :shaking
-  for item in @current.step(@aim, pull) {
-    if item is :thumped(_) { save_outcome() }
-    announce(item)
-  }
+  for item in @current.step(@aim, @chosen, pull) { announce(item) }
 
   if @attempt.stage() == :shaking {
+    if not was_shaking { save_outcome() }
     @settled_at = none
   } else {
     @is_hurried = false
@@ -98,8 +96,8 @@ fn step(now: F64, pull: Vector) {
   }
 }
 
-// Nothing can change a thump once it has landed. Its stars are saved then, so that there's no way
-// to leave that loses them.
+// Nothing can change a thump once its first weight has landed. Its stars are saved then, so that
+// there's no way to leave that loses them.
 fn save_outcome() {
   @stars_before_thump = progress.best[@level_index]
   ending = @attempt.outcome()

@@ -1,4 +1,4 @@
-// The crane's jib, and the weight that hangs from it.
+// The crane's jib, and the weights that hang from it.
 import browser
 import ../rules/vector { Vector }
 import ../rules/weight { Weight }
@@ -7,9 +7,13 @@ import ./camera
 
 pub const yellow = "#f4c430"
 pub const iron = "#262b31"
-const ball_radius = 4.2
 const jib_top = 12.0
 const jib_bottom = 36.0
+
+pub table Load | label: Str | radius: F64 {
+  ton          | "1 TON"    | 4.2
+  half_ton     | "½ TON"    | 3.6
+}
 
 pub fn paint_jib(pen: Pen) {
   lattice = List.filled_by(43, joint => {
@@ -21,16 +25,16 @@ pub fn paint_jib(pen: Pen) {
   brush.block(pen, 0.0, jib_bottom - 2.0, camera.width, 6.0, yellow)
 }
 
-pub fn paint_shadow(pen: Pen, ball: Weight) {
-  brush.trace_disc(pen, ball.position, ball_radius * (1.0 - ball.height / 80.0))
+pub fn paint_shadow(pen: Pen, ball: Weight, load: Load) {
+  brush.trace_disc(pen, ball.position, load.radius * (1.0 - ball.height / 80.0))
   brush.fill(pen, "rgb(45 20 10 / 0.25)")
 }
 
 // The weight turns see-through while it would hide any of the china.
-pub fn paint_weight(pen: Pen, ball: Weight, china: [Vector]) {
-  size = ball_radius * camera.scale_at(ball.position)
+pub fn paint_weight(pen: Pen, ball: Weight, load: Load, china: [Vector]) {
+  size = load.radius * camera.scale_at(ball.position)
   hook = Vector(camera.project(ball.trolley).x, jib_bottom + 12.0)
-  var center = camera.project(ball.position, above: ball.height + ball_radius * 0.7)
+  var center = camera.project(ball.position, above: ball.height + load.radius * 0.7)
 
   // At the back of the room there's no space to hoist it all the way.
   center.y = max(center.y, hook.y + size * 1.4)
@@ -43,7 +47,7 @@ pub fn paint_weight(pen: Pen, ball: Weight, china: [Vector]) {
 
   is_in_the_way = china.any(piece => camera.project(piece).distance_to(center) < size * 1.4)
   pen.global_alpha = if is_in_the_way { 0.45 } else { 1.0 }
-  paint_ball(pen, center, size)
+  paint_ball(pen, center, size, load.label)
   pen.global_alpha = 1.0
 }
 
@@ -61,7 +65,7 @@ fn paint_trolley(pen: Pen, hook: Vector) {
   }
 }
 
-fn paint_ball(pen: Pen, center: Vector, size: F64) {
+fn paint_ball(pen: Pen, center: Vector, size: F64, label: Str) {
   glint = center - Vector(0.35, 0.45) * size
   metal = pen.create_radial_gradient(glint.x, glint.y, 1, center.x, center.y, size)
   metal.add_color_stop(0, "#a9b6c0")
@@ -70,5 +74,5 @@ fn paint_ball(pen: Pen, center: Vector, size: F64) {
   brush.trace_oval(pen, center, size, size)
   pen.fill_style = metal
   pen.fill()
-  brush.write(pen, "1 TON", center + Vector(0.0, size * 0.15), size * 0.42, yellow)
+  brush.write(pen, label, center + Vector(0.0, size * 0.15), size * 0.42, yellow)
 }

@@ -4,6 +4,7 @@ import ../game
 import ../rules/cup { Cup }
 import ../rules/room { Pillar, Room, columns, rows }
 import ../rules/round { Round }
+import ../rules/weight { Weight }
 import ./backdrop
 import ./brush { Pen }
 import ./camera
@@ -95,7 +96,7 @@ fn Easel.paint_floor(edit self, attempt: Round) {
   if game.foreseen is some(foreseen) { @paint_jolts(foreseen.jolts) }
   for (item, age) in game.history { effects.paint_stain(pen, item, age) }
   for side in game.aim.sides() { markings.paint_reach(pen, attempt.level.reach.zone(side)) }
-  crane.paint_shadow(pen, game.ball)
+  for ball in game.balls { crane.paint_shadow(pen, ball, load()) }
   pen.restore()
 }
 
@@ -108,6 +109,10 @@ fn Easel.paint_jolts(edit self, jolts: [F64]) {
   }
 
   wash.lay(@screen.pen, @jolt_map)
+}
+
+fn load() -> crane.Load {
+  if game.aim.is_pair() { :half_ton } else { :ton }
 }
 
 fn clip_to(pen: Pen, plan: Room) {
@@ -123,7 +128,7 @@ fn paint_saucers(pen: Pen, attempt: Round) {
 }
 
 // These can hide each other, so they're painted in order of depth.
-type Upright = cup(Cup) | pillar(Pillar) | weight
+type Upright = cup(Cup) | pillar(Pillar) | weight(Weight)
 
 fn paint_uprights(pen: Pen, attempt: Round, seconds: F64) {
   cups = attempt.tea_set.cups
@@ -133,7 +138,7 @@ fn paint_uprights(pen: Pen, attempt: Round, seconds: F64) {
 
   uprights = cups.map(piece => (piece.position.y, Upright.cup(piece)))
     + attempt.level.room.pillars.map(pillar => (pillar.center.y, Upright.pillar(pillar)))
-    + [(game.ball.position.y, Upright.weight)]
+    + game.balls.map(ball => (ball.position.y, Upright.weight(ball)))
   for (_, upright) in uprights.sorted_by(((depth, _)) => depth) {
     match upright {
       :cup(piece) => {
@@ -141,7 +146,7 @@ fn paint_uprights(pen: Pen, attempt: Round, seconds: F64) {
         crockery.paint_cup(pen, piece, place, rise_at(attempt.floor, place), seconds)
       }
       :pillar(pillar) => walls.paint_pillar(pen, pillar, attempt.tea_set.positions())
-      :weight => crane.paint_weight(pen, game.ball, attempt.tea_set.positions())
+      :weight(ball) => crane.paint_weight(pen, ball, load(), attempt.tea_set.positions())
     }
   }
 }

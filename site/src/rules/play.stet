@@ -1,13 +1,24 @@
-// A round together with the weight that hangs over it. The page changes neither by itself.
-import ./level { Level, Thump }
+// A round together with the weights that hang over it. The page changes neither by itself.
+import ./level { Level, Side, Thump }
 import ./news { News }
 import ./round { Round }
 import ./vector { Vector }
-import ./weight { Weight }
+import ./weight { Weight, falling_steps }
 
-pub type Play { pub readonly attempt: Round, pub readonly ball: Weight }
-  // A weight that's falling is never refused when it lands.
-  claim if @ball.coming_thump() is some(thump) { @attempt.objection(thump) is none }
+// A thump that has been swung, and the steps until its first weight lands.
+data Coming { thump: Thump, steps_left: Int }
+
+pub type Play {
+  pub readonly attempt: Round,
+  pub readonly balls: List<Weight>,
+  coming: Coming? = none,
+}
+  // A thump that's been swung soon lands, and is never refused when it does.
+  claim if @coming is some(coming) {
+    0 < coming.steps_left <= falling_steps and @attempt.objection(coming.thump) is none
+  }
+  // No cup gets under the later weight of a pair.
+  claim @attempt.will_miss_the_cups()
   // Nothing that's done during a round puts tea back in a cup, or takes back a thump.
   claim every method { only_goes_on(old @attempt, @attempt) }
 
@@ -20,37 +31,52 @@ spec fn only_goes_on(before: Round, after: Round) -> Bool {
 }
 
 pub fn Play.new(puzzle: Level) -> Play {
-  Play { attempt: Round(puzzle), ball: Weight(puzzle.opening) }
+  Play {
+    attempt: Round(puzzle),
+    balls: puzzle.opening.sides().map(side => Weight(side, puzzle.opening)),
+  }
 }
 
-pub fn Play.is_ready(self) -> Bool { @attempt.stage() == :aiming and not @ball.is_falling() }
+pub fn Play.is_ready(self) -> Bool { @attempt.stage() == :aiming and @coming is none }
 
 // This does nothing if the thump isn't allowed, or if another is on its way.
 pub fn Play.swing(edit self, thump: Thump) {
   claim if old @is_ready() and old @attempt.objection(thump) is none {
-    @ball.coming_thump() == thump
+    @coming?.thump == thump
   } else {
     identical(self, old self)
   }
 
   claim identical(@attempt, old @attempt)
 
-  if @is_ready() and @attempt.objection(thump) is none { @ball.release(thump) }
+  if not @is_ready() or @attempt.objection(thump) is not none { return }
+  @coming = Coming { thump, steps_left: falling_steps }
+  for edit ball in @balls { ball.release(thump) }
 }
 
-// `pull` is how far the player has drawn the weight back. Returns what happened in this step.
-pub fn Play.step(edit self, aim: Thump, pull: Vector) -> List<News> {
+// `pull` is how far the player has drawn the chosen weight back. Returns what happened in this
+// step.
+pub fn Play.step(edit self, aim: Thump, chosen: Side, pull: Vector) -> List<News> {
   // Only another thump can change how a round will stand when the floor is at rest.
-  claim (any item in result { item is :thumped(_) })
+  claim @attempt.thumps > old @attempt.thumps
     or identical(@attempt.outcome(), old @attempt.outcome())
 
+  for edit ball in @balls {
+    ball.step(aim, if ball.side == chosen { pull } else { Vector {} })
+  }
+
   var happened = List<News>()
-  if @ball.step(aim, pull) is some(thump) {
-    @attempt.strike(thump) catch _ { never }
-    happened.push(:thumped(thump.first()))
+  if @coming.take() is some(coming) {
+    if coming.steps_left > 1 {
+      @coming = Coming { ..coming, steps_left: coming.steps_left - 1 }
+    } else {
+      @attempt.strike(coming.thump) catch _ { never }
+      happened.push(:thumped(coming.thump.first()))
+    }
   }
 
   if @attempt.stage() != :shaking { return happened }
+  if @attempt.due_blow() is some(blow) { happened.push(:thumped(blow)) }
 
   before = @attempt.tea_set.cups
   @attempt.step()
