@@ -3,7 +3,7 @@ import browser
 import widgets/shortcuts { Command }
 import ./game
 import ./pointer
-import ./rules/level { Spot }
+import ./rules/level { Side, Spot }
 import ./rules/levels
 
 pub type Notch = Int where -1 <= it <= 1
@@ -11,12 +11,15 @@ pub type Notch = Int where -1 <= it <= 1
 pub type Order =
   | nudge(across: Notch, ahead: Notch)
   | add_force(Notch)
+  | choose(Side)
+  | change_weights
+  | add_gap(Notch)
   | swing
   | let_go
   | hint
   | start_over
 
-pub const keys: List<Command<Order>> = [
+const lone_keys: List<Command<Order>> = [
   Command { id: :nudge(-1, 0), label: "Aim left", keys: "left" },
   Command { id: :nudge(1, 0), label: "Aim right", keys: "right" },
   Command { id: :nudge(0, -1), label: "Aim further", keys: "up" },
@@ -29,12 +32,21 @@ pub const keys: List<Command<Order>> = [
   Command { id: :start_over, label: "Start over", keys: "r" },
 ]
 
+const pair_keys: List<Command<Order>> = [
+  Command { id: :change_weights, label: "Change weights", keys: "x" },
+  Command { id: :add_gap(-1), label: "Toward left first", keys: "a" },
+  Command { id: :add_gap(1), label: "Toward right first", keys: "d" },
+]
+
+pub const keys: List<Command<Order>> = lone_keys + pair_keys
+
 // For this many milliseconds after the floor settles, Space was probably meant to hurry it.
 const late_hurry = 500.0
 
 var listener = shortcuts.Listener()
 
-// A hint is the place of the solution's first thump, so it's only good until a cup may have moved.
+// A hint gives the marks of the solution's first thump, so it's only good until a cup may have
+// moved.
 live is_first_thump = game.is_ready and game.attempt.thumps == 0
 live hint = if @is_first_thump { game.attempt.level.solution.first() } else { none }
 pub live has_hint = @hint is not none
@@ -45,7 +57,8 @@ pub fn press(event: KeyEvent) {
   if event.repeat and event.key == " " { return event.prevent_default() }
   if is_late_hurry(event) { return event.prevent_default() }
   if is_for_focused_control(event.key) { return }
-  if @listener.press(event, keys) is some(order) { run(order) }
+  offered = if game.aim.is_pair() { keys } else { lone_keys }
+  if @listener.press(event, offered) is some(order) { run(order) }
 }
 
 // Such a press mustn't swing or leave the card, but any other button still takes it.
@@ -56,7 +69,7 @@ fn is_late_hurry(event: KeyEvent) -> Bool {
     and not is_focus_on("button:not(.swing, .verdict *)")
 }
 
-// A button keeps Space, and the slider keeps the arrows.
+// A button keeps Space, and a slider keeps the arrows.
 fn is_for_focused_control(key: Str) -> Bool {
   (key == " " and is_focus_on("button")) or (key.starts_with("Arrow") and is_focus_on("input"))
 }
@@ -72,10 +85,16 @@ pub fn run(order: Order) {
     :nudge(across, ahead) =>
       pointer.pin(Spot(game.chosen_blow.spot.column + across, game.chosen_blow.spot.row + ahead))
     :add_force(amount) => game.set_force(game.chosen_blow.force + amount)
+    :choose(side) => pointer.choose(side)
+    :change_weights => pointer.choose(if game.chosen == :left { :right } else { :left })
+    :add_gap(ticks) => game.set_gap(game.aim.gap() + ticks)
     :swing if game.is_ready => pointer.swing()
     :swing => game.hurry()
     :let_go => pointer.cancel()
-    :hint => if @hint is some(thump) { pointer.pin(thump.first().spot) }
+    :hint => if @hint is some(thump) {
+      game.copy_marks(thump)
+      pointer.pin(game.chosen_blow.spot)
+    }
     :start_over => enter_room(game.level_index)
   }
 

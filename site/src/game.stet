@@ -2,7 +2,7 @@
 import ./progress
 import ./rules/floor { steps_per_second }
 import ./rules/forecast
-import ./rules/level { Side, Spot }
+import ./rules/level { Side, Spot, Thump }
 import ./rules/levels
 import ./rules/news { News }
 import ./rules/play { Play }
@@ -56,7 +56,17 @@ pub fn begin(index: levels.Index) {
   sounds.hush()
   @current = Play(puzzle)
   @aim = puzzle.opening
+  @chosen = :left
 }
+
+pub fn choose(side: Side) { @chosen = side }
+
+// Moves every mark to where this thump has it.
+pub fn copy_marks(thump: Thump) {
+  for side in thump.sides() { @aim.set_spot(side, thump.blow(side).spot) }
+}
+
+pub fn set_gap(gap: Int) { @aim.set_gap(gap) }
 
 pub fn aim_at(spot: Spot) { @aim.set_spot(@chosen, spot) }
 

@@ -70,6 +70,17 @@ hgroup p { margin-top: 0.4rem; color: var(--faded-ink); line-height: 1.45 }
 .force input { width: 100%; min-width: 0 }
 .force b { text-align: right }
 
+.weights { display: grid; grid-template-columns: 1fr 1fr; gap: 0.5rem }
+.weights button { display: grid; gap: 0; height: auto; padding: 0.3rem 0; justify-items: center; background: #efe2c6; line-height: 1.2 }
+.weights button[aria-pressed=true] { background: var(--night); color: var(--crane) }
+.weights b { text-transform: capitalize }
+.weights small { color: inherit; font-size: 0.75rem }
+
+/* The slider has a line to itself, so that a finger can find each of its 121 places. */
+.gap { display: grid; grid-template-columns: auto 1fr; gap: 0.1rem 0.7rem }
+.gap b { text-align: right }
+.gap input { grid-column: 1 / -1; width: 100%; min-width: 0 }
+
 .swing {
   height: 3rem;
   border: 0;

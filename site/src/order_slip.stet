@@ -4,7 +4,7 @@ import ./commands
 import ./game
 import ./rules/cup { Cup, full }
 import ./rules/forecast { Outlook }
-import ./rules/level { least_force, most_force }
+import ./rules/level { Side, gap_in_words, least_force, longest_gap }
 
 pub view Slip() {
   <aside class="slip" aria-label="This order">
@@ -74,25 +74,33 @@ view Legend() {
 
 view Controls() {
   <div class="controls">
+    if game.aim.is_pair() { <Weights on.choose={commands.run(:choose(value))}/> }
     <div class="force">
       <label for="force">"Force"</label>
       <input
         id="force"
         type="range"
         min={least_force}
-        max={most_force}
+        max={Int(game.aim.most_force())}
         value={Int(game.chosen_blow.force)}
         on.input={game.set_force(value)}
       />
       <b>"{game.chosen_blow.force}"</b>
     </div>
+    if game.aim.is_pair() { <GapSlider/> }
     <button class="swing" disabled={not game.can_swing} on.click={commands.run(:swing)}>
       "Swing"
     </button>
     <div class="row">
       <button
         disabled={not commands.has_hint}
-        data-tip="Marks a good place for the first thump"
+        data-tip={
+          if game.aim.is_pair() {
+            "Sets both marks for the first thump"
+          } else {
+            "Marks a good place for the first thump"
+          }
+        }
         on.click={commands.run(:hint)}
       >
         <Icon name={icons.hard_hat}/>"Hint"
@@ -101,5 +109,36 @@ view Controls() {
         <Icon name={icons.rotate_ccw}/>"Start over"
       </button>
     </div>
+  </div>
+}
+
+view Weights(on.choose: Side) {
+  <div class="weights" role="group" aria-label="Chosen weight">
+    for side in Side.all {
+      blow = game.aim.blow(side)
+      <button aria-pressed={side == game.chosen} on.click={on.choose(side)}>
+        <b>"{side.name} {blow.force}"</b>
+        " "
+        <small>"at ({blow.spot.column}, {blow.spot.row})"</small>
+      </button>
+    }
+  </div>
+}
+
+view GapSlider() {
+  live words = gap_in_words(game.aim.gap())
+
+  <div class="gap">
+    <label for="gap">"Gap"</label>
+    <b>{@words}</b>
+    <input
+      id="gap"
+      type="range"
+      min={-longest_gap}
+      max={longest_gap}
+      aria-valuetext={@words}
+      value={Int(game.aim.gap())}
+      on.input={game.set_gap(value)}
+    />
   </div>
 }

@@ -1,7 +1,7 @@
 // What a player does and sees, for the page tests.
 import test_tabs { BrowserTab, TestColor, css, open_tab, wait }
 import ./paint/camera
-import ./rules/level { Thump }
+import ./rules/level { Side, Thump }
 import ./rules/vector { Vector }
 
 pub fn open_cafe() -> BrowserTab {
@@ -64,9 +64,25 @@ pub fn click_floor(tab: BrowserTab, column: Int, row: Int) {
   tab.pointer_up()
 }
 
+pub fn weight_button(side: Side) -> Text { css(".weights button:nth-child({Int(side) + 1})") }
+
+// Each weight's force and mark, and then the gap.
+pub fn pair_shown(tab: BrowserTab) -> List<Text> { tab.texts(css(".weights button, .gap b")) }
+
+pub fn aim_thump(tab: BrowserTab, thump: Thump) {
+  for side in thump.sides() {
+    blow = thump.blow(side)
+    if thump.is_pair() { tab.click(weight_button(side)) }
+    click_floor(tab, blow.spot.column, blow.spot.row)
+    tab.type("Force", "{blow.force}")
+  }
+
+  if thump.is_pair() { tab.type("Gap", "{thump.gap()}") }
+}
+
 pub fn swing_thump(tab: BrowserTab, thump: Thump) {
-  blow = thump.first()
-  swing_at(tab, blow.spot.column, blow.spot.row, blow.force)
+  aim_thump(tab, thump)
+  tab.click("Swing")
 }
 
 pub fn swing_at(tab: BrowserTab, column: Int, row: Int, force: Int) {

@@ -2,7 +2,7 @@
 import browser
 import ./game
 import ./paint/camera
-import ./rules/level { Force, Spot, least_force, most_force }
+import ./rules/level { Force, Side, Spot, least_force, most_force }
 import ./rules/vector { Vector }
 
 // These are in pixels of the screen. A drag that's shorter than the slack is only a tap.
@@ -36,6 +36,12 @@ pub fn pin(spot: Spot) {
   game.aim_at(spot)
   @resting_spot = none
   @is_pinned = true
+}
+
+// A pull belongs to the weight that it began with, so this ends it.
+pub fn choose(side: Side) {
+  @grip = none
+  game.choose(side)
 }
 
 pub fn press(event: PointerEvent) {

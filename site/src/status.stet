@@ -1,10 +1,10 @@
 // The sentence under the picture, which says what's happening or what to do next.
 import ./game
 import ./pointer
-import ./rules/round { Refusal }
+import ./rules/round { Objection, Refusal }
 
 pub live line = match game.attempt.stage() {
-  :aiming if game.is_ready => game.objection.map(it => complaint(it.reason)) else advice()
+  :aiming if game.is_ready => game.objection.map(it => explained(it)) else advice()
   :aiming => "Stand clear!"
   :shaking => "Press the floor to hurry the ripples along."
   :won => "Tea is served."
@@ -15,9 +15,18 @@ table complaint(reason: Refusal) -> Text {
   :off_the_floor => "The weight needs open floor, clear of walls and pillars."
   :out_of_reach  => "The crane only reaches inside the striped tape."
   :near_china    => "Mind the china! Aim a little further off."
+  :over_a_cup    => "A cup would be under it as it lands."
   :wrong_weights => "This room's crane has other weights."
-  :over_a_cup    => "A cup would be under the later weight as it lands."
   :not_now       => "Wait for the floor to settle."
+}
+
+fn explained(objection: Objection) -> Text {
+  words = complaint(objection.reason)
+  if game.aim.is_pair() {
+    "The {objection.side.name} weight can't land there. {words}"
+  } else {
+    words
+  }
 }
 
 fn advice() -> Text {

@@ -101,7 +101,7 @@ test "serving the last room that's left adds up all the stars" {
   set_time_limit(120s)
   tab = open_cafe()
   serve_last_room(tab)
-  expect tab.is_visible("Every room has had its tea. You have 21 of 30 stars.")
+  expect tab.is_visible("Every room has had its tea. You have 25 of 36 stars.")
 }
 
 test "on a small phone held sideways, the last card's buttons aren't cut off" {

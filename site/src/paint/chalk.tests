@@ -45,7 +45,13 @@ fn strewn_with_cups(puzzle: Level, thump: Thump, seed: u32) -> Level {
     }
   }
 
-  Level { ..puzzle, cups, saucers: [] }
+  // The first of a pair may toss one of them under the second.
+  strewn = Level { ..puzzle, cups, saucers: [] }
+  if Round(strewn).objection(thump) is none {
+    strewn
+  } else {
+    strewn_with_cups(puzzle, thump, seed +% 1)
+  }
 }
 
 test "in the middle of any cell, a cup lifts just if the shade says so" (seed: u32) {

@@ -31,3 +31,12 @@ pub fn paint_mark(pen: Pen, center: Vector, is_allowed: Bool) {
     brush.line(pen, [project(center + along * hole), project(center + along * 5.0)], color, 2.5)
   }
 }
+
+pub const halo_radius = 5.8
+
+// This goes round the mark of the weight that's chosen.
+pub fn paint_halo(pen: Pen, center: Vector) {
+  brush.trace_disc(pen, center, halo_radius)
+  brush.stroke(pen, crane.iron, 9.0)
+  brush.stroke(pen, crane.yellow, 5.0)
+}

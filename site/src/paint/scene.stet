@@ -2,6 +2,7 @@
 import browser
 import ../game
 import ../rules/cup { Cup }
+import ../rules/level { Side }
 import ../rules/room { Pillar, Room, columns, rows }
 import ../rules/round { Round }
 import ../rules/weight { Weight }
@@ -67,7 +68,7 @@ pub fn Easel.paint(edit self, seconds: F64) {
 fn paint_contents(pen: Pen, seconds: F64, warning_size: Int) {
   paint_saucers(pen, game.attempt)
   if game.is_ready {
-    markings.paint_mark(pen, game.chosen_blow.spot.center(), game.can_swing)
+    for side in game.aim.sides() { paint_mark(pen, side) }
   }
 
   if game.foreseen is some(foreseen) {
@@ -80,6 +81,13 @@ fn paint_contents(pen: Pen, seconds: F64, warning_size: Int) {
   }
 
   for (item, age) in game.history { effects.paint(pen, item, age) }
+}
+
+fn paint_mark(pen: Pen, side: Side) {
+  spot = game.aim.blow(side).spot
+  is_allowed = game.objection?.side != side and game.attempt.refusal(side, spot) is none
+  if game.aim.is_pair() and side == game.chosen { markings.paint_halo(pen, spot.center()) }
+  markings.paint_mark(pen, spot.center(), is_allowed)
 }
 
 fn Easel.paint_floor(edit self, attempt: Round) {

@@ -1,7 +1,7 @@
 import random
 import ./cup { Cup }
 import ./floor { steps_per_second }
-import ./level { Level, Thump }
+import ./level { Blow, Level, Thump, Zone }
 import ./levels
 import ./room { Room, rectangle }
 import ./round { Round }
@@ -29,9 +29,19 @@ pub fn continued(take attempt: Round, thumps: [Thump]) -> Round {
 pub fn allowed_thump(attempt: Round, seed: u32) -> Thump {
   var dice = random.new(seed)
   loop {
-    thump = Thump(dice.below(128), dice.below(80), 10 + dice.below(91))
+    thump = match attempt.level.reach {
+      :single(_) => Thump(dice.below(128), dice.below(80), 10 + dice.below(91))
+      :pair(left, right) =>
+        Thump.paired(blow_in(left, edit dice), blow_in(right, edit dice), dice.below(121) - 60)
+    }
+
     if attempt.objection(thump) is none { return thump }
   }
+}
+
+fn blow_in(tape: Zone, edit dice: random.Rng) -> Blow {
+  column = tape.left + dice.below(tape.right - tape.left + 1)
+  Blow(column, tape.back + dice.below(tape.front - tape.back + 1), 10 + dice.below(41))
 }
 
 // A round that's waiting for a thump, in one of the rooms. Partway through, its cups have been

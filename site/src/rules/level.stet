@@ -38,6 +38,11 @@ pub type Side = left | right
 pub const longest_gap = 60
 pub type Gap = Int where -longest_gap <= it <= longest_gap
 
+pub fn gap_in_words(gap: Gap) -> Text {
+  if gap == 0 { return "together" }
+  if gap < 0 { "left first by {-gap}" } else { "right first by {gap}" }
+}
+
 // Each weight of a pair is half a ton.
 const most_paired_force = 50
 
@@ -96,6 +101,13 @@ pub fn Thump.set_spot(edit self, side: Side, spot: Spot) {
 // A force that's out of range gives the nearest one that this weight has.
 pub fn Thump.set_force(edit self, side: Side, force: Int) {
   @set_blow(side, Blow { ..@blow(side), force: force.clamp(least_force, @most_force()) })
+}
+
+// A gap that's too long gives the longest. A lone weight has none to set.
+pub fn Thump.set_gap(edit self, gap: Int) {
+  if self is :pair(pair) {
+    self = :pair(Pair { ..pair, gap: gap.clamp(-longest_gap, longest_gap) })
+  }
 }
 
 fn Thump.set_blow(edit self, side: Side, blow: Blow) {

@@ -7,7 +7,7 @@ import ./vector { Vector }
 
 pub const all: List<Level> = [
   first_order, tea_for_two, builders_mug, cross_purposes, in_the_shade, off_the_wall,
-  kitchen_door, oval_room, bay_window, rush_hour,
+  kitchen_door, oval_room, bay_window, rush_hour, heave_together, mind_your_head,
 ]
 
 pub type Index = Int where 0 <= it < all.size
