@@ -72,7 +72,6 @@ pub fn pair_shown(tab: BrowserTab) -> List<Text> { tab.texts(css(".weights butto
 pub fn aim_thump(tab: BrowserTab, thump: Thump) {
   for side in thump.sides() {
     blow = thump.blow(side)
-    if thump.is_pair() { tab.click(weight_button(side)) }
     click_floor(tab, blow.spot.column, blow.spot.row)
     tab.type("Force", "{blow.force}")
   }

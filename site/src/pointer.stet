@@ -1,4 +1,5 @@
 // Aiming by mouse or finger: press on the floor, pull back for force, and let go to swing.
+// With two weights, letting go only sets the one that was pressed.
 import browser
 import ./game
 import ./paint/camera
@@ -18,7 +19,8 @@ var grip: Grip? = none
 // The pointer that's down on the floor. It still is after a key has ended its grip.
 var held_pointer: Int? = none
 
-// The mark follows the mouse until it's pinned, which frees the mouse to go to the controls.
+// A lone weight's mark follows the mouse until it's pinned, which frees the mouse to go to the
+// controls.
 pub var is_pinned = false
 
 // Where the mark was before it began to follow. It goes back there if the mouse only passes over.
@@ -47,8 +49,17 @@ pub fn choose(side: Side) {
 pub fn press(event: PointerEvent) {
   if event.button != 0 or @grip is not none { return }
   game.hurry()
-  pin(spot_under(event))
   @held_pointer = event.id
+
+  // A pair takes care to set, so a press outside its tapes that hurries the floor does no more.
+  (spot, reach) = (spot_under(event), game.attempt.level.reach)
+  side = reach.side_nearest(spot)
+  if game.aim.is_pair() and game.attempt.stage() == :shaking and not reach.zone(side).has(spot) {
+    return
+  }
+
+  game.choose(side)
+  pin(spot)
   @grip = Grip {
     pointer_id: event.id,
     start: Vector(event.x, event.y),
@@ -66,7 +77,7 @@ pub fn move(event: PointerEvent) {
 }
 
 fn hover(event: PointerEvent) {
-  if @is_pinned or event.touch { return }
+  if @is_pinned or event.touch or game.aim.is_pair() { return }
   @resting_spot = @resting_spot else game.chosen_blow.spot
   game.aim_at(spot_under(event))
 }
@@ -78,7 +89,7 @@ pub fn leave() {
 pub fn release(event: PointerEvent) {
   if @held_pointer == event.id { @held_pointer = none }
   if @grip?.pointer_id != event.id { return }
-  if @is_pulling { return swing() }
+  if @is_pulling and not game.aim.is_pair() { return swing() }
   @grip = none
   @is_pinned = game.can_swing
 }

@@ -1,6 +1,7 @@
 import test_tabs { BrowserTab, open_blank_tab, wait }
 import ./player {
-  canvas, click_floor, open_cafe, pixel_of, point_at, status, swing_with, tally, wait_for_calm,
+  canvas, choose_room, click_floor, open_cafe, pair_shown, pixel_of, weight_button, point_at,
+  status, swing_with, tally, wait_for_calm,
 }
 
 with test_tabs
@@ -107,4 +108,96 @@ test "a touch that the browser cancels doesn't swing" {
   tab.cancel_touch()
   wait(1s)
   expect tally(tab)[1] == "0 par 1" and tab.value("Force") == "27"
+}
+
+test "with two weights, a pull sets the one whose tape was pressed, and doesn't swing" {
+  set_time_limit(120s)
+  tab = open_cafe()
+  choose_room(tab, 11)
+  for (pulled, force) in [(72.0, 39), (pixel_of(tab, 104.0, 20.0).x - 1.0, 50)] {
+    point_at(tab, 104, 20)
+    tab.pointer_down()
+    point_at(tab, 104, 20, pulled: pulled)
+    tab.pointer_up()
+    wait(1s)
+    expect pair_shown(tab) == ["left 50 at (20, 20)", "right {force} at (104, 20)", "together"]
+    expect tally(tab)[1] == "0 par 1"
+  }
+
+  for key in ["x", "s", "a", "a"] { tab.press(key) }
+  expect pair_shown(tab) == ["left 49 at (20, 20)", "right 50 at (104, 20)", "left first by 2"]
+  click_floor(tab, 31, 20)
+  expect status(tab)
+    == "The left weight can't land there. The crane only reaches inside the striped tape."
+  expect tab.is_disabled("Swing")
+}
+
+test "a press that just misses a tape leaves the other weight alone" {
+  tab = open_cafe()
+  choose_room(tab, 11)
+  click_floor(tab, 97, 20)
+  expect pair_shown(tab) == ["left 50 at (20, 20)", "right 50 at (97, 20)", "together"]
+}
+
+test "a pair's marks don't follow the mouse, or a press outside the tapes that hurries the floor" {
+  set_time_limit(120s)
+  tab = open_cafe()
+  choose_room(tab, 11)
+  opening = pair_shown(tab)
+  point_at(tab, 25, 15)
+  expect pair_shown(tab) == opening
+  tab.press("space")
+  wait(600ms)
+  expect player.is_shaking(tab)
+  click_floor(tab, 60, 30)
+  wait(1s)
+  expect not player.is_shaking(tab) and pair_shown(tab) == opening
+}
+
+test "changing weights in the middle of a pull doesn't hand its force to the other" {
+  set_time_limit(120s)
+  tab = open_cafe()
+  choose_room(tab, 12)
+  point_at(tab, 56, 58)
+  tab.pointer_down()
+  point_at(tab, 56, 58, pulled: 72.0)
+  tab.press("x")
+  point_at(tab, 56, 58, pulled: 90.0)
+  tab.press("escape")
+  tab.pointer_up()
+  expect pair_shown(tab) == ["left 25 at (20, 52)", "right 39 at (56, 58)", "together"]
+}
+
+test "on a phone, a pair is aimed and swung by touch" {
+  set_time_limit(120s)
+  tab = open_blank_tab()
+  tab.add_touch_screen()
+  tab.resize(360, 740)
+  tab.visit("/")
+  tab.set_frame_rate(5)
+  tab.tap("Room 12: Mind Your Head, 0 stars")
+  for (column, row, pulled) in [(25.0, 62.0, 74.0), (59.0, 47.0, 90.0)] {
+    start = pixel_of(tab, column, row)
+    tab.finger_down(canvas, start.x, start.y)
+    tab.finger_move(canvas, start.x, start.y - pulled)
+    tab.finger_up()
+  }
+
+  tab.tap(weight_button(:left))
+  expect tab.value("Force") == "40"
+
+  // A finger slides along the gap until it reads right.
+  slider = tab.bounding_box("Gap")
+  var x = 40.0
+  tab.finger_down("Gap", x, slider.height / 2.0)
+  while x > 0.0 and tab.value("Gap") != "-55" {
+    x -= 1.0
+    tab.finger_move("Gap", x, slider.height / 2.0)
+  }
+
+  tab.finger_up()
+  expect pair_shown(tab) == ["left 40 at (25, 62)", "right 48 at (59, 47)", "left first by 55"]
+  tab.tap("Swing")
+  wait_for_calm()
+  expect tally(tab) == ["2 of 2", "1 par 1", "0"]
 }

@@ -30,7 +30,13 @@ fn explained(objection: Objection) -> Text {
 }
 
 fn advice() -> Text {
-  if pointer.is_pulling {
+  if game.aim.is_pair() {
+    if pointer.is_pulling {
+      "Let go to keep this force. It won't swing yet."
+    } else {
+      "Press inside a tape to place its weight, and pull back for force. Then set the gap, and swing."
+    }
+  } else if pointer.is_pulling {
     "Let go to swing, or go back to the mark to call it off."
   } else if pointer.is_pinned {
     "The mark is set. Pull back from it, or choose a force and swing."

@@ -97,9 +97,8 @@ test "the chosen weight's mark has a halo, and only a mark that's at fault is a 
   aim_thump(tab, Thump.paired(Blow(28, 40, 24), Blow(54, 40, 10), -38))
   expect color_at(tab, 28.0, 43.8) == white and color_at(tab, 54.0, 40.0) == red
   click_floor(tab, 70, 60)
-  tab.press("x")
-  click_floor(tab, 40, 60)
-  expect color_at(tab, 70.0, 60.0) == red and color_at(tab, 40.0, 60.0) == red
+  click_floor(tab, 36, 60)
+  expect color_at(tab, 70.0, 60.0) == red and color_at(tab, 36.0, 60.0) == red
 }
 
 test "a pair that would land on a tossed cup is refused, and the sentence names the weight" {

@@ -129,6 +129,11 @@ pub fn Zone.has(self, spot: Spot) -> Bool {
   @left <= spot.column <= @right and @back <= spot.row <= @front
 }
 
+fn Zone.distance_to(self, spot: Spot) -> F64 {
+  nearest = Spot(max(@left, min(spot.column, @right)), max(@back, min(spot.row, @front)))
+  nearest.center().distance_to(spot.center())
+}
+
 // Where the crane can land each of a room's weights.
 pub type Reach = single(Zone) | pair(left: Zone, right: Zone)
 
@@ -137,6 +142,11 @@ pub fn Reach.zone(self, side: Side) -> Zone {
     :single(zone) => zone
     :pair(left, right) => if side == :left { left } else { right }
   }
+}
+
+// The weight whose tape a spot is in, or else is nearer to.
+pub fn Reach.side_nearest(self, spot: Spot) -> Side {
+  if @zone(:right).distance_to(spot) < @zone(:left).distance_to(spot) { :right } else { :left }
 }
 
 pub data Level {
