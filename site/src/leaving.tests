@@ -5,6 +5,7 @@ import ./player {
   choose_room, has_card, is_shaking, open_cafe, status, swing_at, swing_thump, tally, wait_for_calm,
 }
 import ./rules/helpers { played }
+import ./rules/level { Blow, Thump }
 import ./rules/levels
 import ./rules/stars { earned_by }
 
@@ -99,4 +100,31 @@ test "in any room, a thump that has landed earns its stars, however and whenever
   earned = earned_by(played(puzzle, opening + [last]))
   later = open_cafe()
   expect stars_of(later, room) == earned and later.count(css("nav .earned")) == earned
+}
+
+// Its weights land 350 and 808 milliseconds after the swing.
+const winning_pair = Thump.paired(Blow(25, 62, 40), Blow(59, 47, 48), -55)
+
+test "a pair earns its stars once its first weight has landed, and the second lands in no new round" {
+  set_time_limit(120s)
+  (delay, thumps, stars) = each((200ms, "0 par 1", 0), (600ms, "1 par 1", 3))
+  tab = open_cafe()
+  choose_room(tab, 12)
+  swing_thump(tab, winning_pair)
+  wait(delay)
+  expect tally(tab)[1] == thumps
+  leave(tab, each(Exit.choose_a_room, Exit.start_over, Exit.reload))
+  for _ in 0..5 {
+    wait(200ms)
+    expect stars_of(tab, 12) == stars and tally(tab)[1] == "0 par 1" and tab.is_enabled("Swing")
+  }
+}
+
+test "a pair's stars still wait for the card once its second weight has landed" {
+  set_time_limit(120s)
+  tab = open_cafe()
+  choose_room(tab, 12)
+  swing_thump(tab, winning_pair)
+  expect becomes_true(5s, () => stars_of(tab, 12) != 0 or has_card(tab))
+  expect stars_of(tab, 12) == 3 and has_card(tab)
 }

@@ -147,3 +147,23 @@ test "the spill of a pair is foretold, and two pairs count as two thumps" {
   wait_for_calm()
   expect tally(tab) == ["2 of 2", "2 par 1", "0"] and stars_on_card(tab) == 2
 }
+
+test "once a pair is swung, neither hurrying nor aiming elsewhere changes it" {
+  set_time_limit(120s)
+  tab = open_room(mind_your_head)
+  aim_thump(tab, Thump.paired(Blow(25, 62, 40), Blow(59, 47, 48), -55))
+  expect fates(tab) == ["on target", "on target"]
+  tab.click("Swing")
+
+  // This is before either weight has landed, or between the two.
+  wait(each(200ms, 600ms))
+  if each(true, false) {
+    tab.press("space")
+  } else {
+    aim_thump(tab, Thump.paired(Blow(14, 36, 10), Blow(60, 68, 10), 60))
+    expect pair_shown(tab) == ["left 10 at (14, 36)", "right 10 at (60, 68)", "right first by 60"]
+  }
+
+  wait_for_calm()
+  expect tally(tab) == ["2 of 2", "1 par 1", "0"] and stars_on_card(tab) == 3
+}
