@@ -1,5 +1,6 @@
 import test_tabs { css, role, wait }
 import ./player { fates, open_cafe, swing_with, tally, wait_for_calm }
+import ./rules/levels
 
 with test_tabs
 
@@ -78,7 +79,7 @@ test "sound stays off after a reload" {
 test "on a phone, the picture and the Swing button are in view together" {
   (width, height) = each((360, 740), (844, 390))
   tab = open_cafe()
-  player.choose_room(tab, 10)
+  player.choose_room(tab, each(10, 14))
   tab.resize(width, height)
   expect not tab.overflows_horizontally(css("html"))
   for target in [player.canvas, role(:button, "Swing")] {
@@ -87,7 +88,20 @@ test "on a phone, the picture and the Swing button are in view together" {
   }
 }
 
+test "on a screen 360 wide, every room can be chosen, and the page doesn't scroll sideways" {
+  set_time_limit(120s)
+  tab = open_cafe()
+  tab.resize(360, 740)
+  expect tab.bounding_boxes(css("nav button")).count(box => box.width >= 40.0) == 14
+  for index, puzzle in levels.all {
+    player.choose_room(tab, index + 1)
+    expect player.room_name(tab) == puzzle.name and not tab.overflows_horizontally(css("html"))
+  }
+}
+
 test "random play never breaks the page" {
   set_time_limit(120s)
-  open_cafe().run_random_steps(40)
+  tab = open_cafe()
+  if each(false, true) { player.choose_room(tab, 12) }
+  tab.run_random_steps(40)
 }

@@ -1,11 +1,12 @@
-nav { display: flex; gap: 3px }
+/* The buttons get narrower before the row takes a line of its own, which a short screen can't spare. */
+nav { display: flex; flex: 100 1 26.7rem; gap: 3px; max-width: 37.5rem }
 
 button {
   display: grid;
   justify-content: center;
   justify-items: center;
   gap: 0;
-  width: 2.5rem;
+  flex: 1;
   min-width: 0;
   padding: 0.3rem 0;
   border-radius: 8px;
@@ -21,6 +22,10 @@ small { color: #5d7a7c; font-size: 0.6rem }
 .earned { color: var(--crane) }
 
 @media (orientation: portrait), (max-width: 620px) {
-  nav { order: 1; width: 100% }
-  button { flex: 1 }
+  nav { order: 1; flex-basis: 100%; max-width: none }
+}
+
+/* On one line, a phone's buttons would be too narrow for a finger. */
+@media (max-width: 480px) {
+  nav { display: grid; grid-template-columns: repeat(7, 1fr) }
 }

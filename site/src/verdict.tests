@@ -101,7 +101,7 @@ test "serving the last room that's left adds up all the stars" {
   set_time_limit(120s)
   tab = open_cafe()
   serve_last_room(tab)
-  expect tab.is_visible("Every room has had its tea. You have 25 of 36 stars.")
+  expect tab.is_visible("Every room has had its tea. You have 29 of 42 stars.")
 }
 
 test "on a small phone held sideways, the last card's buttons aren't cut off" {
@@ -140,4 +140,17 @@ test "saved scores that make no sense count as none" {
   tab.store(:local, "scores", each(`{"best":{"First Order":7}}`, "tea"))
   tab.reload()
   expect room_name(tab) == "First Order" and tab.count(css("nav .earned")) == 0
+}
+
+// This is just what the page saved when it had ten rooms.
+const ten_rooms = `{"best":{"First Order":3,"Tea for Two":2,"The Builder's Mug":1,"Cross Purposes":3,"In the Shade":2,"Off the Wall":1,"The Kitchen Door":3,"The Oval Room":2,"The Bay Window":1,"Rush Hour":3}}`
+
+test "a player who has served the first ten rooms keeps those stars, and begins at the eleventh" {
+  set_time_limit(120s)
+  tab = open_cafe()
+  tab.store(:local, "scores", ten_rooms)
+  tab.reload()
+  expect room_name(tab) == "Heave Together"
+  expect List.filled_by(14, room => tab.count(css("nav button:nth-child({room + 1}) .earned")))
+    == [3, 2, 1, 3, 2, 1, 3, 2, 1, 3, 0, 0, 0, 0]
 }

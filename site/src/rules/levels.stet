@@ -8,6 +8,7 @@ import ./vector { Vector }
 pub const all: List<Level> = [
   first_order, tea_for_two, builders_mug, cross_purposes, in_the_shade, off_the_wall,
   kitchen_door, oval_room, bay_window, rush_hour, heave_together, mind_your_head,
+  far_table, last_orders,
 ]
 
 pub type Index = Int where 0 <= it < all.size
@@ -160,6 +161,37 @@ pub const mind_your_head = Level {
   solution: [Thump.paired(Blow(25, 62, 40), Blow(59, 47, 48), -55)],
 }
 
+const far_table = Level {
+  name: "The Far Table",
+  advice: "Send a ripple down each side of the pillar, and let the round wall gather them under the far mug.",
+  room: Room { outline: apse(), pillars: [pillar(58, 38, 6)] },
+  reach: :pair(
+    Zone { left: 14, back: 12, right: 32, front: 28 },
+    Zone { left: 36, back: 50, right: 52, front: 68 },
+  ),
+  cups: [(:mug, at(52, 19)), (:teacup, at(83, 16)), (:mug, at(109, 42))],
+  saucers: [at(65, 21), at(101, 18), at(95, 47)],
+  opening: Thump.paired(Blow(20, 20, 25), Blow(44, 60, 25), 0),
+  solution: [Thump.paired(Blow(31, 16, 47), Blow(37, 55, 41), -13)],
+}
+
+const last_orders = Level {
+  name: "Last Orders",
+  advice: "Serve the teacups gently, so that their saucers hold them while you heave the mugs.",
+  room: Room { outline: racetrack(), pillars: [pillar(64, 56, 5)] },
+  reach: :pair(
+    Zone { left: 30, back: 52, right: 52, front: 68 },
+    Zone { left: 76, back: 52, right: 98, front: 68 },
+  ),
+  cups: [(:teacup, at(32, 33)), (:mug, at(48, 37)), (:mug, at(87, 32)), (:teacup, at(111, 30))],
+  saucers: [at(25, 25), at(52, 23), at(95, 19), at(107, 18)],
+  opening: Thump.paired(Blow(40, 62, 20), Blow(90, 60, 20), 0),
+  solution: [
+    Thump.paired(Blow(51, 57, 29), Blow(85, 64, 19), 47),
+    Thump.paired(Blow(43, 56, 49), Blow(81, 60, 38), -33),
+  ],
+}
+
 // A hall whose left end is a parabola.
 fn bay() -> List<Vector> {
   focal_length = 6.5
@@ -169,6 +201,11 @@ fn bay() -> List<Vector> {
   })
 
   curve + [at(121.5, 4.5), at(121.5, 75.5)]
+}
+
+// A hall whose right end is a half circle.
+fn apse() -> List<Vector> {
+  half_circle(at(88, 40), -pi / 2.0) + [at(6.5, 75.5), at(6.5, 4.5)]
 }
 
 // A hall with a half circle at each end.

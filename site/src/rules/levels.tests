@@ -1,5 +1,7 @@
 import ./cup
-import ./helpers { played }
+import ./helpers { played, tracks }
+import ./level { everywhere }
+import ./round { Round }
 import ./tea_set { saucer_reach }
 
 test "every level can be won in par without spilling" {
@@ -27,6 +29,32 @@ test "every room leaves a border of wall round the grid" {
 test "every level begins with a thump that's allowed, and that doesn't give the answer away" {
   puzzle = all[each(0..all.size)]
   expect played(puzzle, [puzzle.opening]).stage() == :aiming
+}
+
+expect all.map(it => it.opening.is_pair()) == List.filled(10, false) + List.filled(4, true)
+expect last_orders.par() == 2
+
+test "a room's two tapes are side by side, and at least 9 cells apart" {
+  :pair(left, right) = all[each(10..14)].reach else panic("it has two weights")
+  across = right.left - left.right
+  ahead = max(max(right.back - left.front, left.back - right.front), 0)
+  expect across > 0 and across * across + ahead * ahead >= 81
+}
+
+fn lifted_by(start: Round, thump: Thump) -> List<Bool> {
+  tracks(start, thump).map(track => track.any(it => it.is_airborne()))
+}
+
+test "in each room with two weights, the solution lifts a cup that neither would lift alone" {
+  puzzle = all[each(10..14)]
+  start = played(puzzle, puzzle.solution[..puzzle.par() - 1])
+  thump = puzzle.solution[puzzle.par() - 1]
+  cups = start.tea_set.cups.map(it => (it.kind, it.position))
+  alone = Round(Level { ..puzzle, reach: :single(everywhere), cups })
+  (left, right) =
+    (lifted_by(alone, :single(thump.blow(:left))), lifted_by(alone, :single(thump.blow(:right))))
+  both = lifted_by(start, thump)
+  expect any cup in 0..cups.size { both[cup] and not left[cup] and not right[cup] }
 }
 
 // The claim that cups stay in goes by Room.clearance, so these check that against plain geometry.

@@ -58,7 +58,7 @@ fn sharp_corners(plan: Room) -> List<Vector> {
   found
 }
 
-expect levels.all[6..].map(puzzle => sharp_corners(puzzle.room).size) == [12, 0, 4, 0, 4, 4]
+expect levels.all[6..].map(puzzle => sharp_corners(puzzle.room).size) == [12, 0, 4, 0, 4, 4, 2, 0]
 
 test "in every room, cups that are crowded at a corner stay in and apart" (seed: u32) {
   set_time_limit(120s)
