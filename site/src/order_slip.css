@@ -58,10 +58,10 @@ hgroup p { margin-top: 0.4rem; color: var(--faded-ink); line-height: 1.45 }
 .legend { display: grid; grid-template-columns: repeat(4, 1fr); gap: 0.3rem 2px; margin: auto 0 0; font-size: 0.78rem }
 .legend figcaption { grid-column: 1 / -1; margin: 0; color: var(--faded-ink) }
 .legend span { padding: 0.15rem 0; border-radius: 4px; color: #1d1209; text-align: center }
-.legend span:nth-of-type(1) { background: #835234; color: white }
-.legend span:nth-of-type(2) { background: #b3793f }
-.legend span:nth-of-type(3) { background: #c7924e }
-.legend span:nth-of-type(4) { background: #deb05f }
+.legend span:nth-of-type(1) { background: #43374a; color: white }
+.legend span:nth-of-type(2) { background: #b0537d; color: white }
+.legend span:nth-of-type(3) { background: #64a3a9 }
+.legend span:nth-of-type(4) { background: #e9c468 }
 
 .controls { display: grid; gap: 0.7rem }
 .controls .row button { flex: 1; background: #efe2c6 }

@@ -34,14 +34,24 @@ test "the forecast turns green on a saucer" {
   expect color_at(tab, 86.0, 42.0) == green
 }
 
-test "a board is shaded brighter for each kind of cup that it would lift" {
+fn difference(a: TestColor, b: TestColor) -> Int {
+  (a.r - b.r).abs() + (a.g - b.g).abs() + (a.b - b.b).abs()
+}
+
+test "a board has a brighter and plainly different shade for each kind, which the legend shows" {
   tab = open_cafe()
-  var brightness = 0
-  for force in ["10", "15", "24", "40"] {
+  var seen = List<TestColor>()
+
+  // These are the colors that order_slip.css gives the legend.
+  for (force, r, g, b) in [
+    ("10", 0x43, 0x37, 0x4a), ("15", 0xb0, 0x53, 0x7d), ("24", 0x64, 0xa3, 0xa9),
+    ("40", 0xe9, 0xc4, 0x68),
+  ] {
     tab.type("Force", force)
     wood = color_at(tab, 52.0, 58.0)  // This is twenty cells from the mark.
-    expect wood.r > wood.g > wood.b and wood.g > brightness + 15
-    brightness = wood.g
+    expect seen.all(darker => wood.g > darker.g + 15 and difference(wood, darker) > 150)
+    expect difference(wood, TestColor { r, g, b }) < 20
+    seen.push(wood)
   }
 }
 
@@ -80,10 +90,10 @@ test "a spilled sip stains the floor until the round is started over" {
   set_time_limit(120s)
   tab = open_cafe()
   swing_with(tab, 50)
-  expect color_at(tab, 91.0, 37.0).r < 150
+  expect color_at(tab, 91.0, 37.0).g < 100
   tab.click("Start over")
   tab.type("Force", "50")
-  expect color_at(tab, 91.0, 37.0).r > 170
+  expect color_at(tab, 91.0, 37.0).g > 150
 }
 
 test "the kitchen gets its own wall, which doesn't hide its doorway" {

@@ -10,17 +10,24 @@ import ./camera { project }
 import ./lettering { Patch }
 import ./wash { Tint }
 
-// The floor is in shadow where no cup would lift, and is brighter for each kind that would.
+// The shades for lifting nothing, china, teacups and mugs. Each has a hue of its own, and is
+// brighter than the last for those who can't tell hues apart. The slip's legend has them as they
+// look on wood.
+const shades: [Tint; 4] = [
+  Tint { red: 24, green: 30, blue: 78, opacity: 0.72 },
+  Tint { red: 176, green: 70, blue: 150, opacity: 0.72 },
+  Tint { red: 70, green: 180, blue: 210, opacity: 0.72 },
+  Tint { red: 255, green: 226, blue: 120, opacity: 0.72 },
+]
+
 pub fn tint_at(jolts: [F64], point: Vector) -> Tint {
   require jolts.size == columns * rows
 
   jolt = floor.sample(jolts, point)
-  warmth = 0.4 * lifts(jolt, :china) + 0.26 * lifts(jolt, :teacup) + 0.3 * lifts(jolt, :mug) - 0.4
-  if warmth < 0.0 {
-    Tint { red: 58, green: 24, blue: 36, opacity: -warmth }
-  } else {
-    Tint { red: 255, green: 218, blue: 120, opacity: warmth }
-  }
+  shades[0]
+    .toward(shades[1], lifts(jolt, :china))
+    .toward(shades[2], lifts(jolt, :teacup))
+    .toward(shades[3], lifts(jolt, :mug))
 }
 
 // This goes from 0 to 1 around the cup's lift, gradually enough to give the shading a smooth edge.

@@ -4,17 +4,19 @@ import ../rules/level { Level, Thump }
 import ../rules/levels
 import ../rules/round { Round }
 
-// Shadow counts as less than nothing.
+// This goes from 0 for the darkest shade to 3 for the brightest. Each has more green than the last.
 fn brightness_at(jolts: [F64], place: Vector) -> F64 {
-  tint = tint_at(jolts, place)
-  if tint.red > 128 { tint.opacity } else { -tint.opacity }
+  green = F64(tint_at(jolts, place).green)
+  [(30.0, 70.0), (70.0, 180.0), (180.0, 226.0)].sum(
+    ((from, to)) => ((green - from) / (to - from)).clamp(0.0, 1.0)
+  )
 }
 
 // Halfway between the shade that lifts this kind of cup and the next darker one.
 table edge_of_shade(kind: Kind) -> F64 {
-  :china  => -0.2
-  :teacup => 0.13
-  :mug    => 0.41
+  :china  => 0.5
+  :teacup => 1.5
+  :mug    => 2.5
 }
 
 fn jolts_for(attempt: Round, thump: Thump) -> List<F64> {
@@ -65,7 +67,7 @@ test "in the middle of any cell, a cup lifts just if the shade says so" (seed: u
     past_edge = brightness_at(jolts, piece.position) - edge_of_shade(piece.kind)
 
     // The shade is for the boards' top speed, and they've lost up to 1% of that when they throw.
-    expect if track.any(it => it.is_airborne()) { past_edge >= 0.0 } else { past_edge < 0.025 }
+    expect if track.any(it => it.is_airborne()) { past_edge >= 0.0 } else { past_edge < 0.0625 }
   }
 }
 

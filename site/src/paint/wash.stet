@@ -12,6 +12,20 @@ const down = 94
 
 pub data Tint { red: u8, green: u8, blue: u8, opacity: F64 }
 
+// Blends in another tint's color, by a share from 0 to 1.
+pub fn Tint.toward(self, other: Tint, share: F64) -> Tint {
+  Tint {
+    ..self,
+    red: between(@red, other.red, share),
+    green: between(@green, other.green, share),
+    blue: between(@blue, other.blue, share),
+  }
+}
+
+fn between(from: u8, to: u8, share: F64) -> u8 {
+  u8((F64(from) + (F64(to) - F64(from)) * share).to_int_clamped(0, 255))
+}
+
 pub fn new_sheet() -> OffscreenCanvas { OffscreenCanvas(across, down) }
 
 // Covers a sheet with the tint for each place on the floor.
