@@ -70,7 +70,11 @@ test "a cup that will spill the rest of its tea on later hops has both warnings"
   tab = open_room(8)
   aim(tab, 35, 54, 87)
   expect slip_says(tab, 1) == ["spills", "hops again"] and slip_says(tab, 2) == ["on target"]
-  expect warnings_under(tab, 110.8, 35.5, red) == 2
+
+  // They've moved down, off the mug and its landing, and a line leads back to the teacup's.
+  expect warnings_under(tab, 110.8, 39.5, red) == 2
+  on_line = pixel_of(tab, 111.2, 35.5) + Vector(0.0, 20.0)
+  expect is_inked(tab, on_line.x, on_line.y, red)
   swing_with(tab, 87)
   expect tally(tab)[2] == "5" and player.status(tab) == "A cup has run dry."
 }

@@ -5,6 +5,7 @@ import ../rules/cup { Cup, Kind, full }
 import ../rules/vector { Vector }
 import ./brush { Pen }
 import ./camera
+import ./lettering { Patch }
 
 pub const tea = "#a4500f"
 const gilt = "#d9a733"
@@ -58,6 +59,15 @@ pub fn paint_cup(pen: Pen, piece: Cup, place: Vector, rise: F64, seconds: F64) {
   paint_body(pen, design)
   paint_tea(pen, design, F64(piece.sips) / F64(full))
   pen.restore()
+}
+
+// What a standing cup covers in the picture, with its handle.
+pub fn patch_of(piece: Cup) -> Patch {
+  Design { rim, foot, height, .. } = design_of(piece.kind)
+  corner = Vector(-rim - 0.3, -height - rim * 0.5 - 0.3)
+  far_corner = Vector(rim + 1.7, foot * 0.5 + 0.3)
+  scale = camera.scale_at(piece.position)
+  Patch.at(camera.project(piece.position) + corner * scale, (far_corner - corner) * scale)
 }
 
 // A cup rocks as it flies, and rattles on a ripple that's too weak to lift it.

@@ -27,17 +27,40 @@ pub fn type_size(canvas_width: Int) -> Int {
 const longest = 1_000_000_000
 pub type Length = Int where -longest <= it <= longest
 
-pub fn whole(length: F64) -> Length { length.to_int_clamped(-longest, longest) }
+fn whole(length: F64) -> Length { length.to_int_clamped(-longest, longest) }
 
-// The rectangle that a warning takes up.
+// The rectangle that a warning takes up, or something that it should keep off.
 pub data Patch { left: Length, top: Length, width: Length, height: Length }
+
+pub fn Patch.at(corner: Vector, extent: Vector) -> Patch {
+  Patch {
+    left: whole(corner.x.round()),
+    top: whole(corner.y.round()),
+    width: whole(extent.x.ceil()),
+    height: whole(extent.y.ceil()),
+  }
+}
+
+// The patch round a circle on the floor.
+pub fn Patch.of_disc(center: Vector, radius: F64) -> Patch {
+  half = Vector(1.0, camera.squash_at(center)) * (radius * camera.scale_at(center))
+  Patch.at(camera.project(center) - half, half * 2.0)
+}
+
+pub fn Patch.nearest_to(self, point: Vector) -> Vector {
+  Vector(
+    max(F64(@left), min(point.x, F64(@left + @width))),
+    max(F64(@top), min(point.y, F64(@top + @height))),
+  )
+}
 
 pub fn Patch.center(self) -> Vector {
   Vector(F64(@left), F64(@top)) + Vector(F64(@width), F64(@height)) / 2.0
 }
 
-// Where each warning goes, given where it would go if nothing were in the way.
-pub fn arrange(wanted: [Patch]) -> List<Patch> {
+// Where each warning goes, given where it would go if nothing were in the way. It keeps off
+// the sights if there's room. If there's none even on them, an overlap is better than no warning.
+pub fn arrange(wanted: [Patch], sights: [Patch]) -> List<Patch> {
   // No warning is dropped or shrunk, and each is wholly inside the picture, unless it's larger.
   claim result.size == wanted.size
   claim every i, patch in result {
@@ -54,25 +77,34 @@ pub fn arrange(wanted: [Patch]) -> List<Patch> {
   }
 
   var placed = List<Patch>()
-  for patch in wanted { placed.push(patch.moved_inside().moved_clear_of(placed)) }
+  for patch in wanted {
+    inside = patch.moved_to(patch.left, patch.top)
+    clear = inside.moved_clear_of(sights + copy placed) else inside.moved_clear_of(placed)
+    placed.push(clear else inside)
+  }
 
   placed
 }
 
-fn Patch.moved_inside(self) -> Patch {
+// This stops short at the picture's edge.
+fn Patch.moved_to(self, left: Int, top: Int) -> Patch {
   Patch {
     ..self,
-    left: max(0, min(@left, picture_width - @width)),
-    top: max(0, min(@top, picture_height - @height)),
+    left: max(0, min(left, picture_width - @width)),
+    top: max(0, min(top, picture_height - @height)),
   }
 }
 
-// Moves up or down to the nearest free line. If there's none, an overlap is better than no warning.
-fn Patch.moved_clear_of(self, others: [Patch]) -> Patch {
+// The nearest free place in the picture, if there's any. It's always in line with this one or with
+// another's edge, both across and down.
+fn Patch.moved_clear_of(self, others: [Patch]) -> Patch? {
+  if not others.any(other => other.overlaps(self)) { return self }
+
+  lefts = [@left] + others.flat_map(other => [other.left + other.width, other.left - @width])
   tops = [@top] + others.flat_map(other => [other.top + other.height, other.top - @height])
-  choices = tops.map(top => Patch { ..self, top: top.clamp(-longest, longest) }.moved_inside())
+  choices = lefts.flat_map(left => tops.map(top => @moved_to(left, top)))
   free = choices.filter(choice => not others.any(other => other.overlaps(choice)))
-  free.min_by(choice => (choice.top - @top).abs()) else self
+  free.min_by(choice => choice.center().distance_to(@center()))
 }
 
 fn Patch.overlaps(self, other: Patch) -> Bool {

@@ -14,6 +14,7 @@ import ./crane
 import ./crockery
 import ./effects
 import ./floorboards { rise_at }
+import ./labels
 import ./layer { Layer }
 import ./lettering
 import ./markings
@@ -77,7 +78,7 @@ fn paint_contents(pen: Pen, seconds: F64, warning_size: Int) {
 
   paint_uprights(pen, game.attempt, seconds)
   if game.foreseen is some(foreseen) {
-    chalk.paint_warnings(pen, foreseen.prospects, F64(warning_size))
+    labels.paint(pen, game.attempt.tea_set.cups, game.aim, foreseen.prospects, F64(warning_size))
   }
 
   for (item, age) in game.history { effects.paint(pen, item, age) }

@@ -1,0 +1,49 @@
+import ../rules/helpers { allowed_thump, any_position, played }
+import ../rules/levels
+import ../rules/round { Round }
+import ./lettering { are_apart }
+
+// The type is as wide as lettering.type_size allows for.
+fn laid_out(attempt: Round, aim: Thump, canvas_width: Int) -> (List<Prospect>, List<Label>) {
+  prospects = forecast.of(attempt, aim)?.prospects else panic("the thump is allowed")
+  size = F64(lettering.type_size(canvas_width))
+  labels = lay_out(
+    attempt.tea_set.cups,
+    aim,
+    prospects,
+    words => Vector(F64(words.char_count()) * 0.59, 1.25) * size,
+  )
+  (prospects, labels)
+}
+
+fn speck_at(place: Vector, above: F64 = 0.0) -> Patch {
+  Patch.at(camera.project(place, above: above) - Vector(8.0, 6.0), Vector(16.0, 12.0))
+}
+
+fn expect_nothing_hidden(attempt: Round, aim: Thump, canvas_width: Int) {
+  (prospects, labels) = laid_out(attempt, aim, canvas_width)
+  sights = attempt.tea_set.cups.flat_map(it => [
+    speck_at(it.position, above: 0.5),
+    speck_at(it.position, above: 4.0),
+  ])
+    + prospects.filter_map(it => it.landing).map(it => speck_at(it.position))
+    + aim.sides().map(side => speck_at(aim.blow(side).spot.center()))
+  for index, label in labels {
+    expect (sights + labels[..index].map(it => it.patch)).all(it => are_apart(it, label.patch))
+  }
+}
+
+test "in Rush Hour, two warnings that land by the mug cover neither it nor a landing mark" {
+  (attempt, aim) = (played(levels.all[9], [Thump(22, 58, 32)]), Thump(42, 70, 74))
+  expect laid_out(attempt, aim, 985).1.count(it => it.words.starts_with("spills")) == 2
+  expect_nothing_hidden(attempt, aim, each(985, 347))
+}
+
+test "in any room, on a laptop or a phone, no label covers a cup, a mark or another label" (
+  seed: u32,
+  is_partway: Bool,
+) {
+  set_time_limit(120s)
+  attempt = any_position(seed, is_partway)
+  expect_nothing_hidden(attempt, allowed_thump(attempt, seed), each(985, 347))
+}
