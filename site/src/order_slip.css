@@ -20,6 +20,7 @@ hgroup p { margin-top: 0.4rem; color: var(--faded-ink); line-height: 1.45 }
   border-bottom: 1px dashed var(--rule);
 }
 
+.letter { flex: none; width: 1.25rem; border-radius: 50%; color: white; font-size: 0.8rem; line-height: 1.25rem; text-align: center }
 .kind { color: var(--ink) }
 .kind::first-letter { text-transform: uppercase }
 .kind-china { color: #d6497a }

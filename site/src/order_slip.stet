@@ -2,6 +2,7 @@
 import icons { Icon }
 import ./commands
 import ./game
+import ./paint/labels { Badge }
 import ./rules/cup { Cup, full }
 import ./rules/forecast { Outlook }
 import ./rules/level { Side, gap_in_words, least_force, longest_gap }
@@ -15,7 +16,11 @@ pub view Slip() {
     <ul class="cups">
       rows = forecast.with_outlooks(game.attempt.tea_set.cups, game.foreseen)
       for index, (piece, outlooks) in rows key index {
-        <CupRow piece={piece} outlooks={outlooks}/>
+        <CupRow
+          piece={piece}
+          badge={labels.badge_of(game.attempt.tea_set.cups, index)}
+          outlooks={outlooks}
+        />
       }
     </ul>
     <Tally/>
@@ -24,9 +29,13 @@ pub view Slip() {
   </aside>
 }
 
-view CupRow(piece: Cup, outlooks: [Outlook]) {
+view CupRow(piece: Cup, badge: Badge?, outlooks: [Outlook]) {
   <li class="kind-{piece.kind.name}">
-    <Icon name={icons.coffee}/>
+    if badge is some(shown) {
+      <b class="letter" style.background-color={shown.color}>{shown.letter}</b>
+    } else {
+      <Icon name={icons.coffee}/>
+    }
     <span class="kind">{piece.kind.label}</span>
     if forecast.stays_served(piece, outlooks) {
       <span class="fate served">"served"</span>

@@ -48,8 +48,8 @@ fn end_of_writing(tab: BrowserTab, start: Vector, step: F64, ink: TestColor) -> 
 
 // A test can't read words off a canvas, so this goes by the length of the writing under a landing.
 // On a laptop, each of the two warnings takes about 110 pixels.
-fn warnings_under(tab: BrowserTab, column: F64, row: F64, ink: TestColor) -> Int {
-  start = pixel_of(tab, column, row) + Vector(0.0, 24.0)
+fn warnings_under(tab: BrowserTab, column: F64, row: F64, ink: TestColor, drop: F64 = 24.0) -> Int {
+  start = pixel_of(tab, column, row) + Vector(0.0, drop)
   length = end_of_writing(tab, start, 1.0, ink) - end_of_writing(tab, start, -1.0, ink)
   (length / 110.0).round().to_int_clamped()
 }
@@ -85,7 +85,9 @@ test "a cup that will only spill on a later hop is warned of that spill" {
   aim(tab, 22, 58, 32)
   expect slip_says(tab, 1) == ["spills", "hops again"] and slip_says(tab, 2) == ["hops"]
   expect slip_says(tab, 3) == ["stays"] and slip_says(tab, 4) == ["stays"]
-  expect warnings_under(tab, 43.2, 7.6, red) == 2
+
+  // The cup's letter is under this landing, so the warnings are over it.
+  expect warnings_under(tab, 43.2, 7.6, red, drop: -19.0) == 2
   expect player.color_at(tab, 43.2, 7.6) == TestColor { ..red, a: 255 }
   swing_with(tab, 32)
   expect tally(tab)[2] == "3"
@@ -188,6 +190,46 @@ test "a warning that would cover another goes on the next line" {
   aim(tab, 16, 35, 85)
   expect warnings_under(tab, 88.9, 37.4, red) == 2
   expect warnings_under(tab, 103.8, 38.7, blue) == 0 and warnings_under(tab, 103.8, 42.0, blue) == 1
+}
+
+// The places here are in pixels of a laptop's picture.
+test "in a crowded corner, the mug and the landings show, and letters tell what's whose" {
+  set_time_limit(120s)
+  tab = open_room(10)
+  click_floor(tab, 22, 58)
+  swing_with(tab, 32)
+  aim(tab, 42, 70, 74)
+  for y in 282..=326 by 4 {
+    expect every x in 664..=696 by 4 { not is_inked(tab, F64(x), F64(y), red) }
+  }
+
+  for (middle, y) in [(744, 269), (717, 286)] {
+    expect every x in middle - 8..=middle + 8 { is_inked(tab, F64(x), F64(y + 3), red) }
+  }
+
+  expect tab.texts(css(".cups :is(.letter, .kind)"))
+    == ["A", "China cup", "B", "Teacup", "C", "Mug", "D", "Teacup"]
+  expect slip_says(tab, 2) == ["spills", "hops again"] and slip_says(tab, 4) == ["hops"]
+
+  // Both teacups have a badge, and so does each warning.
+  (pink, cobalt) = (TestColor { r: 194, g: 53, b: 106 }, TestColor { r: 47, g: 102, b: 196 })
+  for (x, y, ink) in [
+    (470.0, 386.0, cobalt),
+    (751.0, 385.0, cobalt),
+    (598.0, 213.0, cobalt),
+    (625.0, 343.0, pink),
+  ] {
+    expect is_inked(tab, x - 7.0, y, ink)
+  }
+}
+
+test "a pair that will spill has red dots and one warning for the whole" {
+  set_time_limit(120s)
+  tab = open_room(12)
+  aim(tab, 26, 60, 40)
+  aim(tab, 54, 60, 40)
+  expect player.color_at(tab, 40.0, 15.8) == TestColor { ..red, a: 255 }
+  expect warnings_under(tab, 40.0, 15.8, red) == 1
 }
 
 test "How to play says what the number in a warning counts" {

@@ -71,11 +71,18 @@ pub fn measure(pen: Pen, words: Str, size: F64) -> Vector {
 }
 
 // Centered words, with a dark edge that keeps them legible on anything.
-pub fn write(pen: Pen, words: Str, center: Vector, size: F64, color: Str) {
+pub fn write(
+  pen: Pen,
+  words: Str,
+  center: Vector,
+  size: F64,
+  color: Str,
+  edge: Str = "rgb(35 22 16 / 0.85)",
+) {
   set_type(pen, size)
   pen.text_align = :center
   pen.text_baseline = :middle
-  pen.stroke_style = "rgb(35 22 16 / 0.85)"
+  pen.stroke_style = edge
   pen.line_width = size / 4.0
   pen.stroke_text(words, center.x, center.y)
   pen.fill_style = color

@@ -35,7 +35,11 @@ fn expect_nothing_hidden(attempt: Round, aim: Thump, canvas_width: Int) {
 
 test "in Rush Hour, two warnings that land by the mug cover neither it nor a landing mark" {
   (attempt, aim) = (played(levels.all[9], [Thump(22, 58, 32)]), Thump(42, 70, 74))
-  expect laid_out(attempt, aim, 985).1.count(it => it.words.starts_with("spills")) == 2
+  labels = laid_out(attempt, aim, 985).1.map(it => (it.badge?.letter else "", it.words))
+  expect labels == [
+    ("A", ""), ("B", ""), ("C", ""), ("D", ""),
+    ("A", "spills 2 sips, and again…"), ("B", "spills 3 sips, and again…"),
+  ]
   expect_nothing_hidden(attempt, aim, each(985, 347))
 }
 
@@ -46,4 +50,26 @@ test "in any room, on a laptop or a phone, no label covers a cup, a mark or anot
   set_time_limit(120s)
   attempt = any_position(seed, is_partway)
   expect_nothing_hidden(attempt, allowed_thump(attempt, seed), each(985, 347))
+}
+
+test "in any room, each cup has its own letter, which leads to it and begins its warning" (
+  seed: u32,
+  is_partway: Bool,
+) {
+  set_time_limit(120s)
+  attempt = any_position(seed, is_partway)
+  cups = attempt.tea_set.cups
+  (prospects, labels) = laid_out(attempt, allowed_thump(attempt, seed), 985)
+  for index, piece in cups {
+    letter = if cups.size > 1 { ["A", "B", "C", "D"][index] } else { "" }
+    own = labels.filter(it => (it.badge?.letter else "") == letter)
+    (letters, warnings) =
+      (own.filter(it => it.words.is_empty()), own.filter(it => not it.words.is_empty()))
+    expect letters.size == letter.size
+      and warnings.map(it => it.words).join("|") == prospects[index].warning()
+    expect letters.all(it => not are_apart(it.subject, speck_at(piece.position)))
+    if prospects[index].landing is some(landing) {
+      expect warnings.all(it => not are_apart(it.subject, speck_at(landing.position)))
+    }
+  }
 }

@@ -66,7 +66,7 @@ pub fn Easel.paint(edit self, seconds: F64) {
   paint_contents(@screen.pen, seconds, lettering.type_size(@canvas.client_width))
 }
 
-fn paint_contents(pen: Pen, seconds: F64, warning_size: Int) {
+fn paint_contents(pen: Pen, seconds: F64, label_size: Int) {
   paint_saucers(pen, game.attempt)
   if game.is_ready {
     for side in game.aim.sides() { paint_mark(pen, side) }
@@ -77,8 +77,9 @@ fn paint_contents(pen: Pen, seconds: F64, warning_size: Int) {
   }
 
   paint_uprights(pen, game.attempt, seconds)
-  if game.foreseen is some(foreseen) {
-    labels.paint(pen, game.attempt.tea_set.cups, game.aim, foreseen.prospects, F64(warning_size))
+  if game.attempt.stage() != :shaking {
+    prospects = game.foreseen?.prospects else []
+    labels.paint(pen, game.attempt.tea_set.cups, game.aim, prospects, F64(label_size))
   }
 
   for (item, age) in game.history { effects.paint(pen, item, age) }
