@@ -33,8 +33,25 @@ view Guide(on.close) {
       <li>
         "The dots show each cup's first hop. You're warned if it will spill, and if an echo will toss the cup again. The number is all that the cup will spill in this thump, however often it hops."
       </li>
+      <li>"A cup's letter is on its row of the slip, and on its warning."</li>
       <li>"Any cup fits any saucer, but a saucer takes just one."</li>
       <li>"A wild hop spills sips for good, and a dry cup ends the round."</li>
+    </ul>
+    <h3>"Two weights"</h3>
+    <p>
+      "Rooms 11 to 14 have a left and a right weight. Where their ripples meet, they can lift what neither would alone."
+    </p>
+    <ul>
+      <li>
+        "Press inside a tape to choose that weight and set its mark, and pull back to set its force. Letting go doesn't swing here, but Swing or Space does."
+      </li>
+      <li>
+        "The Gap slider says which lands first, and by how many ticks. A tick is 1/120 of a second. X changes weights, and A and D move the gap."
+      </li>
+      <li>
+        "Both always drop, and they count as one thump. The shading and dots are for the two together."
+      </li>
+      <li>"You can't swing if the first would toss a cup under the second."</li>
     </ul>
     <div class="wide-only"><shortcuts.Sheet commands={commands.keys}/></div>
     <button class="primary" on.click={on.close()}>"Back to the café"</button>

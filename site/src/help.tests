@@ -40,3 +40,15 @@ test "in a window of any size, the guide opens at its title, wherever it was las
     tab.press_in(back, "enter")
   }
 }
+
+test "the guide explains two weights, and lists their keys" {
+  tab = open_cafe()
+  tab.click("How to play")
+  for words in ["Letting go doesn't swing here", "Gap slider", "one thump", "under the second"] {
+    expect tab.has_text(css(".guide"), words)
+  }
+
+  for label in ["Change weights", "Toward left first", "Toward right first"] {
+    expect tab.is_visible(label)
+  }
+}
