@@ -18,7 +18,7 @@ pub view Slip() {
       for index, (piece, outlooks) in rows key index {
         <CupRow
           piece={piece}
-          badge={labels.badge_of(game.attempt.tea_set.cups, index)}
+          badge={labels.badge_of(piece.kind, index, rows.size)}
           outlooks={outlooks}
         />
       }

@@ -30,11 +30,9 @@ table color_of(kind: Kind) -> Literal {
 }
 
 // A cup that's alone in its room needs none.
-pub fn badge_of(cups: [Cup], index: Int) -> Badge? {
-  require 0 <= index < cups.size
-
-  if cups.size == 1 { return none }
-  Badge { letter: "{Char(u8(65 + index % 26))}", color: color_of(cups[index].kind) }
+pub fn badge_of(kind: Kind, index: Int, cups_in_room: Int) -> Badge? {
+  if cups_in_room == 1 { return none }
+  Badge { letter: "{Char(u8(65 + index.floor_mod(26)))}", color: color_of(kind) }
 }
 
 // A badge is as wide as its label is tall, and the words have the rest.
@@ -59,12 +57,13 @@ fn lay_out(
 
   var letters = List<Label>(), warnings = List<Label>()
   for index, piece in cups {
-    badge = badge_of(cups, index) else continue
+    badge = badge_of(piece.kind, index, cups.size) else continue
     letters.push(letter_for(piece, badge, measure(badge.letter).y))
   }
 
   for index, prospect in prospects {
-    warning = warning_for(prospect, badge_of(cups, index), measure) else continue
+    warning =
+      warning_for(prospect, badge_of(cups[index].kind, index, cups.size), measure) else continue
     warnings.push(warning)
   }
 

@@ -86,18 +86,33 @@ pub fn arrange(wanted: [Patch], sights: [Patch]) -> List<Patch> {
   placed
 }
 
+spec fn Patch.is_inside(self) -> Bool {
+  if @width <= picture_width and @height <= picture_height {
+    0 <= @left <= picture_width - @width and 0 <= @top <= picture_height - @height
+  }
+}
+
 // This stops short at the picture's edge.
 fn Patch.moved_to(self, left: Int, top: Int) -> Patch {
   Patch {
     ..self,
-    left: max(0, min(left, picture_width - @width)),
-    top: max(0, min(top, picture_height - @height)),
+    left: max(0, min(left, picture_width - max(@width, 0))),
+    top: max(0, min(top, picture_height - max(@height, 0))),
   }
 }
 
 // The nearest free place in the picture, if there's any. It's always in line with this one or with
 // another's edge, both across and down.
 fn Patch.moved_clear_of(self, others: [Patch]) -> Patch? {
+  proved require @is_inside()
+  claim if result is some(moved) {
+    moved.width == @width and moved.height == @height and moved.is_inside()
+  }
+
+  claim if result is some(moved) {
+    every other in others { not other.overlaps(moved) }
+  }
+
   if not others.any(other => other.overlaps(self)) { return self }
 
   lefts = [@left] + others.flat_map(other => [other.left + other.width, other.left - @width])

@@ -95,16 +95,34 @@ pub fn Thump.most_force(self) -> Force {
 }
 
 pub fn Thump.set_spot(edit self, side: Side, spot: Spot) {
+  claim @blow(side) == Blow { ..old @blow(side), spot } and keeps_the_rest(old self, self, side)
+
   @set_blow(side, Blow { ..@blow(side), spot })
 }
 
 // A force that's out of range gives the nearest one that this weight has.
 pub fn Thump.set_force(edit self, side: Side, force: Int) {
+  claim @blow(side).force == max(10, min(force, if @is_pair() { 50 } else { 100 }))
+  claim @blow(side).spot == old @blow(side).spot and keeps_the_rest(old self, self, side)
+
   @set_blow(side, Blow { ..@blow(side), force: force.clamp(least_force, @most_force()) })
+}
+
+// Setting one weight of a pair leaves the other, and the gap, as they were.
+spec fn keeps_the_rest(before: Thump, after: Thump, side: Side) -> Bool {
+  match (before, after) {
+    (:single(_), :single(_)) => true
+    (:pair(was), :pair(now)) => now.gap == was.gap
+      and if side == :left { now.right == was.right } else { now.left == was.left }
+    else => false
+  }
 }
 
 // A gap that's too long gives the longest. A lone weight has none to set.
 pub fn Thump.set_gap(edit self, gap: Int) {
+  claim every side: Side { @blow(side) == old @blow(side) }
+  claim if old @is_pair() { @gap() == max(-60, min(gap, 60)) } else { not @is_pair() }
+
   if self is :pair(pair) {
     self = :pair(Pair { ..pair, gap: gap.clamp(-longest_gap, longest_gap) })
   }

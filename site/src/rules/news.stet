@@ -13,6 +13,7 @@ pub type News =
 
 pub fn between(before: [Cup], after: [Cup]) -> List<News> {
   require before.size == after.size
+  claim every item in result { item is not :thumped(_) }
 
   var found = List<News>()
   for index, piece in after {

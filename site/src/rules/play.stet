@@ -1,4 +1,5 @@
 // A round together with the weights that hang over it. The page changes neither by itself.
+import ./cup { Cup }
 import ./level { Level, Side, Thump }
 import ./news { News }
 import ./round { Round }
@@ -61,27 +62,62 @@ pub fn Play.step(edit self, aim: Thump, chosen: Side, pull: Vector) -> List<News
   claim @attempt.thumps > old @attempt.thumps
     or identical(@attempt.outcome(), old @attempt.outcome())
 
-  for edit ball in @balls {
-    ball.step(aim, if ball.side == chosen { pull } else { Vector {} })
+  // A thump that's been swung lands on time and just as it was, whatever is aimed at meanwhile.
+  claim match old @coming {
+    some(coming) if coming.steps_left > 1 => @coming
+        == Coming { ..coming, steps_left: coming.steps_left - 1 }
+      and identical(@attempt, old @attempt)
+    some(coming) => @coming is none
+      and identical(@attempt.outcome(), (old @attempt).struck(coming.thump).outcome())
+    none => @coming is none and @attempt.thumps == old @attempt.thumps
   }
+
+  // No weight ever lands within 9 cells of a cup.
+  claim every item in result { is_off_the_cups(item, old @attempt.tea_set.cups) }
+
+  sway(edit @balls, aim, chosen, pull)
 
   var happened = List<News>()
   if @coming.take() is some(coming) {
     if coming.steps_left > 1 {
       @coming = Coming { ..coming, steps_left: coming.steps_left - 1 }
-    } else {
-      @attempt.strike(coming.thump) catch _ { never }
-      happened.push(:thumped(coming.thump.first()))
+      return happened
     }
+
+    @attempt.strike(coming.thump) catch _ { never }
+    happened.push(:thumped(coming.thump.first()))
   }
 
-  if @attempt.stage() != :shaking { return happened }
-  if @attempt.due_blow() is some(blow) { happened.push(:thumped(blow)) }
-
-  before = @attempt.tea_set.cups
-  @attempt.step()
-  happened += news.between(before, @attempt.tea_set.cups)
-  if @attempt.stage() == :lost { happened.push(:lost) }
-  if @attempt.stage() == :won { happened.push(:won) }
+  if @attempt.stage() == :shaking { happened += shake(edit @attempt) }
   happened
+}
+
+fn sway(edit balls: [Weight], aim: Thump, chosen: Side, pull: Vector) {
+  for edit ball in balls {
+    ball.step(aim, if ball.side == chosen { pull } else { Vector {} })
+  }
+}
+
+fn shake(edit attempt: Round) -> List<News> {
+  require attempt.stage() == :shaking
+  proved require attempt.will_miss_the_cups()
+  claim attempt.will_miss_the_cups() and identical(attempt.outcome(), old attempt.outcome())
+  claim only_goes_on(old attempt, attempt) and attempt.thumps == old attempt.thumps
+  claim every item in result { is_off_the_cups(item, old attempt.tea_set.cups) }
+
+  var happened = List<News>()
+  if attempt.due_blow() is some(blow) { happened.push(:thumped(blow)) }
+
+  before = attempt.tea_set.cups
+  attempt.step()
+  happened += news.between(before, attempt.tea_set.cups)
+  if attempt.stage() == :lost { happened.push(:lost) }
+  if attempt.stage() == :won { happened.push(:won) }
+  happened
+}
+
+spec fn is_off_the_cups(item: News, cups: [Cup]) -> Bool {
+  if item is :thumped(blow) {
+    not any piece in cups { piece.position.distance_to(blow.spot.center()) < 9.0 }
+  }
 }

@@ -2,6 +2,7 @@
 import ./cup { longest_hop }
 import ./floor { Floor, steps_per_second }
 import ./level { Blow, Level, Side, Spot, Thump, longest_gap }
+import ./room { Room }
 import ./tea_set {
   TeaSet, comes_down, is_in_room, keeps_off_walls, lands_on_time, moves_fairly, serves_fairly,
   spills_fairly,
@@ -135,28 +136,55 @@ pub fn Round.objection(self, thump: Thump) -> Objection? {
     if @refusal(side, thump.blow(side).spot) is some(reason) { return Objection { side, reason } }
   }
 
-  if thump.is_pair() and not @struck(thump).will_miss_the_cups() {
+  if @would_hit_a_cup(thump) {
     return Objection { side: thump.later_side(), reason: :over_a_cup }
   }
 
   none
 }
 
-// If a pair's later weight is on its way, this plays ahead to see where the cups are as it lands.
-pub fn Round.will_miss_the_cups(take self) -> Bool {
-  claim if @due_blow() is some(blow) {
-    result == not any cup in @tea_set.cups { cup.position.distance_to(blow.spot.center()) < 9.0 }
+// Whether no cup, standing or in the air, is within 9 cells of a mark after so many more steps.
+spec fn is_clear_after(steps: Int, mark: Spot, boards: Floor, set: TeaSet, plan: Room) -> Bool {
+  decreases steps
+
+  if steps <= 0 {
+    return not any cup in set.cups { cup.position.distance_to(mark.center()) < 9.0 }
   }
 
-  decreases @most_steps_left()
+  var moved = set
+  moved.step(stepped(boards), plan)
+  is_clear_after(steps - 1, mark, stepped(boards), moved, plan)
+}
 
-  mark = @later_blow?.spot else return true
-  if @due_blow() is not none {
-    return not @tea_set.cups.any(cup => cup.position.distance_to(mark.center()) < china_margin)
+// If a pair's later weight is on its way, its mark will be clear of cups as it lands.
+pub spec fn Round.will_miss_the_cups(self) -> Bool {
+  if @later_blow is some(blow) and @shaken_for is some(steps) {
+    is_clear_after(-steps, blow.spot, @floor, @tea_set, @level.room)
+  }
+}
+
+// Plays a copy of the floor and the cups up to the later landing, to see where the cups are then.
+fn Round.would_hit_a_cup(self, thump: Thump) -> Bool {
+  spec is_clear = is_clear_after(
+    thump.gap().abs(),
+    thump.blow(thump.later_side()).spot,
+    dented(@floor, thump.first()),
+    @tea_set,
+    @level.room,
+  )
+  claim result == (thump.is_pair() and not is_clear)
+
+  mark = thump.later()?.spot else return false
+  var boards = @floor, set = @tea_set
+  boards.dent(thump.first().spot.center(), F64(thump.first().force))
+  for step in 0..thump.gap().abs() {
+    invariant is_clear_after(thump.gap().abs() - step, mark, boards, set, @level.room) == is_clear
+
+    boards.step()
+    set.step(boards, @level.room)
   }
 
-  @step()
-  @will_miss_the_cups()
+  set.cups.any(cup => cup.position.distance_to(mark.center()) < china_margin)
 }
 
 // Lands the first weight. A pair's other follows by itself, as the round is stepped.
@@ -165,6 +193,13 @@ pub fn Round.strike(edit self, thump: Thump) {
   claim identical(@tea_set, old @tea_set)
   claim fails == (old @objection(thump) is not none)
   claim if fails { identical(self, old self) } else { @thumps == old @thumps + 1 }
+  claim if succeeds {
+    identical(self, (old self).struck(thump)) and @will_miss_the_cups()
+  }
+
+  claim if succeeds {
+    not any cup in @tea_set.cups { cup.position.distance_to(thump.first().spot.center()) < 9.0 }
+  }
 
   if @objection(thump) is some(objection) { fail objection.reason }
   self = @struck(thump)
@@ -173,7 +208,17 @@ pub fn Round.strike(edit self, thump: Thump) {
 // A new round in which a thump has just landed, for the forecast of one that's been allowed.
 pub fn Round.rehearsing(puzzle: Level, thump: Thump) -> Round { Round(puzzle).struck(thump) }
 
-fn Round.struck(take self, thump: Thump) -> Round {
+// What the round would be as a thump's first weight landed, whether or not it's allowed.
+pub fn Round.struck(take self, thump: Thump) -> Round {
+  // One weight lands now, and a pair's other is due after just the gap that was chosen.
+  claim identical(result.floor, dented(@floor, thump.first()))
+  claim result.shaken_for == -thump.gap().abs()
+  claim match thump {
+    :single(blow) => thump.first() == blow and result.later_blow is none
+    :pair(pair) if pair.gap <= 0 => thump.first() == pair.left and result.later_blow == pair.right
+    :pair(pair) => thump.first() == pair.right and result.later_blow == pair.left
+  }
+
   @floor.dent(thump.first().spot.center(), F64(thump.first().force))
   @thumps += 1
   @shaken_for = -thump.gap().abs()
@@ -181,13 +226,29 @@ fn Round.struck(take self, thump: Thump) -> Round {
   self
 }
 
+spec fn dented(before: Floor, blow: Blow) -> Floor {
+  var boards = before
+  boards.dent(blow.spot.center(), F64(blow.force))
+  boards
+}
+
+spec fn stepped(before: Floor) -> Floor {
+  var boards = before
+  boards.step()
+  boards
+}
+
 // A pair's later blow, if it lands as the next step begins.
 pub fn Round.due_blow(self) -> Blow? {
+  claim if result is some(blow) and @will_miss_the_cups() {
+    not any cup in @tea_set.cups { cup.position.distance_to(blow.spot.center()) < 9.0 }
+  }
+
   if @shaken_for == 0 { @later_blow } else { none }
 }
 
 pub spec fn Round.most_steps_left(self) -> Int {
-  if @shaken_for is some(steps) { 4 * steps_per_second - steps } else { 0 }
+  if @shaken_for is some(steps) { 4 * steps_per_second - longest_gap - steps } else { 0 }
 }
 
 pub fn Round.step(edit self) {
@@ -222,6 +283,20 @@ pub fn Round.step(edit self) {
   claim @tea_set.spilled() >= old @tea_set.spilled()
   claim @thumps == old @thumps
   claim if @shaken_for is some(steps) { old @shaken_for == steps - 1 }
+
+  claim if old @will_miss_the_cups() { @will_miss_the_cups() }
+
+  // The later weight of a pair waits out its gap, and then dents the floor on top of its ripples.
+  claim if old @later_blow is some(blow) {
+    if old @shaken_for == 0 {
+      @later_blow is none and identical(@floor, stepped(dented(old @floor, blow)))
+    } else {
+      @later_blow == blow and identical(@floor, stepped(old @floor))
+    }
+  } else {
+    @later_blow is none
+  }
+
   claim 0 <= @most_steps_left() < old @most_steps_left()
 
   if @due_blow() is some(blow) {
