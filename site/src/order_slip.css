@@ -71,8 +71,8 @@ hgroup p { margin-top: 0.4rem; color: var(--faded-ink); line-height: 1.45 }
 .force input { width: 100%; min-width: 0 }
 .force b { text-align: right }
 
-.weights { display: grid; grid-template-columns: 1fr 1fr; gap: 0.5rem }
-.weights button { display: grid; gap: 0; height: auto; padding: 0.3rem 0; justify-items: center; background: #efe2c6; line-height: 1.2 }
+.weights { display: grid; grid-template-columns: 1fr 1fr; background: #efe2c6 }
+.weights button { display: grid; gap: 0; height: auto; padding: 0.3rem 0; justify-items: center; color: var(--ink); line-height: 1.2 }
 .weights button[aria-pressed=true] { background: var(--night); color: var(--crane) }
 .weights b { text-transform: capitalize }
 .weights small { color: inherit; font-size: 0.75rem }

@@ -122,7 +122,7 @@ view Controls() {
 }
 
 view Weights(on.choose: Side) {
-  <div class="weights" role="group" aria-label="Chosen weight">
+  <div class="weights segmented" role="group" aria-label="Chosen weight">
     for side in Side.all {
       blow = game.aim.blow(side)
       <button aria-pressed={side == game.chosen} on.click={on.choose(side)}>

@@ -4,7 +4,7 @@ import ./player {
   aim_thump, choose_room, click_floor, color_at, fates, open_cafe, pair_shown, status, swing_thump,
   tally, wait_for_calm, weight_button,
 }
-import ./rules/level { Blow, Thump }
+import ./rules/level { Blow, Side, Thump }
 
 with test_tabs
 
@@ -135,6 +135,12 @@ test "the spill of a pair is foretold, and two pairs count as two thumps" {
   expect fates(tab) == ["spills", "stays"]
   tab.click("Swing")
   wait_for_calm()
+  expect tally(tab)[2] == "3"
+
+  // None of a pair's own controls puts that tea back.
+  for key in ["x", "a", "d"] { tab.press(key) }
+  for side in Side.all { tab.click(weight_button(side)) }
+  tab.type("Gap", "30")
   expect tally(tab)[2] == "3"
 
   tab.click("Start over")
