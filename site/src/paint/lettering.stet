@@ -26,18 +26,19 @@ pub fn type_size(canvas_width: Int) -> Int {
 // This is far beyond the picture, and only keeps sums of lengths from overflowing.
 const longest = 1_000_000_000
 pub type Length = Int where -longest <= it <= longest
+pub type Extent = Int where 0 <= it <= longest
 
 fn whole(length: F64) -> Length { length.to_int_clamped(-longest, longest) }
 
 // The rectangle that a warning takes up, or something that it should keep off.
-pub data Patch { left: Length, top: Length, width: Length, height: Length }
+pub data Patch { left: Length, top: Length, width: Extent, height: Extent }
 
 pub fn Patch.at(corner: Vector, extent: Vector) -> Patch {
   Patch {
     left: whole(corner.x.round()),
     top: whole(corner.y.round()),
-    width: whole(extent.x.ceil()),
-    height: whole(extent.y.ceil()),
+    width: extent.x.ceil().to_int_clamped(0, longest),
+    height: extent.y.ceil().to_int_clamped(0, longest),
   }
 }
 
@@ -58,8 +59,8 @@ pub fn Patch.center(self) -> Vector {
   Vector(F64(@left), F64(@top)) + Vector(F64(@width), F64(@height)) / 2.0
 }
 
-// Where each warning goes, given where it would go if nothing were in the way. It keeps off
-// the sights if there's room. If there's none even on them, an overlap is better than no warning.
+// Where each warning goes, given where it would go if nothing were in the way. It keeps off the
+// sights if there's room, and else just off the others. An overlap is better than no warning.
 pub fn arrange(wanted: [Patch], sights: [Patch]) -> List<Patch> {
   // No warning is dropped or shrunk, and each is wholly inside the picture, unless it's larger.
   claim result.size == wanted.size
@@ -96,8 +97,8 @@ spec fn Patch.is_inside(self) -> Bool {
 fn Patch.moved_to(self, left: Int, top: Int) -> Patch {
   Patch {
     ..self,
-    left: max(0, min(left, picture_width - max(@width, 0))),
-    top: max(0, min(top, picture_height - max(@height, 0))),
+    left: max(0, min(left, picture_width - @width)),
+    top: max(0, min(top, picture_height - @height)),
   }
 }
 

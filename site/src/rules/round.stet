@@ -283,7 +283,6 @@ pub fn Round.step(edit self) {
   claim @tea_set.spilled() >= old @tea_set.spilled()
   claim @thumps == old @thumps
   claim if @shaken_for is some(steps) { old @shaken_for == steps - 1 }
-
   claim if old @will_miss_the_cups() { @will_miss_the_cups() }
 
   // The later weight of a pair waits out its gap, and then dents the floor on top of its ripples.

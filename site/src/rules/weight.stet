@@ -1,6 +1,6 @@
 // A weight on its tether, as it's seen. However it sways on the way, it lands exactly where it was
 // aimed.
-import ./level { Blow, Side, Thump }
+import ./level { Blow, Side, Thump, longest_gap }
 import ./vector { Vector }
 
 pub const falling_steps = 42
@@ -23,7 +23,7 @@ pub type Weight {
   fall: Fall? = none,
 }
   // A weight never falls for longer than it should.
-  claim if @fall is some(fall) { fall.steps_taken < falling_steps }
+  claim if @fall is some(fall) { -longest_gap <= fall.steps_taken < falling_steps }
 
 pub fn Weight.new(side: Side, aim: Thump) -> Weight {
   blow = aim.blow(side)
@@ -62,7 +62,7 @@ pub fn Weight.step(edit self, aim: Thump, pull: Vector) {
 }
 
 fn Weight.swing(edit self, fall: Fall) {
-  require fall.steps_taken <= falling_steps
+  require -longest_gap < fall.steps_taken <= falling_steps
 
   // It gathers speed, and comes down more steeply at the end.
   share = (F64(max(fall.steps_taken, 0)) / F64(falling_steps)).powi(2)
