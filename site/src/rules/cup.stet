@@ -161,3 +161,10 @@ pub fn Cup.settle_on(edit self, saucer: Int, center: Vector) {
   @footing = :saucer(saucer)
   @position = center
 }
+
+// This cup standing where it did earlier, with only the tea that it has now.
+pub fn Cup.put_back(self, earlier: Cup) -> Cup {
+  require not earlier.is_airborne()
+
+  Cup { ..self, position: earlier.position, footing: earlier.footing }
+}

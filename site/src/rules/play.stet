@@ -20,12 +20,13 @@ pub type Play {
   }
   // No cup gets under the later weight of a pair.
   claim @attempt.will_miss_the_cups()
-  // Nothing that's done during a round puts tea back in a cup, or takes back a thump.
-  claim every method { only_goes_on(old @attempt, @attempt) }
+  // Nothing that's done during a round puts tea back in a cup, not even taking back a thump.
+  claim every method { restores_no_tea(old @attempt, @attempt) }
+  // Nothing else makes a thump stop counting.
+  claim every method except [take_back] { @attempt.thumps >= old @attempt.thumps }
 
-spec fn only_goes_on(before: Round, after: Round) -> Bool {
+spec fn restores_no_tea(before: Round, after: Round) -> Bool {
   identical(after.level, before.level)
-    and after.thumps >= before.thumps
     and after.tea_set.spilled() >= before.tea_set.spilled()
     and after.tea_set.cups.size == before.tea_set.cups.size
     and every i, piece in after.tea_set.cups { piece.sips <= before.tea_set.cups[i].sips }
@@ -53,6 +54,13 @@ pub fn Play.swing(edit self, thump: Thump) {
   if not @is_ready() or @attempt.objection(thump) is not none { return }
   @coming = Coming { thump, steps_left: falling_steps }
   for edit ball in @balls { ball.release(thump) }
+}
+
+pub fn Play.can_take_back(self) -> Bool { @is_ready() and @attempt.thumps > 0 }
+
+// Returns the thump that was taken back. This does nothing if there's none that can be.
+pub fn Play.take_back(edit self) -> Thump? {
+  if @can_take_back() { @attempt.take_back() } else { none }
 }
 
 // `pull` is how far the player has drawn the chosen weight back. Returns what happened in this
@@ -102,7 +110,7 @@ fn shake(edit attempt: Round) -> List<News> {
   require attempt.stage() == :shaking
   proved require attempt.will_miss_the_cups()
   claim attempt.will_miss_the_cups() and identical(attempt.outcome(), old attempt.outcome())
-  claim only_goes_on(old attempt, attempt) and attempt.thumps == old attempt.thumps
+  claim restores_no_tea(old attempt, attempt) and attempt.thumps == old attempt.thumps
   claim every item in result { is_off_the_cups(item, old attempt.tea_set.cups) }
 
   var happened = List<News>()

@@ -5,7 +5,7 @@ import ./level { Blow, Level, Side, Spot, Thump, longest_gap }
 import ./room { Room }
 import ./tea_set {
   TeaSet, comes_down, is_in_room, keeps_off_walls, lands_on_time, moves_fairly, serves_fairly,
-  spills_fairly,
+  spills_fairly, stands_as,
 }
 
 const weight_radius = 4.0
@@ -26,11 +26,16 @@ pub data Objection { side: Side, reason: Refusal }
 // A round is won when every cup is served, and lost if one runs dry.
 pub type Stage = aiming | shaking | won | lost
 
+// A thump, and how the china stood just before it.
+pub data Turn { thump: Thump, before: TeaSet }
+
 pub type Round {
   pub readonly level: Level,
   pub readonly floor: Floor,
   pub readonly tea_set: TeaSet,
   pub readonly thumps: Int,
+  // The thumps that count, oldest first.
+  pub readonly turns: List<Turn> = [],
   // The steps since the thump's last landing, or none once everything has come to rest. It's
   // negative while a pair's later weight is on its way.
   shaken_for: Int?,
@@ -55,6 +60,19 @@ pub type Round {
   claim if has_china_inside(@level) {
     every piece in @tea_set.cups { is_in_room(piece.position, @level.room) }
   }
+  // Every thump that counts can be taken back, to places where the cups could stand.
+  claim @turns.size == @thumps
+  claim every turn in @turns {
+    turn.before.cups.size == @tea_set.cups.size and stands_in(turn.before, @level)
+  }
+
+spec fn stands_in(set: TeaSet, puzzle: Level) -> Bool {
+  identical(set.saucers, puzzle.saucers)
+    and (every piece in set.cups { not piece.is_airborne() })
+    and if has_china_inside(puzzle) {
+      every piece in set.cups { is_in_room(piece.position, puzzle.room) }
+    }
+}
 
 pub fn has_china_inside(puzzle: Level) -> Bool {
   puzzle.cups.all(((_, place)) => is_in_room(place, puzzle.room))
@@ -210,6 +228,8 @@ pub fn Round.rehearsing(puzzle: Level, thump: Thump) -> Round { Round(puzzle).st
 
 // What the round would be as a thump's first weight landed, whether or not it's allowed.
 pub fn Round.struck(take self, thump: Thump) -> Round {
+  proved require @shaken_for is none
+
   // One weight lands now, and a pair's other is due after just the gap that was chosen.
   claim identical(result.floor, dented(@floor, thump.first()))
   claim result.shaken_for == -thump.gap().abs()
@@ -221,9 +241,23 @@ pub fn Round.struck(take self, thump: Thump) -> Round {
 
   @floor.dent(thump.first().spot.center(), F64(thump.first().force))
   @thumps += 1
+  @turns.push(Turn { thump, before: @tea_set })
   @shaken_for = -thump.gap().abs()
   @later_blow = thump.later()
   self
+}
+
+// Puts the cups back as they stood before the last thump, and returns that thump.
+pub fn Round.take_back(edit self) -> Thump {
+  require @stage() == :aiming and @thumps > 0
+  spec last = (old @turns)[old @thumps - 1]
+  claim result == last.thump and stands_as(@tea_set, last.before)
+  claim @thumps == old @thumps - 1 and identical(@turns[..], (old @turns)[..@thumps])
+
+  turn = @turns.pop() else never
+  @tea_set.put_back(turn.before)
+  @thumps -= 1
+  turn.thump
 }
 
 spec fn dented(before: Floor, blow: Blow) -> Floor {

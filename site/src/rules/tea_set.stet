@@ -67,6 +67,26 @@ pub fn TeaSet.spilled(self) -> Int { @cups.sum(it => it.spilled()) }
 
 pub fn TeaSet.is_taken(self, saucer: Int) -> Bool { @cups.any(it => it.saucer() == saucer) }
 
+// Each cup is in just the same place, and on the same saucer if any.
+pub spec fn stands_as(now: TeaSet, earlier: TeaSet) -> Bool {
+  now.cups.size == earlier.cups.size and every i, piece in now.cups {
+    identical(piece.position, earlier.cups[i].position)
+      and identical(piece.footing, earlier.cups[i].footing)
+  }
+}
+
+// Stands each cup where it stood earlier. What it has spilled since stays spilled.
+pub fn TeaSet.put_back(edit self, earlier: TeaSet) {
+  require earlier.cups.size == @cups.size
+  proved require identical(earlier.saucers, @saucers)
+  proved require every piece in earlier.cups { not piece.is_airborne() }
+  claim stands_as(self, earlier) and identical(@saucers, old @saucers)
+  claim every i, piece in old @cups { @cups[i].sips == piece.sips and @cups[i].kind == piece.kind }
+  claim @spilled() == old @spilled()
+
+  @cups = List.filled_by(@cups.size, index => @cups[index].put_back(earlier.cups[index]))
+}
+
 // A standing cup takes off if the wave beneath it is strong enough, and otherwise doesn't change at
 // all. No cup gains tea, or becomes a kind that has another lift.
 pub spec fn moves_fairly(before: Cup, after: Cup, boards: Floor) -> Bool {
