@@ -26,7 +26,7 @@ test "spilled tea stays spilled until the round is started over" {
   expect tally(tab) == ["0 of 1", "0 par 1", "0"] and tab.count(css(".sips .gone")) == 0
 }
 
-// This looks for the keys and buttons itself, so it notices any that's added, such as an undo.
+// This looks for the keys and buttons itself, so it notices any that's added.
 test "no key or button puts tea back, apart from Start over and the rooms" {
   set_time_limit(120s)
   tab = open_cafe()

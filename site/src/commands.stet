@@ -17,6 +17,7 @@ pub type Order =
   | swing
   | let_go
   | hint
+  | take_back
   | start_over
 
 const lone_keys: List<Command<Order>> = [
@@ -29,6 +30,7 @@ const lone_keys: List<Command<Order>> = [
   Command { id: :swing, label: "Swing", keys: "space" },
   Command { id: :let_go, label: "Call off or unpin", keys: "escape" },
   Command { id: :hint, label: "Hint", keys: "h" },
+  Command { id: :take_back, label: "Take back", keys: "u" },
   Command { id: :start_over, label: "Start over", keys: "r" },
 ]
 
@@ -58,7 +60,10 @@ pub fn press(event: KeyEvent) {
   if is_late_hurry(event) { return event.prevent_default() }
   if is_for_focused_control(event.key) { return }
   offered = if game.aim.is_pair() { keys } else { lone_keys }
-  if @listener.press(event, offered) is some(order) { run(order) }
+  order = @listener.press(event, offered) else return
+
+  // There's no redo, so holding the key takes back just one thump.
+  if not (event.repeat and order == :take_back) { run(order) }
 }
 
 // Such a press mustn't swing or leave the card, but any other button still takes it.
@@ -95,6 +100,13 @@ pub fn run(order: Order) {
       game.copy_marks(thump)
       pointer.pin(game.chosen_blow.spot)
     }
+    :take_back if game.can_take_back => {
+      // Ending a pull resets its force, so that has to come first.
+      pointer.cancel()
+      game.take_back()
+      pointer.pin(game.chosen_blow.spot)
+    }
+    :take_back => return  // The card keeps the focus.
     :start_over => enter_room(game.level_index)
   }
 

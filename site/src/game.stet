@@ -24,7 +24,7 @@ pub var aim = @attempt.level.opening
 pub var chosen = Side.left
 pub live chosen_blow = @aim.blow(@chosen)
 
-// All that has happened in this round, each with its age in seconds.
+// What has happened in this round, each with its age in seconds. Take back leaves only the spills.
 pub var history = List<(News, F64)>()
 
 // The floor moves in whole steps, so that a thump does the same at any frame rate. This is the part
@@ -41,6 +41,7 @@ var stars_before_thump = 0
 pub live is_ready = @current.is_ready()
 pub live objection = @attempt.objection(@aim)
 pub live can_swing = @is_ready and @objection is none
+pub live can_take_back = @current.can_take_back()
 pub live foreseen = if @can_swing { forecast.of(@attempt, @aim) } else { none }
 
 // The stars to show for a room. Those of a thump that's still being watched wait for its card.
@@ -75,6 +76,13 @@ pub fn set_force(force: Int) { @aim.set_force(@chosen, force) }
 pub fn swing() {
   sounds.wake()
   @current.swing(@aim)
+}
+
+pub fn take_back() {
+  @aim = @current.take_back() else return
+
+  // The stains stay, but nothing goes on sparkling where a cup no longer is.
+  @history.retain(((item, _)) => item is :spilled(_, _))
 }
 
 // Plays the rest of this thump faster. The outcome is the same.

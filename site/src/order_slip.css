@@ -65,7 +65,10 @@ hgroup p { margin-top: 0.4rem; color: var(--faded-ink); line-height: 1.45 }
 .legend span:nth-of-type(4) { background: #e9c468 }
 
 .controls { display: grid; gap: 0.7rem }
-.controls .row button { flex: 1; background: #efe2c6 }
+
+/* The three buttons share a line, since a laptop's screen has no height to spare for another. */
+.controls .row { --gap: 0.25rem }
+.controls .row button { flex: auto; gap: 0.2rem; padding-inline: 0.2rem; background: #efe2c6 }
 .controls .row button:enabled:hover { background: #e6d4ae }
 .force { display: grid; grid-template-columns: auto 1fr 3ch; align-items: center; gap: 0.7rem }
 .force input { width: 100%; min-width: 0 }

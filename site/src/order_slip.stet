@@ -114,6 +114,13 @@ view Controls() {
       >
         <Icon name={icons.hard_hat}/>"Hint"
       </button>
+      <button
+        disabled={not game.can_take_back}
+        data-tip="Puts the cups back, but not their tea"
+        on.click={commands.run(:take_back)}
+      >
+        <Icon name={icons.undo_2}/>"Take back"
+      </button>
       <button on.click={commands.run(:start_over)}>
         <Icon name={icons.rotate_ccw}/>"Start over"
       </button>

@@ -1,0 +1,237 @@
+// A negative gap has the left weight first.
+import test_tabs { BrowserTab, TestColor, becomes_true, css, role, wait }
+import ./paint/camera
+import ./player {
+  aim_thump, choose_room, color_at, fates, has_card, is_shaking, open_cafe, pair_shown, point_at,
+  status, swing_thump, tally, wait_for_calm,
+}
+import ./rules/level { Blow, Thump }
+import ./rules/vector { Vector }
+
+with test_tabs
+
+const tea = TestColor { r: 164, g: 80, b: 15, a: 255 }
+const white = TestColor { r: 255, g: 253, b: 248, a: 255 }
+
+fn play(tab: BrowserTab, thumps: [Thump]) {
+  for thump in thumps {
+    swing_thump(tab, thump)
+    wait_for_calm()
+  }
+}
+
+fn room_after(number: Int, thumps: [Thump]) -> BrowserTab {
+  tab = open_cafe()
+  choose_room(tab, number)
+  play(tab, thumps)
+  tab
+}
+
+// This looks for the tea at the brim of a cup.
+fn has_cup_at(tab: BrowserTab, column: F64, row: F64) -> Bool {
+  color_at(tab, column, row, above: 4.3) == tea
+}
+
+// This looks for the cross hair at the front of the mark.
+fn is_aimed_at(tab: BrowserTab, column: F64, row: F64, force: Int) -> Bool {
+  color_at(tab, column, row + 3.8) == white and tab.value("Force") == "{force}"
+}
+
+fn stars_on_card(tab: BrowserTab) -> Int { tab.count(css(".verdict .met")) }
+
+test "a thump that's taken back doesn't count, and its aim comes back to be adjusted" {
+  set_time_limit(120s)
+  tab = open_cafe()
+  expect tab.is_disabled("Take back")
+  play(tab, [Thump(40, 42, 28)])
+  expect has_cup_at(tab, 75.6, 42.0) and tab.is_disabled("Hint")
+
+  aim_thump(tab, Thump(30, 60, 70))
+  tab.click("Take back")
+  expect has_cup_at(tab, 64.0, 42.0) and not has_cup_at(tab, 75.6, 42.0)
+  expect tally(tab) == ["0 of 1", "0 par 1", "0"] and is_aimed_at(tab, 40.0, 42.0, 28)
+  expect tab.is_enabled("Hint") and tab.is_disabled("Take back")
+  point_at(tab, 110, 20)
+  expect is_aimed_at(tab, 40.0, 42.0, 28)
+
+  player.swing_with(tab, 39)
+  expect tally(tab) == ["1 of 1", "1 par 1", "0"] and stars_on_card(tab) == 3
+}
+
+test "once the round is won or lost, U doesn't even take the focus from the card" {
+  set_time_limit(120s)
+  (force, button) = each((39, "Next room"), (100, "Try again"))
+  tab = room_after(1, [Thump(40, 42, force)])
+  before = tab.screen()
+  tab.press("u")
+  expect has_card(tab) and tab.is_disabled("Take back")
+  expect tab.screen() == before and tab.is_focused(button)
+}
+
+// The last of these throws the china cup off its saucer.
+const rush_hour: List<Thump> = [Thump(20, 46, 32), Thump(103, 34, 36), Thump(25, 50, 46)]
+
+test "a cup that was thrown off its saucer is served again, and par can still be made" {
+  set_time_limit(120s)
+  tab = room_after(10, rush_hour)
+  expect tally(tab) == ["2 of 4", "3 par 3", "0"]
+  tab.press("u")
+  expect tally(tab) == ["3 of 4", "2 par 3", "0"] and has_cup_at(tab, 56.6, 61.6)
+  play(tab, [Thump(47, 59, 15)])
+  expect tally(tab) == ["4 of 4", "3 par 3", "0"] and stars_on_card(tab) == 3
+}
+
+test "each press of U goes back one thump, however long it's held, as far as the first" {
+  set_time_limit(120s)
+  tab = room_after(10, rush_hour)
+  tab.key_down("u")
+  for _ in 0..10 {
+    wait(200ms)
+    tab.key_repeat("u")
+  }
+
+  tab.key_up("u")
+  expect tally(tab)[1] == "2 par 3"
+  tab.press("u")
+  expect tally(tab) == ["1 of 4", "1 par 3", "0"] and is_aimed_at(tab, 103.0, 34.0, 36)
+  for _ in 0..2 {
+    tab.press("u")
+    expect tally(tab) == ["0 of 4", "0 par 3", "0"] and is_aimed_at(tab, 20.0, 46.0, 32)
+  }
+}
+
+test "holding Space or Enter on the button takes back one thump, and swings none" {
+  set_time_limit(120s)
+  tab = room_after(1, [Thump(40, 42, 10), Thump(40, 42, 11)])
+  key = each("space", "enter")
+  tab.focus("Take back")
+  tab.key_down(key)
+  tab.key_repeat(key)
+  tab.key_up(key)
+  wait_for_calm()
+  expect tally(tab)[1] == "1 par 1" and tab.value("Force") == "11"
+}
+
+test "a pair goes back as one, with both marks, both forces and its gap" {
+  set_time_limit(120s)
+  tab = room_after(14, [
+    Thump.paired(Blow(51, 57, 29), Blow(85, 64, 19), 47),
+    Thump.paired(Blow(43, 56, 49), Blow(81, 60, 38), -28),
+  ])
+  expect tally(tab) == ["3 of 4", "2 par 2", "0"]
+  aim_thump(tab, Thump.paired(Blow(33, 66, 12), Blow(95, 55, 14), 9))
+  tab.click("Take back")
+  expect tally(tab) == ["2 of 4", "1 par 2", "0"]
+  expect pair_shown(tab) == ["left 49 at (43, 56)", "right 38 at (81, 60)", "left first by 28"]
+  expect tab.attribute(player.weight_button(:right), "aria-pressed") == "true"
+
+  tab.type("Gap", "-33")
+  expect fates(tab) == ["served", "on target", "on target", "served"]
+  tab.click("Swing")
+  wait_for_calm()
+  expect tally(tab) == ["4 of 4", "2 par 2", "0"] and stars_on_card(tab) == 3
+}
+
+test "U does nothing from a swing until the floor is at rest, then or later" {
+  set_time_limit(120s)
+  tab = room_after(12, [])
+  swing_thump(tab, Thump.paired(Blow(28, 40, 24), Blow(54, 40, 10), -37))
+
+  // The weights land 350 and 658 milliseconds after the swing.
+  for (pause, is_down) in [(200ms, false), (300ms, true), (500ms, true)] {
+    wait(pause)
+    tab.press("u")
+    expect is_shaking(tab) == is_down and tab.is_disabled("Take back")
+  }
+
+  tab.key_down("u")
+  wait_for_calm()
+  tab.key_repeat("u")
+  tab.key_up("u")
+  expect tally(tab)[1] == "1 par 1" and has_cup_at(tab, 59.5, 40.0)
+  expect status(tab)
+    == "The right weight can't land there. Mind the china! Aim a little further off."
+
+  tab.press("u")
+  expect has_cup_at(tab, 40.0, 40.0) and tab.is_enabled("Swing")
+}
+
+test "a new round has nothing to take back" {
+  set_time_limit(120s)
+  tab = room_after(4, [Thump(96, 56, 17)])
+  expect tally(tab)[0] == "1 of 2" and tab.is_enabled("Take back")
+  match each("start over", "another room", "reload") {
+    "start over" => tab.click("Start over")
+    "another room" => choose_room(tab, 5)
+    else => tab.reload()
+  }
+
+  before = tab.screen()
+  tab.press("u")
+  expect tab.is_disabled("Take back") and tab.screen() == before
+}
+
+fn begin_pull(tab: BrowserTab) {
+  point_at(tab, 34, 24)
+  tab.pointer_down()
+  point_at(tab, 34, 24, pulled: 40.0)
+}
+
+test "taking back ends a pull without a swing, and the pull leaves nothing in the aim" {
+  set_time_limit(120s)
+  tab = room_after(4, [Thump(96, 56, 17)])
+  tab.type("Force", "60")
+  begin_pull(tab)
+  tab.press("u")
+  point_at(tab, 34, 24, pulled: 80.0)
+  tab.pointer_up()
+  wait_for_calm()
+  expect tally(tab) == ["0 of 2", "0 par 2", "0"] and is_aimed_at(tab, 96.0, 56.0, 17)
+  expect color_at(tab, 84.0, 56.0, above: 3.7) == tea and fates(tab) == ["stays", "on target"]
+}
+
+test "with nothing to take back, U leaves a pull alone" {
+  set_time_limit(120s)
+  tab = room_after(4, [])
+  begin_pull(tab)
+  tab.press("u")
+  tab.pointer_up()
+  wait_for_calm()
+  expect tally(tab)[1] == "1 par 2"
+}
+
+test "spilled tea and its stain outlast Take back, and so do the stars that were earned" {
+  set_time_limit(120s)
+  tab = room_after(1, [Thump(40, 42, 39)])
+  tab.click("Try again")
+  play(tab, [Thump(40, 42, 50)])
+  tab.click("Take back")
+  expect tally(tab) == ["0 of 1", "0 par 1", "1"] and tab.is_visible(role(:img, "4 of 5 sips left"))
+  expect color_at(tab, 91.0, 37.0).g < 100
+
+  player.swing_with(tab, 39)
+  expect tab.texts(css(".verdict .met")) == ["Every cup served", "Within par"]
+  tab.reload()
+  expect tab.is_visible(role(:button, "Room 1: First Order, 3 stars"))
+}
+
+// The rays around the saucer at (62, 56) slow down as they come to this pixel.
+fn color_in_sparkles(tab: BrowserTab) -> TestColor {
+  wait(200ms)
+  ray = camera.project(Vector(62.0, 56.0), above: 2.0) - Vector(62.5, 0.0)
+  pixel = ray * (tab.bounding_box(player.canvas).width / camera.width)
+  tab.color_at(player.canvas, pixel.x, pixel.y)
+}
+
+test "a saucer stops sparkling as soon as its cup is taken back" {
+  set_time_limit(120s)
+  tab = room_after(4, [])
+  swing_thump(tab, Thump(96, 56, 17))
+  expect becomes_true(1s, () => is_shaking(tab))
+  tab.press("space")
+  expect becomes_true(1s, () => not is_shaking(tab))
+  tab.press("u")
+  soon = color_in_sparkles(tab)
+  wait(2s)
+  expect color_in_sparkles(tab) == soon
+}
