@@ -36,6 +36,9 @@ view Guide(on.close) {
       <li>"A cup's letter is on its row of the slip, and on its warning."</li>
       <li>"Any cup fits any saucer, but a saucer takes just one."</li>
       <li>"A wild hop spills sips for good, and a dry cup ends the round."</li>
+      <li>
+        "Take back, or U, puts the cups and your aim back as they were for your last thump, which no longer counts against par. Press it again to go further back. Spilled tea stays spilled, and you can't take back once the round has ended."
+      </li>
     </ul>
     <h3>"Two weights"</h3>
     <p>

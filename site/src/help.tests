@@ -52,3 +52,13 @@ test "the guide explains two weights, and lists their keys" {
     expect tab.is_visible(label)
   }
 }
+
+test "the guide explains Take back, with what it doesn't put back, and lists its key" {
+  tab = open_cafe()
+  tab.click("How to play")
+  for words in ["Take back, or U", "no longer counts against par", "Spilled tea stays spilled"] {
+    expect tab.has_text(css(".guide"), words)
+  }
+
+  expect tab.has_text(css(".guide .shortcuts"), "Take back")
+}
