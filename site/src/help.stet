@@ -49,7 +49,7 @@ view Guide(on.close) {
         "Press inside a tape to choose that weight and set its mark, and pull back to set its force. Letting go doesn't swing here, but Swing or Space does."
       </li>
       <li>
-        "The Gap slider says which lands first, and by how many ticks. A tick is 1/120 of a second. X changes weights, and A and D move the gap."
+        "The Gap slider says which lands first, and by how many ticks. A tick is 1/120 of a second. X changes weights. A and D move the gap a tick, as do the buttons over its slider."
       </li>
       <li>
         "Both always drop, and they count as one thump. The shading and dots are for the two together."

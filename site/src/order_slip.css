@@ -64,12 +64,13 @@ hgroup p { margin-top: 0.4rem; color: var(--faded-ink); line-height: 1.45 }
 .legend span:nth-of-type(3) { background: #64a3a9 }
 .legend span:nth-of-type(4) { background: #e9c468 }
 
-.controls { display: grid; gap: 0.7rem }
+.controls { display: grid; gap: 0.5rem }
 
 /* The three buttons share a line, since a laptop's screen has no height to spare for another. */
 .controls .row { --gap: 0.25rem }
-.controls .row button { flex: auto; gap: 0.2rem; padding-inline: 0.2rem; background: #efe2c6 }
-.controls .row button:enabled:hover { background: #e6d4ae }
+.controls .row button { flex: auto; gap: 0.2rem; padding-inline: 0.2rem; font-size: 0.875rem }
+.controls .row button, .gap button { background: #efe2c6 }
+.controls .row button:enabled:hover, .gap button:hover { background: #e6d4ae }
 .force { display: grid; grid-template-columns: auto 1fr 3ch; align-items: center; gap: 0.7rem }
 .force input { width: 100%; min-width: 0 }
 .force b { text-align: right }
@@ -81,9 +82,13 @@ hgroup p { margin-top: 0.4rem; color: var(--faded-ink); line-height: 1.45 }
 .weights small { color: inherit; font-size: 0.75rem }
 
 /* The slider has a line to itself, so that a finger can find each of its 121 places. */
-.gap { display: grid; grid-template-columns: auto 1fr; gap: 0.1rem 0.7rem }
-.gap b { text-align: right }
+.gap { display: grid; grid-template-columns: auto auto 1fr auto; align-items: center; gap: 0.1rem 0 }
+.gap label { margin-right: 0.7rem }
+.gap b { text-align: center; white-space: nowrap }
 .gap input { grid-column: 1 / -1; width: 100%; min-width: 0 }
+
+/* Quick taps on these mustn't zoom the page. */
+.gap button { width: 2.75rem; touch-action: manipulation }
 
 .swing {
   height: 3rem;
@@ -99,5 +104,6 @@ hgroup p { margin-top: 0.4rem; color: var(--faded-ink); line-height: 1.45 }
 
 /* On a small screen, the controls stay next to what they move. */
 @media (orientation: portrait), (max-width: 620px), (max-height: 620px) {
+  .slip { padding-top: 0.8rem }
   .controls { order: -1 }
 }

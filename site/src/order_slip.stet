@@ -1,6 +1,6 @@
 // The paper slip beside the picture, with the round's figures and its controls.
 import icons { Icon }
-import ./commands
+import ./commands { Notch }
 import ./game
 import ./paint/labels { Badge }
 import ./rules/cup { Cup, full }
@@ -96,7 +96,7 @@ view Controls() {
       />
       <b>"{game.chosen_blow.force}"</b>
     </div>
-    if game.aim.is_pair() { <GapSlider/> }
+    if game.aim.is_pair() { <GapSlider on.tick={commands.run(:add_gap(value))}/> }
     <button class="swing" disabled={not game.can_swing} on.click={commands.run(:swing)}>
       "Swing"
     </button>
@@ -141,12 +141,18 @@ view Weights(on.choose: Side) {
   </div>
 }
 
-view GapSlider() {
+view GapSlider(on.tick: Notch) {
   live words = gap_in_words(game.aim.gap())
 
   <div class="gap">
     <label for="gap">"Gap"</label>
+    <button class="icon" aria-label="A tick toward left first" on.click={on.tick(-1)}>
+      <Icon name={icons.chevron_left}/>
+    </button>
     <b>{@words}</b>
+    <button class="icon" aria-label="A tick toward right first" on.click={on.tick(1)}>
+      <Icon name={icons.chevron_right}/>
+    </button>
     <input
       id="gap"
       type="range"

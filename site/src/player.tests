@@ -1,5 +1,5 @@
 // What a player does and sees, for the page tests.
-import test_tabs { BrowserTab, TestColor, css, open_tab, wait }
+import test_tabs { BrowserTab, TestColor, css, open_blank_tab, open_tab, wait }
 import ./paint/camera
 import ./rules/level { Side, Thump }
 import ./rules/vector { Vector }
@@ -8,6 +8,22 @@ pub fn open_cafe() -> BrowserTab {
   tab = open_tab("/")
   tab.set_frame_rate(5)
   tab
+}
+
+// A touch screen gets larger type and controls, so it has a layout of its own.
+pub fn open_sized(width: Int, height: Int, is_touch: Bool) -> BrowserTab {
+  tab = open_blank_tab()
+  if is_touch { tab.add_touch_screen() }
+  tab.resize(width, height)
+  tab.visit("/")
+  tab.set_frame_rate(5)
+  tab
+}
+
+// Whether all of it is in a window of this height, without scrolling.
+pub fn is_on_screen(tab: BrowserTab, target: Str, height: Int) -> Bool {
+  box = tab.bounding_box(target)
+  tab.bounding_box(css("main")).y == 0.0 and box.y >= 0.0 and box.y + box.height <= F64(height)
 }
 
 // Waits for the weight to land and the floor to come to rest.

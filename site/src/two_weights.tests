@@ -1,8 +1,8 @@
 // The rooms that have a pair of weights. A negative gap has the left one first.
 import test_tabs { BrowserTab, TestColor, css, wait }
 import ./player {
-  aim_thump, choose_room, click_floor, color_at, fates, open_cafe, pair_shown, status, swing_thump,
-  tally, wait_for_calm, weight_button,
+  aim_thump, choose_room, click_floor, color_at, fates, is_on_screen, open_cafe, open_sized,
+  pair_shown, status, swing_thump, tally, wait_for_calm, weight_button,
 }
 import ./rules/level { Blow, Side, Thump }
 
@@ -10,6 +10,11 @@ with test_tabs
 
 const heave_together = 11
 const mind_your_head = 12
+const far_table = 13
+const last_orders = 14
+
+const toward_left = "A tick toward left first"
+const toward_right = "A tick toward right first"
 
 fn open_room(number: Int) -> BrowserTab {
   tab = open_cafe()
@@ -73,6 +78,45 @@ test "neither the sliders nor the keys take the gap past 60, or a force past 50"
   expect tab.value("Force") == "100" and not tab.is_visible(css(".gap, .weights"))
   choose_room(tab, heave_together)
   expect tab.value("Force") == "50"
+}
+
+test "on a phone, each tap on one of the gap's buttons moves it a tick, as far as 60" {
+  set_time_limit(120s)
+  tab = open_sized(360, 740, true)
+  choose_room(tab, far_table)
+  expect is_on_screen(tab, css(".controls"), 740)
+  places = tab.bounding_boxes(css(".gap button"))
+  for _ in 0..13 { tab.tap(toward_left) }
+  expect pair_shown(tab) == ["left 25 at (20, 20)", "right 25 at (44, 60)", "left first by 13"]
+  tab.tap(toward_right)
+  expect pair_shown(tab)[2] == "left first by 12" and tab.value("Gap") == "-12"
+
+  for (gap, button, words) in [
+    ("-59", toward_left, "left first by 60"),
+    ("59", toward_right, "right first by 60"),
+  ] {
+    tab.type("Gap", gap)
+    for _ in 0..2 { tab.tap(button) }
+    expect pair_shown(tab)[2] == words
+
+    // The buttons stay under the finger, however long the words between them are.
+    expect tab.bounding_boxes(css(".gap button")) == places
+  }
+
+  tab.tap("Swing")
+  wait_for_calm()
+  expect tally(tab)[1] == "1 par 1"
+  tab.tap("Take back")
+  expect tally(tab)[1] == "0 par 1" and not tab.overflows_horizontally(css("html"))
+}
+
+test "at 1366 by 768, all of Last Orders' controls are in view, and a mouse has no need to scroll" {
+  set_time_limit(120s)
+  is_touch = each(false, true)
+  tab = open_sized(1366, 768, is_touch)
+  choose_room(tab, last_orders)
+  expect is_on_screen(tab, css(".controls"), 768)
+  expect is_touch or is_on_screen(tab, css("main"), 768)
 }
 
 test "in a room with one weight, X, A and D do nothing" {
@@ -140,6 +184,7 @@ test "the spill of a pair is foretold, and two pairs count as two thumps" {
   // None of a pair's own controls puts that tea back.
   for key in ["x", "a", "d"] { tab.press(key) }
   for side in Side.all { tab.click(weight_button(side)) }
+  for button in [toward_left, toward_right] { tab.click(button) }
   tab.type("Gap", "30")
   expect tally(tab)[2] == "3"
 
