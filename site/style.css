@@ -50,3 +50,18 @@ main {
 @media (orientation: portrait), (max-width: 620px) {
   main { grid-template-columns: minmax(0, 1fr); align-content: start; padding-inline: 0.4rem }
 }
+
+/* A phone held sideways has height for one row above the picture, and the sentence under it. The
+   picture takes what's left, and the slip gets the width that it gives up. A narrower phone's
+   picture is small enough already. */
+@media (min-width: 700px) and (max-height: 450px) {
+  main {
+    grid-template-columns: minmax(0, max(20rem, (100dvh - 7rem) * 1000 / 640)) minmax(18.5rem, 1fr);
+    row-gap: 0.4rem;
+    padding: 0.4rem;
+  }
+
+  .masthead { flex-wrap: nowrap }
+  .masthead h1 { flex: 1 100 auto; min-width: 9rem; line-height: 1.1; white-space: normal }
+  .masthead .row { flex: none }
+}

@@ -88,6 +88,20 @@ test "on a phone, the picture and the Swing button are in view together" {
   }
 }
 
+test "on a phone held sideways, the sentence and the controls are in view without scrolling" {
+  set_time_limit(120s)
+  tab = player.open_sized(800, 380, each(false, true))
+  player.choose_room(tab, 13)
+  expect player.status(tab).ends_with("Then set the gap, and swing.")
+  for (width, height) in [(800, 380), (700, 360), (740, 360), (844, 390), (932, 430)] {
+    tab.resize(width, height)
+    expect not tab.overflows_horizontally(css("html"))
+    for part in [".masthead", "canvas", ".stage [role=status]", ".controls"] {
+      expect player.is_on_screen(tab, css(part), height)
+    }
+  }
+}
+
 test "on a screen 360 wide, every room can be chosen, and the page doesn't scroll sideways" {
   set_time_limit(120s)
   tab = open_cafe()
