@@ -2,7 +2,8 @@
 import ./cup { Cup }
 import ./level { Level, Side, Thump }
 import ./news { News }
-import ./round { Round }
+import ./round { Round, Turn }
+import ./tea_set { stands_as }
 import ./vector { Vector }
 import ./weight { Weight, falling_steps }
 
@@ -60,13 +61,24 @@ pub fn Play.can_take_back(self) -> Bool { @is_ready() and @attempt.thumps > 0 }
 
 // Returns the thump that was taken back. This does nothing if there's none that can be.
 pub fn Play.take_back(edit self) -> Thump? {
+  claim (result is not none)
+    == (old @attempt.stage() == :aiming and old @coming is none and old @attempt.thumps > 0)
+  claim if result is some(thump) {
+    last = (old @attempt.turns)[old @attempt.thumps - 1]
+    thump == last.thump
+      and stands_as(@attempt.tea_set, last.before)
+      and identical(@attempt.turns + [last], old @attempt.turns)
+  } else {
+    identical(self, old self)
+  }
+
   if @can_take_back() { @attempt.take_back() } else { none }
 }
 
 // `pull` is how far the player has drawn the chosen weight back. Returns what happened in this
 // step.
 pub fn Play.step(edit self, aim: Thump, chosen: Side, pull: Vector) -> List<News> {
-  // Only another thump can change how a round will stand when the floor is at rest.
+  // Only a step that lands another thump changes how the round will stand at rest.
   claim @attempt.thumps > old @attempt.thumps
     or identical(@attempt.outcome(), old @attempt.outcome())
 
@@ -78,6 +90,14 @@ pub fn Play.step(edit self, aim: Thump, chosen: Side, pull: Vector) -> List<News
     some(coming) => @coming is none
       and identical(@attempt.outcome(), (old @attempt).struck(coming.thump).outcome())
     none => @coming is none and @attempt.thumps == old @attempt.thumps
+  }
+
+  // What's kept for taking back is the thump that was swung, and the cups as it found them.
+  claim if old @coming is some(coming) and coming.steps_left == 1 {
+    turn = Turn { thump: coming.thump, before: old @attempt.tea_set }
+    identical(@attempt.turns, old @attempt.turns + [turn])
+  } else {
+    identical(@attempt.turns, old @attempt.turns)
   }
 
   // No weight ever lands within 9 cells of a cup.
@@ -110,7 +130,7 @@ fn shake(edit attempt: Round) -> List<News> {
   require attempt.stage() == :shaking
   proved require attempt.will_miss_the_cups()
   claim attempt.will_miss_the_cups() and identical(attempt.outcome(), old attempt.outcome())
-  claim restores_no_tea(old attempt, attempt) and attempt.thumps == old attempt.thumps
+  claim restores_no_tea(old attempt, attempt) and identical(attempt.turns, old attempt.turns)
   claim every item in result { is_off_the_cups(item, old attempt.tea_set.cups) }
 
   var happened = List<News>()

@@ -260,6 +260,26 @@ pub fn Round.take_back(edit self) -> Thump {
   turn.thump
 }
 
+// A thump that's played out and taken back leaves each cup just where it stood, with the tea that
+// the thump left it. The round goes on, and the earlier thumps can still be taken back.
+pub proof fn a_thump_goes_back(before: Round, thump: Thump) {
+  require before.stage() == :aiming and before.struck(thump).outcome().stage() == :aiming
+
+  spec after = before.struck(thump).outcome()
+  spec back = taken_back(after)
+  claim stands_as(back.tea_set, before.tea_set) and back.stage() == :aiming
+  claim every i, piece in back.tea_set.cups { piece.sips == after.tea_set.cups[i].sips }
+  claim back.thumps == before.thumps and identical(back.turns, before.turns)
+}
+
+spec fn taken_back(after: Round) -> Round {
+  require after.stage() == :aiming and after.thumps > 0
+
+  var attempt = after
+  _ = attempt.take_back()
+  attempt
+}
+
 spec fn dented(before: Floor, blow: Blow) -> Floor {
   var boards = before
   boards.dent(blow.spot.center(), F64(blow.force))
@@ -315,7 +335,7 @@ pub fn Round.step(edit self) {
   }
 
   claim @tea_set.spilled() >= old @tea_set.spilled()
-  claim @thumps == old @thumps
+  claim @thumps == old @thumps and identical(@turns, old @turns)
   claim if @shaken_for is some(steps) { old @shaken_for == steps - 1 }
   claim if old @will_miss_the_cups() { @will_miss_the_cups() }
 
@@ -355,6 +375,7 @@ pub fn Round.step(edit self) {
 pub fn Round.outcome(take self) -> Round {
   claim result.stage() != :shaking
   claim @stage() == :shaking or identical(result, self)
+  claim identical(result.turns, @turns)
   decreases @most_steps_left()
 
   if @stage() != :shaking { return self }
