@@ -110,7 +110,7 @@ pub fn run(order: Order) {
     :start_over => enter_room(game.level_index)
   }
 
-  focus_floor()
+  if order is :add_gap(_) | :take_back { focus_floor_in_place() } else { focus_floor() }
 }
 
 pub fn enter_room(index: levels.Index) {
@@ -121,3 +121,8 @@ pub fn enter_room(index: levels.Index) {
 
 // Otherwise Space would press the last button again, in place of swinging.
 fn focus_floor() { Window.focus("floor") }
+
+// A button that's tapped again and again mustn't scroll out from under the finger.
+fn focus_floor_in_place() {
+  if document.get_element_by_id("floor") is some(floor) { floor.focus(prevent_scroll: true) }
+}

@@ -110,6 +110,23 @@ test "on a phone, each tap on one of the gap's buttons moves it a tick, as far a
   expect tally(tab)[1] == "0 par 1" and not tab.overflows_horizontally(css("html"))
 }
 
+test "on a phone that's scrolled down to the cups, a tick or Take back doesn't move the page" {
+  set_time_limit(120s)
+  tab = open_sized(360, 740, true)
+  choose_room(tab, far_table)
+  tab.tap("Swing")
+  wait_for_calm()
+  tab.scroll_by(css(".swing"), 0.0, 300.0)
+  wait(600ms)
+  place = tab.bounding_box(css(".controls"))
+  expect tab.bounding_box(player.canvas).y < 0.0
+  for button in [toward_left, toward_right, "Take back"] {
+    tab.tap(button)
+    wait(600ms)
+    expect tab.bounding_box(css(".controls")) == place and tab.is_focused(player.canvas)
+  }
+}
+
 test "at 1366 by 768, all of Last Orders' controls are in view, and a mouse has no need to scroll" {
   set_time_limit(120s)
   is_touch = each(false, true)
