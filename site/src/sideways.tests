@@ -41,3 +41,40 @@ test "on a small phone held sideways, the picture and its sentence fit, and scro
     expect_stage_in_view(tab, width, height)
   }
 }
+
+// These are on both sides of each size at which the layout changes, with some in between.
+const widths = [568, 600, 620, 621, 660, 699, 700, 760, 840, 932, 1100, 1400, 2560]
+const heights = [280, 300, 320, 340, 360, 390, 419, 420, 451, 480, 520, 567, 568, 619, 700, 1080]
+
+test "on any sideways screen, the longest sentences fit, and the slip can be swiped" {
+  set_time_limit(120s)
+  tab = open_sized(1400, 1080, each(true, false))
+  choose_room(tab, 14)
+  if each(true, false) {
+    player.click_floor(tab, 70, 56)
+    expect player.status(tab).starts_with("The right weight can't land there. The ")
+  }
+
+  for width in widths {
+    for height in heights.filter(it => it < width) {
+      tab.resize(width, height)
+      expect_stage_in_view(tab, width, height)
+      slip = tab.bounding_box(css(".slip"))
+      expect slip.y < F64(height) and not slip.overlaps(tab.bounding_box(canvas))
+    }
+  }
+}
+
+test "however far the page was scrolled, a new round brings back the picture and its sentence" {
+  set_time_limit(120s)
+  (width, height) = each((568, 280), (699, 340), (1400, 280), (900, 460), (620, 568))
+  tab = open_sized(width, height, true)
+  choose_room(tab, 14)
+  for distance in [30.0, 90.0, 180.0, 260.0, 900.0] {
+    tab.scroll_by(sentence, 0.0, distance)
+    wait(600ms)
+    expect tab.bounding_box(css("main")).y < 0.0
+    tab.press("r")
+    expect_stage_in_view(tab, width, height)
+  }
+}
