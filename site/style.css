@@ -47,21 +47,32 @@ main {
 .guide { background: var(--paper); color: var(--ink) }
 .guide .shortcuts { display: block; columns: 2; column-gap: 2rem }
 
-@media (orientation: portrait), (max-width: 620px) {
+/* On a sideways screen the slip stays beside the picture, to give a finger somewhere to scroll. */
+@media (orientation: portrait), (width < 568px) {
   main { grid-template-columns: minmax(0, 1fr); align-content: start; padding-inline: 0.4rem }
 }
 
-/* A phone held sideways has height for one row above the picture, and the sentence under it. The
-   picture takes what's left, and the slip gets the width that it gives up. A narrower phone's
-   picture is small enough already. */
-@media (min-width: 700px) and (max-height: 450px) {
+/* A short, sideways screen has height for one row above the picture, and the sentence under it. The
+   picture takes what's left, and the slip gets the width that it gives up. */
+@media (width >= 568px) and (height < 568px) {
   main {
-    grid-template-columns: minmax(0, max(20rem, (100dvh - 7rem) * 1000 / 640)) minmax(18.5rem, 1fr);
+    grid-template-columns:
+      minmax(200px, calc((100dvh - 7rem) * 1000 / 640))
+      minmax(min(18.5rem, 55vw), 1fr);
     row-gap: 0.4rem;
     padding: 0.4rem;
   }
 
-  .masthead { flex-wrap: nowrap }
-  .masthead h1 { flex: 1 100 auto; min-width: 9rem; line-height: 1.1; white-space: normal }
-  .masthead .row { flex: none }
+  .masthead h1 { flex-basis: 100% }
+
+  @media (width >= 700px) or (height < 420px) {
+    .masthead { flex-wrap: nowrap }
+    .masthead h1 { flex: 1 100 auto; min-width: 9rem; line-height: 1.1; white-space: normal }
+    .masthead .row { flex: none }
+  }
+
+  /* This row is too short for the title as well as the rooms, so only a screen reader gets it. */
+  @media (width < 700px) and (height < 420px) {
+    .masthead h1 { position: absolute; clip-path: inset(50%) }
+  }
 }

@@ -117,6 +117,9 @@ pub fn enter_room(index: levels.Index) {
   pointer.cancel()
   game.begin(index)
   focus_floor()
+
+  // The focus alone may leave part of the picture, or its sentence, out of sight.
+  Window.scroll_into_view("stage")
 }
 
 // Otherwise Space would press the last button again, in place of swinging.

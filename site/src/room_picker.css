@@ -21,7 +21,7 @@ button[aria-current=true] { box-shadow: inset 0 0 0 2px var(--crane) }
 small { color: #5d7a7c; font-size: 0.6rem }
 .earned { color: var(--crane) }
 
-@media (orientation: portrait), (max-width: 620px) {
+@media (orientation: portrait), (width < 568px) {
   nav { order: 1; flex-basis: 100%; max-width: none }
 }
 

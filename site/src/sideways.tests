@@ -78,3 +78,11 @@ test "however far the page was scrolled, a new round brings back the picture and
     expect_stage_in_view(tab, width, height)
   }
 }
+
+test "on the smallest screen, the card that ends a round doesn't scroll the picture away" {
+  set_time_limit(120s)
+  tab = open_sized(568, 280, true)
+  player.swing_with(tab, each(39, 100))
+  expect_stage_in_view(tab, 568, 280)
+  expect is_whole(tab, css(".verdict"), 568, 280)
+}

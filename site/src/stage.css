@@ -33,3 +33,8 @@ canvas.pulling { cursor: grabbing }
   line-height: 1.3;
   text-align: center;
 }
+
+/* Under a small picture the sentence takes three lines, which have to fit in the same height. */
+@media (width >= 568px) and (height < 568px) {
+  [role=status] { padding-inline: 0.4rem; font-size: 0.85rem; line-height: 1.15 }
+}

@@ -20,7 +20,7 @@ fn animate(canvas: HTMLCanvasElement) {
 }
 
 pub view Cafe(children: view()) {
-  <div class="stage">
+  <div id="stage" class="stage">
     <canvas
       id="floor"
       tabindex="0"
