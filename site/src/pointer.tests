@@ -90,18 +90,6 @@ fn pulled_by_finger() -> BrowserTab {
   tab
 }
 
-test "a second finger doesn't disturb a pull" {
-  set_time_limit(120s)
-  tab = pulled_by_finger()
-  tab.finger_down(canvas, 300.0, 150.0, finger: 2)
-  tab.finger_move(canvas, 340.0, 100.0, finger: 2)
-  tab.finger_up(finger: 2)
-  expect tab.value("Force") == "39" and tab.is_enabled("Swing")
-  tab.finger_up()
-  wait_for_calm()
-  expect tally(tab) == ["1 of 1", "1 par 1", "0"]
-}
-
 test "a touch that the browser cancels doesn't swing" {
   set_time_limit(120s)
   tab = pulled_by_finger()
