@@ -1,4 +1,5 @@
 // More than one finger at a time.
+import random
 import test_tabs { BrowserTab, css, wait }
 import ./player { canvas, choose_room, open_sized, pair_shown, pixel_of, tally, wait_for_calm }
 import ./rules/vector { Vector }
@@ -67,4 +68,66 @@ test "with two weights, a second finger calls off the pull, and doesn't choose t
   expect pair_shown(tab) == ["left 25 at (28, 40)", "right 20 at (56, 58)", "together"]
   expect tab.attribute(player.weight_button(:left), "aria-pressed") == "true"
   expect tally(tab)[1] == "0 par 1"
+}
+
+// The fates follow a lone weight's mark, which the slip doesn't give.
+fn aim_shown(tab: BrowserTab) -> List<Text> {
+  tab.texts(css(".fate, .force b, .weights [aria-pressed=true], .weights small"))
+}
+
+// Both are open floor in First Order, and each is in a tape in Mind Your Head.
+const places: List<Vector> = [Vector(24.0, 44.0), Vector(54.0, 60.0)]
+
+test "however fingers come and go, none aims or swings from the second's coming until all have left" {
+  set_time_limit(120s)
+  tab = open_phone()
+  choose_room(tab, each(1, 12))
+  var dice = random.new(each(1, 2))
+  for _ in 0..6 {
+    start = pixel_of(tab, 20.0, 52.0)
+    put(tab, 1, start)
+    before = aim_shown(tab)
+    if dice.below(3) > 0 { slide(tab, 1, start + Vector(0.0, 90.0)) }
+    if dice.below(3) == 0 { tab.press("escape") }
+
+    var down: List<Int> = [1], finger = 2
+    while not down.is_empty() {
+      place = places[dice.below(places.size)]
+      pixel = pixel_of(tab, place.x, place.y)
+      if down.has(finger) {
+        slide(tab, finger, pixel - Vector(0.0, 80.0))
+        tab.finger_up(finger: finger)
+        down.retain(it => it != finger)
+      } else {
+        put(tab, finger, pixel)
+        down.push(finger)
+      }
+
+      expect aim_shown(tab) == before
+      finger = 1 + dice.below(3)
+    }
+
+    wait(600ms)
+    expect tally(tab)[1] == "0 par 1"
+  }
+}
+
+test "a pinch that has one finger off the picture doesn't swing, but a finger may rest there" {
+  set_time_limit(120s)
+  tab = open_phone()
+  sentence = css(".stage [role=status]")
+  is_first = each(true, false)
+  for travel in [60.0, 4.0] {
+    if is_first { tab.finger_down(sentence, 120.0, 30.0, finger: 2) }
+    pull_back(tab)
+    if not is_first { tab.finger_down(sentence, 120.0, 30.0, finger: 2) }
+    tab.finger_move(sentence, 120.0, 30.0 + travel, finger: 2)
+    tab.finger_up(finger: 2)
+    if travel > 4.0 {
+      tab.finger_up()
+      expect_no_swing(tab)
+    }
+  }
+
+  expect_win_on_letting_go(tab)
 }
