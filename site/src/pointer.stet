@@ -12,12 +12,22 @@ const pixels_per_force = 2.0
 const pixels_per_cell_of_pull = 8.0
 const longest_pull = 200.0
 
-data Grip { pointer_id: Int, start: Vector, drag: Vector = Vector {}, force_before: Force }
+data Grip {
+  pointer_id: Int,
+  start: Vector,
+  drag: Vector = Vector {},
+  // How far any other fingers have slid since it began.
+  others_drag: Vector = Vector {},
+  force_before: Force,
+}
 
 var grip: Grip? = none
 
 // The pointer that's down on the floor. It still is after a key has ended its grip.
 var held_pointer: Int? = none
+
+// The fingers that came down on the picture, and haven't been lifted.
+var fingers = Set<Int>()
 
 // A lone weight's mark follows the mouse until it's pinned, which frees the mouse to go to the
 // controls.
@@ -47,6 +57,13 @@ pub fn choose(side: Side) {
 }
 
 pub fn press(event: PointerEvent) {
+  if event.touch {
+    // Otherwise a finger whose lifting wasn't reported would make a pinch of every later touch.
+    if is_only_finger_on_screen(event) { @fingers.clear() }
+    @fingers.add(event.id)
+    if @fingers.size > 1 { return cancel() }
+  }
+
   if event.button != 0 or @grip is not none { return }
   game.hurry()
   @held_pointer = event.id
@@ -67,6 +84,10 @@ pub fn press(event: PointerEvent) {
   }
 }
 
+fn is_only_finger_on_screen(event: PointerEvent) -> Bool {
+  browser.event_of(event.handle)?.as<browser.PointerEvent>()?.is_primary == true
+}
+
 pub fn move(event: PointerEvent) {
   held = @grip else return hover(event)
   if held.pointer_id != event.id { return }
@@ -74,6 +95,15 @@ pub fn move(event: PointerEvent) {
   pulled_force = least_force
     + ((@drag.length() - slack) / pixels_per_force).round().to_int_clamped(0, most_force)
   game.set_force(if @is_pulling { pulled_force } else { held.force_before })
+}
+
+// A pinch may have one finger off the picture. A finger that only rests there isn't one.
+fn notice_pinch(event: browser.PointerEvent) {
+  held = @grip else return
+  is_other_finger = event.pointer_type == "touch" and event.pointer_id != held.pointer_id
+  if not (is_other_finger and @fingers.has(held.pointer_id)) { return }
+  others_drag = held.others_drag + Vector(event.movement_x, event.movement_y)
+  if others_drag.length() > slack { cancel() } else { @grip = Grip { ..held, others_drag } }
 }
 
 fn hover(event: PointerEvent) {
@@ -87,6 +117,7 @@ pub fn leave() {
 }
 
 pub fn release(event: PointerEvent) {
+  _ = @fingers.swap_remove(event.id)
   if @held_pointer == event.id { @held_pointer = none }
   if @grip?.pointer_id != event.id { return }
   if @is_pulling and not game.aim.is_pair() { return swing() }
@@ -105,8 +136,14 @@ pub fn cancel() {
   let_go()
 }
 
+// The browser has taken this pointer over.
+pub fn lose(event: PointerEvent) {
+  _ = @fingers.swap_remove(event.id)
+  abandon()
+}
+
 // For a pointer whose release won't be reported.
-pub fn abandon() {
+fn abandon() {
   @held_pointer = none
   cancel()
 }
@@ -117,10 +154,12 @@ fn let_go() {
   @resting_spot = none
 }
 
-// A button that's let go in the browser's menu, or in another window, may never be reported.
-task guard_release {
+task guard_pull {
   run while @held_pointer is not none
 
+  window.on_pointermove(event => notice_pinch(event))
+
+  // A button that's let go in the browser's menu, or in another window, may never be reported.
   window.on_contextmenu(event => event.prevent_default())
   await Window.wait_for(["blur"])
   abandon()

@@ -34,7 +34,7 @@ pub view Cafe(children: view()) {
       on.pointermove={pointer.move(event)}
       on.pointerup={pointer.release(event)}
       on.pointerleave={pointer.leave()}
-      on.pointercancel={pointer.abandon()}
+      on.pointercancel={pointer.lose(event)}
     ></canvas>
     <p role="status">{status.line}</p>
     children()
