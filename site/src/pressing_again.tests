@@ -1,0 +1,79 @@
+// Take back and the gap's buttons, which are made to be pressed several times over.
+import test_tabs { BrowserTab, TestColor, wait }
+import ./player {
+  canvas, choose_room, color_at, open_cafe, pair_shown, swing_thump, tally, wait_for_calm,
+}
+import ./rules/level { Thump }
+
+with test_tabs
+
+const toward_left = "A tick toward left first"
+
+fn tab_to(tab: BrowserTab, button: Str) {
+  for _ in 0..10 {
+    if not tab.is_focused(button) { tab.press("tab") }
+  }
+
+  expect tab.is_focused(button)
+}
+
+// A swing would have landed by the time that this returns.
+fn press_and_wait(tab: BrowserTab, key: Str) {
+  tab.press(key)
+  wait(600ms)
+}
+
+fn after_a_spill() -> BrowserTab {
+  tab = open_cafe()
+  for force in [10, 55] {
+    swing_thump(tab, Thump(40, 42, force))
+    wait_for_calm()
+  }
+
+  expect tally(tab) == ["0 of 1", "2 par 1", "1"]
+  tab
+}
+
+test "each press of Space or Enter on Take back goes one further back, and W frees Space to swing" {
+  set_time_limit(120s)
+  tab = after_a_spill()
+  key = each("space", "enter")
+  tab_to(tab, "Take back")
+  for thumps in [1, 0, 0, 0] {
+    press_and_wait(tab, key)
+    expect tally(tab) == ["0 of 1", "{thumps} par 1", "1"] and tab.is_focused("Take back")
+  }
+
+  expect color_at(tab, 64.0, 42.0, above: 3.7) == TestColor { r: 164, g: 80, b: 15 }
+  expect tab.is_disabled("Take back")
+  tab.press("w")
+  press_and_wait(tab, "space")
+  expect tally(tab)[1] == "1 par 1" and tab.value("Force") == "11"
+}
+
+test "after taking back by a click or by U, Space swings" {
+  set_time_limit(120s)
+  tab = after_a_spill()
+  tab_to(tab, "Take back")
+  if each(true, false) { tab.click("Take back") } else { tab.press("u") }
+  press_and_wait(tab, "space")
+  expect tally(tab)[1] == "2 par 1"
+}
+
+test "each press of Space on a gap's button moves it a tick, as far as 60, but a click frees Space" {
+  set_time_limit(120s)
+  tab = open_cafe()
+  choose_room(tab, 12)
+  for (gap, words) in [("0", "left first by 3"), ("-59", "left first by 60")] {
+    tab.type("Gap", gap)
+    tab.focus(canvas)
+    tab_to(tab, toward_left)
+    for _ in 0..3 { press_and_wait(tab, "space") }
+    expect pair_shown(tab)[2] == words and tally(tab)[1] == "0 par 1"
+  }
+
+  tab.click("Start over")
+  tab.click(toward_left)
+  press_and_wait(tab, "space")
+  expect tally(tab)[1] == "1 par 1"
+}
