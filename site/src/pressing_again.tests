@@ -8,6 +8,7 @@ import ./rules/level { Thump }
 with test_tabs
 
 const toward_left = "A tick toward left first"
+const toward_right = "A tick toward right first"
 
 fn tab_to(tab: BrowserTab, button: Str) {
   for _ in 0..10 {
@@ -76,4 +77,77 @@ test "each press of Space on a gap's button moves it a tick, as far as 60, but a
   tab.click(toward_left)
   press_and_wait(tab, "space")
   expect tally(tab)[1] == "1 par 1"
+}
+
+// In Heave Together, the opening thump moves nothing, so it can be swung any number of times.
+fn after_pairs(count: Int) -> BrowserTab {
+  tab = open_cafe()
+  choose_room(tab, 11)
+  for _ in 0..count {
+    tab.click("Swing")
+    wait_for_calm()
+  }
+
+  tab
+}
+
+test "by either key, held or not, each press of these buttons does its own job once, and no other" {
+  set_time_limit(120s)
+  (button, gap, gap_step, thump_step) =
+    each(("Take back", 0, 0, -1), (toward_left, -57, -1, 0), (toward_right, 57, 1, 0))
+  tab = after_pairs(3)
+  tab.type("Gap", "{gap}")
+  tab_to(tab, button)
+  for index, key in ["enter", "space", "space", "enter", "space", "enter"] {
+    tab.key_down(key)
+    for _ in 0..(index + 1) % 3 { tab.key_repeat(key) }
+    tab.key_up(key)
+    wait(600ms)
+
+    // Each button has three steps left in it.
+    steps = min(index + 1, 3)
+    expect tally(tab)[1] == "{3 + thump_step * steps} par 1"
+    expect tab.value("Gap") == "{gap + gap_step * steps}" and tab.is_focused(button)
+  }
+}
+
+type Release = by_key(Text) | by_mouse_on_floor | by_finger_on_floor | by_click | by_tap
+
+test "Space swings again after an aiming key, a press on the floor, a click or a tap" {
+  set_time_limit(120s)
+  button = each("Take back", toward_left)
+  tab = after_pairs(1)
+  mark = player.pixel_of(tab, 20.0, 20.0)
+  releases: List<Release> = [
+    :by_key("left"), :by_key("s"), :by_key("d"), :by_mouse_on_floor, :by_finger_on_floor,
+    :by_click, :by_tap,
+  ]
+  for release in releases {
+    tab.press_in(button, "space")
+    expect tab.is_focused(button)
+    box = tab.bounding_box(button)
+    match release {
+      :by_key(key) => tab.press(key)
+      :by_mouse_on_floor => player.click_floor(tab, 20, 20)
+      :by_finger_on_floor => {
+        tab.finger_down(canvas, mark.x, mark.y)
+        tab.finger_move(canvas, mark.x, mark.y + 50.0)
+        tab.finger_up()
+      }
+      :by_click => {
+        tab.point_at(button, box.width / 2.0, box.height / 2.0)
+        tab.pointer_down()
+        tab.pointer_up()
+      }
+      :by_tap => {
+        tab.finger_down(button, box.width / 2.0, box.height / 2.0)
+        tab.finger_up()
+      }
+    }
+
+    press_and_wait(tab, "space")
+    expect player.is_shaking(tab)
+    tab.press("space")
+    wait(1.6s)
+  }
 }
