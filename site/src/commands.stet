@@ -55,8 +55,8 @@ pub live has_hint = @hint is not none
 
 pub fn press(event: KeyEvent) {
   // Holding Space mustn't waste a thump as soon as the floor has settled, or press a button that
-  // has taken the focus since.
-  if event.repeat and event.key == " " { return event.prevent_default() }
+  // has taken the focus since. Nor may holding Enter press a button over and over.
+  if event.repeat and event.key is " " | "Enter" { return event.prevent_default() }
   if is_late_hurry(event) { return event.prevent_default() }
   if is_for_focused_control(event.key) { return }
   offered = if game.aim.is_pair() { keys } else { lone_keys }
@@ -79,11 +79,12 @@ fn is_for_focused_control(key: Str) -> Bool {
   (key == " " and is_focus_on("button")) or (key.starts_with("Arrow") and is_focus_on("input"))
 }
 
-fn is_focus_on(selector: Str) -> Bool {
+pub fn is_focus_on(selector: Str) -> Bool {
   document.active_element is some(focused) and focused.matches(selector)
 }
 
-pub fn run(order: Order) {
+// With `keeps_focus`, a button that was pressed by key can be pressed again.
+pub fn run(order: Order, keeps_focus: Bool = false) {
   claim order == :start_over or game.begin never called
 
   match order {
@@ -110,7 +111,14 @@ pub fn run(order: Order) {
     :start_over => enter_room(game.level_index)
   }
 
+  if keeps_focus { return }
   if order is :add_gap(_) | :take_back { focus_floor_in_place() } else { focus_floor() }
+}
+
+// The browser gives the floor the focus for a click or a tap, but not for a finger's pull.
+pub fn press_floor(event: PointerEvent) {
+  if event.touch and is_focus_on(".controls button") { focus_floor_in_place() }
+  pointer.press(event)
 }
 
 pub fn enter_room(index: levels.Index) {

@@ -70,7 +70,7 @@ hgroup p { margin-top: 0.4rem; color: var(--faded-ink); line-height: 1.45 }
 .controls .row { --gap: 0.25rem }
 .controls .row button { flex: auto; gap: 0.2rem; padding-inline: 0.2rem; font-size: 0.875rem }
 .controls .row button, .gap button { background: #efe2c6 }
-.controls .row button:enabled:hover, .gap button:hover { background: #e6d4ae }
+.controls .row button:enabled:not([aria-disabled=true]):hover, .gap button:hover { background: #e6d4ae }
 .force { display: grid; grid-template-columns: auto 1fr 3ch; align-items: center; gap: 0.7rem }
 .force input { width: 100%; min-width: 0 }
 .force b { text-align: right }

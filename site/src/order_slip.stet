@@ -96,7 +96,9 @@ view Controls() {
       />
       <b>"{game.chosen_blow.force}"</b>
     </div>
-    if game.aim.is_pair() { <GapSlider on.tick={commands.run(:add_gap(value))}/> }
+    if game.aim.is_pair() {
+      <GapSlider on.tick={commands.run(:add_gap(value.ticks), keeps_focus: value.is_by_key)}/>
+    }
     <button class="swing" disabled={not game.can_swing} on.click={commands.run(:swing)}>
       "Swing"
     </button>
@@ -114,18 +116,39 @@ view Controls() {
       >
         <Icon name={icons.hard_hat}/>"Hint"
       </button>
-      <button
-        disabled={not game.can_take_back}
-        data-tip="Puts the cups back, but not their tea"
-        on.click={commands.run(:take_back)}
-      >
-        <Icon name={icons.undo_2}/>"Take back"
-      </button>
+      <TakeBack on.press={commands.run(:take_back, keeps_focus: value)}/>
       <button on.click={commands.run(:start_over)}>
         <Icon name={icons.rotate_ccw}/>"Start over"
       </button>
     </div>
   </div>
+}
+
+// Space and Enter press a button with a click that has no count.
+fn is_by_key(click: PointerEvent) -> Bool { click.click_count == 0 }
+
+// `on.press` says whether it was pressed by key.
+view TakeBack(on.press: Bool) {
+  // A disabled button loses the focus, and then Space would swing. So while it's keeping the focus,
+  // it only says that it's disabled.
+  var is_keeping_focus = false
+
+  <button
+    id="take-back"
+    disabled={not (game.can_take_back or @is_keeping_focus)}
+    aria-disabled={not game.can_take_back}
+    data-tip="Puts the cups back, but not their tea"
+    on.click={
+      @is_keeping_focus = is_by_key(event)
+      on.press(@is_keeping_focus)
+    }
+    on.blur={
+      // Going to another window is a blur too, but the focus is still here on coming back.
+      if not commands.is_focus_on("#take-back") { @is_keeping_focus = false }
+    }
+  >
+    <Icon name={icons.undo_2}/>"Take back"
+  </button>
 }
 
 view Weights(on.choose: Side) {
@@ -141,16 +164,20 @@ view Weights(on.choose: Side) {
   </div>
 }
 
-view GapSlider(on.tick: Notch) {
+data Tick { ticks: Notch, is_by_key: Bool }
+
+view GapSlider(on.tick: Tick) {
   live words = gap_in_words(game.aim.gap())
+
+  fn tick(ticks: Notch, click: PointerEvent) { on.tick(Tick { ticks, is_by_key: is_by_key(click) }) }
 
   <div class="gap">
     <label for="gap">"Gap"</label>
-    <button class="icon" aria-label="A tick toward left first" on.click={on.tick(-1)}>
+    <button class="icon" aria-label="A tick toward left first" on.click={tick(-1, event)}>
       <Icon name={icons.chevron_left}/>
     </button>
     <b>{@words}</b>
-    <button class="icon" aria-label="A tick toward right first" on.click={on.tick(1)}>
+    <button class="icon" aria-label="A tick toward right first" on.click={tick(1, event)}>
       <Icon name={icons.chevron_right}/>
     </button>
     <input

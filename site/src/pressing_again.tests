@@ -11,6 +11,7 @@ const toward_left = "A tick toward left first"
 const toward_right = "A tick toward right first"
 
 fn tab_to(tab: BrowserTab, button: Str) {
+  tab.focus(canvas)
   for _ in 0..10 {
     if not tab.is_focused(button) { tab.press("tab") }
   }
@@ -45,7 +46,7 @@ test "each press of Space or Enter on Take back goes one further back, and W fre
     expect tally(tab) == ["0 of 1", "{thumps} par 1", "1"] and tab.is_focused("Take back")
   }
 
-  expect color_at(tab, 64.0, 42.0, above: 3.7) == TestColor { r: 164, g: 80, b: 15 }
+  expect color_at(tab, 64.0, 42.0, above: 3.7) == TestColor { r: 164, g: 80, b: 15, a: 255 }
   expect tab.is_disabled("Take back")
   tab.press("w")
   press_and_wait(tab, "space")
@@ -67,7 +68,6 @@ test "each press of Space on a gap's button moves it a tick, as far as 60, but a
   choose_room(tab, 12)
   for (gap, words) in [("0", "left first by 3"), ("-59", "left first by 60")] {
     tab.type("Gap", gap)
-    tab.focus(canvas)
     tab_to(tab, toward_left)
     for _ in 0..3 { press_and_wait(tab, "space") }
     expect pair_shown(tab)[2] == words and tally(tab)[1] == "0 par 1"
@@ -109,6 +109,16 @@ test "by either key, held or not, each press of these buttons does its own job o
     expect tally(tab)[1] == "{3 + thump_step * steps} par 1"
     expect tab.value("Gap") == "{gap + gap_step * steps}" and tab.is_focused(button)
   }
+}
+
+test "with nothing left to take back, the button keeps Space through a visit to another window" {
+  set_time_limit(120s)
+  tab = after_pairs(1)
+  tab.press_in("Take back", "space")
+  tab.fire_event("Take back", "blur")
+  wait(600ms)
+  press_and_wait(tab, "space")
+  expect tally(tab)[1] == "0 par 1"
 }
 
 type Release = by_key(Text) | by_mouse_on_floor | by_finger_on_floor | by_click | by_tap

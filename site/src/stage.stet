@@ -1,5 +1,6 @@
 // The canvas, and the loop that moves the game on and paints it.
 import browser
+import ./commands
 import ./game
 import ./paint/scene { Easel }
 import ./pointer
@@ -30,7 +31,7 @@ pub view Cafe(children: view()) {
       aria-label="The café floor"
       class.pulling={pointer.is_pulling}
       on.mount={await animate(element)}
-      on.pointerdown={pointer.press(event)}
+      on.pointerdown={commands.press_floor(event)}
       on.pointermove={pointer.move(event)}
       on.pointerup={pointer.release(event)}
       on.pointerleave={pointer.leave()}
