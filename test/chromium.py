@@ -48,6 +48,24 @@ class Tab:
         for kind in ["rawKeyDown", "keyUp"]:
             self.call("Input.dispatchKeyEvent", type=kind, key=key, windowsVirtualKeyCode=code)
 
+    def click(self, selector):
+        self.run(f"document.querySelector({json.dumps(selector)}).click()")
+
+    def photograph(self):
+        """Gives the page's scripts `pixels_of(element)`, for what the screen shows now."""
+        self.run(READ_PHOTO % self.call("Page.captureScreenshot", optimizeForSpeed=True)["data"])
+
+
+READ_PHOTO = """(async () => {
+  const photo = await createImageBitmap(new Blob([Uint8Array.from(atob('%s'), it => it.charCodeAt(0))]))
+  const pen = new OffscreenCanvas(photo.width, photo.height).getContext('2d', { willReadFrequently: true })
+  pen.drawImage(photo, 0, 0)
+  window.pixels_of = element => {
+    const { x, y, width, height } = element.getBoundingClientRect()
+    return pen.getImageData(...[x, y, width, height].map(it => Math.round(it * devicePixelRatio)))
+  }
+})()"""
+
 
 class QuietFiles(http.server.SimpleHTTPRequestHandler):
     def log_message(self, *_):

@@ -1,0 +1,61 @@
+#!/usr/bin/env -S python3 -B
+"""In high contrast, the screen shows the true stars and sips, and the legend has its colors."""
+from chromium import open_cafe
+
+# Ink is what stands out from the corner of a shape's box. A solid shape has it in the middle too.
+SHAPES = """[...document.querySelectorAll('%s')].map(element => {
+  const { data, width, height } = pixels_of(element)
+  const is_ink = at => [0, 1, 2].some(part => Math.abs(data[at * 4 + part] - data[part]) > 128)
+  const ink = [...Array(width * height).keys()].filter(is_ink)
+  if (ink.length < width * height / 20) return '?'
+  const middle = of => Math.round(ink.reduce((sum, at) => sum + of(at), 0) / ink.length)
+  return is_ink(middle(at => Math.floor(at / width)) * width + middle(at => at %% width)) ? '●' : '○'
+}).join('')"""
+
+# Each swatch's color beside its word, and whether the word stands out from that.
+LEGEND = """[...document.querySelectorAll('.legend span')].map(element => {
+  const { data, width, height } = pixels_of(element)
+  const color = [...data.slice((Math.floor(height / 2) * width + 6) * 4).slice(0, 3)]
+  const middle_row = data.slice(Math.floor(height / 2) * width * 4).slice(24, width * 4 - 24)
+  return [color, middle_row.some((part, at) => at % 4 == 1 && Math.abs(part - color[1]) > 128)]
+})"""
+SHADES = [[0x43, 0x37, 0x4a], [0xb0, 0x53, 0x7d], [0x64, 0xa3, 0xa9], [0xe9, 0xc4, 0x68]]
+
+ROOM_STARS, CARD_STARS, SIPS = "nav small span", ".verdict .star", ".sips span"
+
+
+def expect_shapes(tab, expected):
+    tab.run("Promise.all(document.getAnimations().map(it => it.finished))")
+    tab.photograph()
+    seen = {selector: tab.run(SHAPES % selector) for selector in expected}
+    assert seen == expected, seen
+
+
+def reload(tab):
+    tab.run("window.is_stale = true")
+    tab.call("Page.reload")
+    tab.wait_until("!window.is_stale && document.querySelector('.swing:enabled')")
+
+
+def swing(tab, force):
+    tab.run(f"force.value = {force}; force.dispatchEvent(new Event('input', {{ bubbles: true }}))")
+    tab.click(".swing")
+    tab.wait_until("document.querySelector('.swing:disabled')")
+    tab.wait_until("document.querySelector('.verdict, .swing:enabled')")
+
+
+for scheme in ["light", "dark"]:
+    with open_cafe() as tab:
+        tab.call("Emulation.setDeviceMetricsOverride", width=1000, height=760, deviceScaleFactor=2,
+                 mobile=False)
+        tab.call("Emulation.setEmulatedMedia", features=[
+            {"name": "forced-colors", "value": "active"},
+            {"name": "prefers-color-scheme", "value": scheme},
+        ])
+
+        swing(tab, 45)
+        expect_shapes(tab, {CARD_STARS: "●●○", SIPS: "●●●●○"})
+        tab.click("nav button:nth-child(2)")
+        reload(tab)
+        expect_shapes(tab, {ROOM_STARS: "●●○" + "○○○" * 13})
+        assert tab.run(LEGEND) == [[shade, True] for shade in SHADES], tab.run(LEGEND)
