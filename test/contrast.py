@@ -1,5 +1,7 @@
 #!/usr/bin/env -S python3 -B
 """In high contrast, the screen shows the true stars and sips, and the legend has its colors."""
+import json
+
 from chromium import open_cafe
 
 # Ink is what stands out from the corner of a shape's box. A solid shape has it in the middle too.
@@ -20,6 +22,11 @@ LEGEND = """[...document.querySelectorAll('.legend span')].map(element => {
   return [color, middle_row.some((part, at) => at % 4 == 1 && Math.abs(part - color[1]) > 128)]
 })"""
 SHADES = [[0x43, 0x37, 0x4a], [0xb0, 0x53, 0x7d], [0x64, 0xa3, 0xa9], [0xe9, 0xc4, 0x68]]
+
+ROOM_COLORS = """[...document.querySelectorAll('nav button')].map(element => {
+  const { data, width, height } = pixels_of(element)
+  return data.slice((Math.floor(height / 2) * width + 8) * 4).slice(0, 3).join()
+})"""
 
 ROOM_STARS, CARD_STARS, SIPS = "nav small span", ".verdict .star", ".sips span"
 
@@ -44,6 +51,32 @@ def swing(tab, force):
     tab.wait_until("document.querySelector('.verdict, .swing:enabled')")
 
 
+def row(solid, size):
+    return "●" * solid + "○" * (size - solid)
+
+
+# Every score is seen in the room that's being played and in others.
+def check_every_score(tab):
+    names = tab.run("[...document.querySelectorAll('nav button')].map(it => it.dataset.tip)")
+    scores = [index % 4 for index in range(len(names))]
+    tab.run(f"localStorage.scores = {json.dumps(json.dumps({'best': dict(zip(names, scores))}))}")
+    reload(tab)
+    for room in [4, 3, 2, 1]:
+        tab.click(f"nav button:nth-child({room})")
+        expect_shapes(tab, {ROOM_STARS: "".join(row(score, 3) for score in scores)})
+        marked = tab.run(ROOM_COLORS)
+        assert marked.count(marked[room - 1]) == 1, f"room {room} looks like another"
+
+
+# These rounds of First Order leave a cup full, short or dry, and meet or miss each goal.
+def check_every_ending(tab):
+    for forces, stars, sips in [([39], "●●●", 5), ([10, 45], "●○○", 4), ([100], "", 0)]:
+        tab.press("r", 82)
+        for force in forces:
+            swing(tab, force)
+        expect_shapes(tab, {CARD_STARS: stars, SIPS: row(sips, 5)})
+
+
 for scheme in ["light", "dark"]:
     with open_cafe() as tab:
         tab.call("Emulation.setDeviceMetricsOverride", width=1000, height=760, deviceScaleFactor=2,
@@ -59,3 +92,6 @@ for scheme in ["light", "dark"]:
         reload(tab)
         expect_shapes(tab, {ROOM_STARS: "●●○" + "○○○" * 13})
         assert tab.run(LEGEND) == [[shade, True] for shade in SHADES], tab.run(LEGEND)
+
+        check_every_score(tab)
+        check_every_ending(tab)
