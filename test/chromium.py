@@ -44,6 +44,10 @@ class Tab:
             assert time.monotonic() < deadline, f"never became true: {condition}"
             time.sleep(0.02)
 
+    def wait_for_frames(self, count):
+        for _ in range(count):
+            self.run("new Promise(requestAnimationFrame)")
+
     def press(self, key, code):
         for kind in ["rawKeyDown", "keyUp"]:
             self.call("Input.dispatchKeyEvent", type=kind, key=key, windowsVirtualKeyCode=code)

@@ -32,6 +32,7 @@ ROOM_STARS, CARD_STARS, SIPS = "nav small span", ".verdict .star", ".sips span"
 
 
 def expect_shapes(tab, expected):
+    tab.wait_for_frames(2)
     tab.run("Promise.all(document.getAnimations().map(it => it.finished))")
     tab.photograph()
     seen = {selector: tab.run(SHAPES % selector) for selector in expected}

@@ -64,6 +64,13 @@ hgroup p { margin-top: 0.4rem; color: var(--faded-ink); line-height: 1.45 }
 .legend span:nth-of-type(3) { background: #64a3a9 }
 .legend span:nth-of-type(4) { background: #e9c468 }
 
+/* High contrast drops backgrounds in any colors but its own, and these have a meaning. */
+@media (forced-colors: active) {
+  .sips span { background: CanvasText }
+  .sips .gone { background: Canvas; opacity: 1 }
+  .legend span { forced-color-adjust: none }
+}
+
 .controls { display: grid; gap: 0.5rem }
 
 /* The three buttons share a line, since a laptop's screen has no height to spare for another. */

@@ -21,6 +21,18 @@ button[aria-current=true] { box-shadow: inset 0 0 0 2px var(--crane) }
 small { color: #5d7a7c; font-size: 0.6rem }
 .earned { color: var(--crane) }
 
+/* High contrast gives every star one color, so there a hollow one takes a missing one's place. */
+@media (forced-colors: active) {
+  /* The look exempts just the current button, and Chromium leaves old colors on one that changes. */
+  button, button:hover { forced-color-adjust: none; border-color: ButtonText; background: ButtonFace; color: ButtonText }
+  button:focus-visible { outline-color: CanvasText }
+  button[aria-current=true] { background: ButtonText; box-shadow: none; color: ButtonFace }
+
+  small, .earned { color: inherit }
+  small span:not(.earned) { visibility: hidden }
+  small span:not(.earned)::before { content: "☆"; position: absolute; visibility: visible; -webkit-text-stroke: 0.15px }
+}
+
 @media (orientation: portrait), (width < 568px) {
   nav { order: 1; flex-basis: 100%; max-width: none }
 }

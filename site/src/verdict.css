@@ -28,6 +28,12 @@ li:not(.met) { color: var(--faded-ink); text-decoration: line-through }
 }
 .met .star { background: #f0b000 }
 
+/* High contrast drops backgrounds in any colors but its own. A missed star has a smaller one cut out. */
+@media (forced-colors: active) {
+  .star, .met .star { background: CanvasText }
+  li:not(.met) .star::before { content: ""; display: block; height: 100%; background: Canvas; clip-path: inherit; scale: 0.72; transform-origin: 50% 54% }
+}
+
 /* A phone has too little sky, so there the card goes under the picture, unless it's held sideways. */
 @media (orientation: portrait) and (max-width: 620px), (width < 568px) {
   .verdict { grid-area: 3 / 1; width: 100%; margin: 0 }
