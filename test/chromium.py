@@ -55,6 +55,16 @@ class Tab:
     def click(self, selector):
         self.run(f"document.querySelector({json.dumps(selector)}).click()")
 
+    def set_force(self, force):
+        self.run(f"force.value = {force}; force.dispatchEvent(new Event('input', {{ bubbles: true }}))")
+
+    def swing(self):
+        self.click(".swing")
+        self.wait_until("document.querySelector('.stage [role=status]').textContent.includes('hurry')")
+
+    def wait_for_calm(self):
+        self.wait_until("!document.querySelector('.stage [role=status]').textContent.includes('hurry')")
+
     def photograph(self):
         """Gives the page's scripts `pixels_of(element)`, for what the screen shows now."""
         self.run(READ_PHOTO % self.call("Page.captureScreenshot", optimizeForSpeed=True)["data"])
@@ -77,7 +87,8 @@ class QuietFiles(http.server.SimpleHTTPRequestHandler):
 
 
 @contextlib.contextmanager
-def open_cafe():
+def open_cafe(flags=(), prelude=""):
+    """`prelude` is a script to run before the page's own."""
     files = functools.partial(QuietFiles, directory=os.environ["SITE"])
     server = http.server.ThreadingHTTPServer(("127.0.0.1", 0), files)
     threading.Thread(target=server.serve_forever, daemon=True).start()
@@ -92,12 +103,14 @@ def open_cafe():
     with tempfile.TemporaryDirectory(ignore_cleanup_errors=True) as profile:
         browser = subprocess.Popen(
             [os.environ.get("CHROME_PATH", "chromium"), "--headless", "--no-sandbox",
-             "--remote-debugging-pipe", "--window-size=1280,900", f"--user-data-dir={profile}"],
+             "--remote-debugging-pipe", "--window-size=1280,900", f"--user-data-dir={profile}", *flags],
             preexec_fn=connect, close_fds=False, stdout=subprocess.DEVNULL, stderr=subprocess.DEVNULL)
         os.close(its_commands)
         os.close(its_replies)
         try:
             tab = Tab(commands, replies)
+            tab.call("Page.enable")
+            tab.call("Page.addScriptToEvaluateOnNewDocument", source=prelude)
             tab.call("Page.navigate", url=f"http://127.0.0.1:{server.server_port}/")
             tab.wait_until("document.querySelector('.swing:enabled')")
             yield tab

@@ -46,10 +46,9 @@ def reload(tab):
 
 
 def swing(tab, force):
-    tab.run(f"force.value = {force}; force.dispatchEvent(new Event('input', {{ bubbles: true }}))")
-    tab.click(".swing")
-    tab.wait_until("document.querySelector('.swing:disabled')")
-    tab.wait_until("document.querySelector('.verdict, .swing:enabled')")
+    tab.set_force(force)
+    tab.swing()
+    tab.wait_for_calm()
 
 
 def row(solid, size):

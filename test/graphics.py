@@ -1,0 +1,97 @@
+#!/usr/bin/env -S python3 -B
+"""The whole picture comes back by itself after the browser resets its graphics."""
+import time
+
+from chromium import open_cafe
+
+# The GPU draws the canvases, as it does for most players.
+GPU = ["--enable-gpu", "--use-angle=swiftshader", "--enable-unsafe-swiftshader",
+       "--ignore-gpu-blocklist", "--enable-gpu-rasterization", "--window-size=900,600"]
+
+# The share of the picture that isn't as it was in a kept one.
+CHANGED = """(() => {
+  const [now, kept] = [pixels_of(floor).data, window[%r]]
+  let changed = 0
+  for (let at = 0; at < now.length; at += 4) {
+    changed += [at, at + 1, at + 2].some(part => Math.abs(now[part] - kept[part]) > 24)
+  }
+  return changed / (now.length / 4)
+})()"""
+
+# Steam rises, and the weight sways.
+MOVING = 0.005
+
+TALLY = "[...document.querySelectorAll('.tally dd, .force b')].map(it => it.textContent)"
+
+
+def keep_picture(tab, name):
+    """This waits for the weight to come to rest, and the sparkles to fade."""
+    tab.photograph()
+    for _ in range(20):
+        tab.run(f"void (window[{name!r}] = pixels_of(floor).data)")
+        time.sleep(0.5)
+        tab.wait_for_frames(4)
+        tab.photograph()
+        if tab.run(CHANGED % name) < MOVING / 2:
+            return
+    raise AssertionError(f"{name} never came to rest")
+
+
+def expect_picture(tab, name):
+    deadline = time.monotonic() + 20
+    while True:
+        tab.photograph()
+        changed = tab.run(CHANGED % name)
+        if changed < MOVING:
+            return
+        assert time.monotonic() < deadline, f"{changed:.0%} of {name} never came back"
+
+
+def crash_gpu(tab):
+    tab.run("window.is_back = false; floor.oncontextrestored = () => is_back = true")
+    tab.call("Browser.crashGpuProcess")
+    tab.wait_until("is_back")
+
+
+def click_floor(tab, column, row):
+    """This has the perspective of camera.stet."""
+    box = tab.run("floor.getBoundingClientRect().toJSON()")
+    scale, unit = 2230 / (360 - row), box["width"] / 1000
+    x, y = box["x"] + (500 + (column - 64) * scale) * unit, box["y"] + (220 * scale - 1160) * unit
+    for kind in ["mousePressed", "mouseReleased"]:
+        tab.call("Input.dispatchMouseEvent", type=kind, x=x, y=y, button="left", clickCount=1)
+
+
+def swing_at(tab, column, row, force):
+    click_floor(tab, column, row)
+    tab.set_force(force)
+    tab.swing()
+
+
+with open_cafe(GPU) as tab:
+    tab.click("nav button:nth-child(5)")
+    keep_picture(tab, "In the Shade")
+
+    tab.click("nav button:nth-child(10)")
+    swing_at(tab, 20, 46, 32)
+    tab.wait_for_calm()
+    keep_picture(tab, "Rush Hour")
+    crash_gpu(tab)
+    expect_picture(tab, "Rush Hour")
+    assert tab.run(TALLY) == ["1 of 4", "1 par 3", "0", "32"], tab.run(TALLY)
+
+    for column, row in [(103, 34), (20, 46)]:
+        click_floor(tab, column, row)
+        tab.wait_for_frames(10)
+    expect_picture(tab, "Rush Hour")
+
+    swing_at(tab, 103, 34, 36)
+    crash_gpu(tab)
+    tab.wait_for_calm()
+    swing_at(tab, 47, 59, 15)
+    tab.wait_for_calm()
+    assert tab.run(TALLY) == ["4 of 4", "3 par 3", "0", "15"], tab.run(TALLY)
+    assert tab.run("document.querySelectorAll('.verdict .met').length") == 3
+
+    tab.click("nav button:nth-child(5)")
+    expect_picture(tab, "In the Shade")
