@@ -21,6 +21,24 @@ CHANGED = """(() => {
 # Steam rises, and the weight sways.
 MOVING = 0.005
 
+# This finds every canvas that the page draws on, so it notices any that's added.
+FIND_CANVASES = """
+  window.pens = new Set()
+  for (const { prototype } of [HTMLCanvasElement, OffscreenCanvas]) {
+    const get_context = prototype.getContext
+    prototype.getContext = function (kind, options) {
+      const pen = get_context.call(this, kind, options)
+      if (!options?.willReadFrequently) pens.add(pen)  // That one is the test's own.
+      return pen
+    }
+  }
+  window.restore = pen => {
+    pen.reset()
+    floor.getContext('2d').reset()  // Otherwise the last frame would show through what's missing.
+    pen.canvas.dispatchEvent(new Event('contextrestored'))
+  }
+"""
+
 TALLY = "[...document.querySelectorAll('.tally dd, .force b')].map(it => it.textContent)"
 
 
@@ -95,3 +113,16 @@ with open_cafe(GPU) as tab:
 
     tab.click("nav button:nth-child(5)")
     expect_picture(tab, "In the Shade")
+
+# The browser restores each canvas in its own time, so any of them may be the last.
+with open_cafe(["--window-size=900,600"], FIND_CANVASES) as tab:
+    tab.click("nav button:nth-child(5)")
+    tab.swing()
+    tab.wait_for_calm()
+    keep_picture(tab, "In the Shade")
+    count = tab.run("pens.size")
+    assert count > 1, count
+    for index in 2 * list(range(count)):
+        tab.run(f"restore([...pens][{index}])")
+        tab.wait_for_frames(2)
+        expect_picture(tab, "In the Shade")
