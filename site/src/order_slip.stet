@@ -169,7 +169,9 @@ data Tick { ticks: Notch, is_by_key: Bool }
 view GapSlider(on.tick: Tick) {
   live words = gap_in_words(game.aim.gap())
 
-  fn tick(ticks: Notch, click: PointerEvent) { on.tick(Tick { ticks, is_by_key: is_by_key(click) }) }
+  fn tick(ticks: Notch, click: PointerEvent) {
+    on.tick(Tick { ticks, is_by_key: is_by_key(click) })
+  }
 
   <div class="gap">
     <label for="gap">"Gap"</label>

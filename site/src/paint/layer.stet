@@ -3,10 +3,17 @@ import browser
 import ../rules/room { Room }
 import ./brush { Pen }
 import ./camera
+import ./resets
 
-pub type Layer { canvas: HTMLCanvasElement, pub readonly pen: Pen, shown: Room? = none }
+pub type Layer {
+  canvas: HTMLCanvasElement,
+  pub readonly pen: Pen,
+  shown: Room? = none,
+  shown_at_reset: Int = 0,
+}
 
 pub fn Layer.new(canvas: HTMLCanvasElement) -> Layer {
+  resets.watch(canvas)
   Layer { canvas, pen: canvas.get_context("2d") else panic("a new canvas has a 2D context") }
 }
 
@@ -26,13 +33,15 @@ pub fn Layer.resize(edit self, width: Int) {
   @pen.line_join = :round
 }
 
-// Copies this layer onto another. It's only repainted if the room or the size has changed.
+// Copies this layer onto another. It's only repainted if the room or the size has changed, or the
+// browser has reset its graphics.
 pub fn Layer.copy_to(edit self, target: Layer, plan: Room, repaint: fn(Pen)) {
   @resize(target.canvas.width)
-  if @shown != plan {
+  if @shown != plan or @shown_at_reset != resets.count {
     @pen.clear_rect(0, 0, camera.width, camera.height)
     repaint(@pen)
     @shown = plan
+    @shown_at_reset = resets.count
   }
 
   target.pen.draw_image(@canvas, 0, 0, camera.width, camera.height)

@@ -18,6 +18,7 @@ import ./labels
 import ./layer { Layer }
 import ./lettering
 import ./markings
+import ./resets
 import ./walls
 import ./wash
 
@@ -33,6 +34,7 @@ pub type Easel {
   light: OffscreenCanvas,
   jolt_map: OffscreenCanvas,
   mapped_jolts: List<F64> = [],
+  mapped_at_reset: Int = 0,
 }
 
 pub fn Easel.new(canvas: HTMLCanvasElement) -> Easel {
@@ -113,9 +115,10 @@ fn Easel.paint_floor(edit self, attempt: Round) {
 fn Easel.paint_jolts(edit self, jolts: [F64]) {
   require jolts.size == columns * rows
 
-  if @mapped_jolts != jolts {
+  if @mapped_jolts != jolts or @mapped_at_reset != resets.count {
     wash.mix(@jolt_map, point => chalk.tint_at(jolts, point))
     @mapped_jolts = jolts
+    @mapped_at_reset = resets.count
   }
 
   wash.lay(@screen.pen, @jolt_map)

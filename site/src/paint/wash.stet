@@ -3,6 +3,7 @@ import browser
 import ../rules/vector { Vector }
 import ./brush { Pen }
 import ./camera
+import ./resets
 
 // The wash covers the band of the picture that has the floor, in squares of this size.
 const grain = 4.0
@@ -26,7 +27,11 @@ fn between(from: u8, to: u8, share: F64) -> u8 {
   u8((F64(from) + (F64(to) - F64(from)) * share).to_int_clamped(0, 255))
 }
 
-pub fn new_sheet() -> OffscreenCanvas { OffscreenCanvas(across, down) }
+pub fn new_sheet() -> OffscreenCanvas {
+  sheet = OffscreenCanvas(across, down)
+  resets.watch_offscreen(sheet)
+  sheet
+}
 
 // Covers a sheet with the tint for each place on the floor.
 pub fn mix(sheet: OffscreenCanvas, tint_at: fn(Vector) -> Tint) {
