@@ -115,9 +115,9 @@ pub fn run(order: Order, keeps_focus: Bool = false) {
   if order is :add_gap(_) | :take_back { focus_floor_in_place() } else { focus_floor() }
 }
 
-// The browser gives the floor the focus for a click or a tap, but not for a finger's pull.
+// The browser gives the floor the focus for a click or a tap, but not for a pull by finger or pen.
 pub fn press_floor(event: PointerEvent) {
-  if event.touch and is_focus_on(".controls button") { focus_floor_in_place() }
+  if (event.touch or event.pen) and is_focus_on(".controls button") { focus_floor_in_place() }
   pointer.press(event)
 }
 
