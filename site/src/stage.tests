@@ -2,9 +2,9 @@
 import test_tabs { TestColor, wait }
 import ./paint/chalk
 import ./player { click_floor, color_at, open_cafe, swing_with }
-import ./rules/forecast
+import ./rules/helpers { forecast_for }
 import ./rules/level { Thump }
-import ./rules/levels
+import ./rules/levels { first_order }
 import ./rules/round { Round }
 import ./rules/vector { Vector }
 
@@ -65,7 +65,7 @@ test "each board is painted with its own shade, which follows the mark" {
   bare = places.map(place => color_at(tab, place.x, place.y))
   for column in [40, 100] {
     click_floor(tab, column, 42)
-    foreseen = forecast.of(Round(levels.all[0]), Thump(column, 42, 27)) else panic("it's allowed")
+    foreseen = forecast_for(Round(first_order), Thump(column, 42, 27))
     for index, place in places {
       tint = chalk.tint_at(foreseen.jolts, place)
       shaded = F64(bare[index].g) * (1.0 - tint.opacity) + F64(tint.green) * tint.opacity

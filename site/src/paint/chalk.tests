@@ -1,7 +1,7 @@
 import random
-import ../rules/helpers { allowed_thump, any_position, played, tracks }
+import ../rules/helpers { allowed_thump, any_position, forecast_for, played, tracks }
 import ../rules/level { Level, Thump }
-import ../rules/levels
+import ../rules/levels { in_the_shade }
 import ../rules/round { Round }
 
 // This goes from 0 for the darkest shade to 3 for the brightest. Each has more green than the last.
@@ -19,15 +19,11 @@ table edge_of_shade(kind: Kind) -> F64 {
   :mug    => 2.5
 }
 
-fn jolts_for(attempt: Round, thump: Thump) -> List<F64> {
-  forecast.of(attempt, thump)?.jolts else panic("the thump is allowed")
-}
-
 test "in any room, no cup lifts from a shade that's too dark for it" (seed: u32, is_partway: Bool) {
   set_time_limit(120s)
   start = any_position(seed, is_partway)
   thump = allowed_thump(start, seed)
-  jolts = jolts_for(start, thump)
+  jolts = forecast_for(start, thump).jolts
   for index, track in tracks(start, thump) {
     piece = start.tea_set.cups[index]
     if track.any(it => it.is_airborne()) {
@@ -61,7 +57,7 @@ test "in the middle of any cell, a cup lifts just if the shade says so" (seed: u
   puzzle = levels.all[seed % levels.all.size]
   thump = allowed_thump(Round(puzzle), seed)
   start = Round(strewn_with_cups(puzzle, thump, seed))
-  jolts = jolts_for(start, thump)
+  jolts = forecast_for(start, thump).jolts
   for index, track in tracks(start, thump) {
     piece = start.tea_set.cups[index]
     past_edge = brightness_at(jolts, piece.position) - edge_of_shade(piece.kind)
@@ -73,10 +69,10 @@ test "in the middle of any cell, a cup lifts just if the shade says so" (seed: u
 
 // The shade between cells is blended from theirs, so it misses a calm that's narrower than a cell.
 test "where echoes cancel between two cells, the slip still says that a cup there stays" {
-  start = played(levels.all[4], [
+  start = played(in_the_shade, [
     Thump(17, 40, 35), Thump(18, 38, 15), Thump(18, 43, 75), Thump(37, 63, 63), Thump(38, 49, 21),
   ])
   (thump, china) = (Thump(18, 50, 83), start.tea_set.cups[0])
   expect tracks(start, thump)[0].all(it => it == china)
-  expect forecast.of(start, thump).map(it => it.prospects[0].outlooks()) == some([:stays])
+  expect forecast_for(start, thump).prospects[0].outlooks() == [:stays]
 }

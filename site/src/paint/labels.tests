@@ -1,11 +1,11 @@
-import ../rules/helpers { allowed_thump, any_position, played }
-import ../rules/levels
+import ../rules/helpers { allowed_thump, any_position, forecast_for, played }
+import ../rules/levels { rush_hour }
 import ../rules/round { Round }
 import ./lettering { are_apart }
 
 // The type is as wide as lettering.type_size allows for.
 fn laid_out(attempt: Round, aim: Thump, canvas_width: Int) -> (List<Prospect>, List<Label>) {
-  prospects = forecast.of(attempt, aim)?.prospects else panic("the thump is allowed")
+  prospects = forecast_for(attempt, aim).prospects
   size = F64(lettering.type_size(canvas_width))
   labels = lay_out(
     attempt.tea_set.cups,
@@ -34,7 +34,7 @@ fn expect_nothing_hidden(attempt: Round, aim: Thump, canvas_width: Int) {
 }
 
 test "in Rush Hour, two warnings that land by the mug cover neither it nor a landing mark" {
-  (attempt, aim) = (played(levels.all[9], [Thump(22, 58, 32)]), Thump(42, 70, 74))
+  (attempt, aim) = (played(rush_hour, [Thump(22, 58, 32)]), Thump(42, 70, 74))
   labels = laid_out(attempt, aim, 985).1.map(it => (it.badge?.letter else "", it.words))
   expect labels == [
     ("A", ""), ("B", ""), ("C", ""), ("D", ""),

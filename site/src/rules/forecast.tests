@@ -1,11 +1,7 @@
-import ./helpers { allowed_thump, any_position, continued, played, simple, tracks }
+import ./helpers { allowed_thump, any_position, continued, forecast_for, played, simple, tracks }
 import ./level { Blow }
-import ./levels
+import ./levels { cross_purposes, first_order, oval_room, rush_hour }
 import ./vector { Vector }
-
-fn forecast_for(attempt: Round, thump: Thump) -> Forecast {
-  of(attempt, thump) else panic("the thump is allowed")
-}
 
 fn warnings_for(attempt: Round, thump: Thump) -> List<Text> {
   forecast_for(attempt, thump).prospects.map(it => it.warning())
@@ -26,7 +22,7 @@ test "a second hop is announced, but not shown" {
 }
 
 test "the floor's words give the whole thump's spill, a second hop, or both" {
-  (oval, first, rush) = (Round(levels.all[7]), Round(levels.all[0]), Round(levels.all[9]))
+  (oval, first, rush) = (Round(oval_room), Round(first_order), Round(rush_hour))
   expect warnings_for(oval, Thump(40, 43, 52)) == ["spills 1 sip, and again…", ""]
   expect warnings_for(oval, Thump(35, 54, 87)) == ["spills 5 sips, and again…", ""]
   expect warnings_for(first, Thump(40, 42, 45)) == ["spills 1 sip"]
@@ -34,13 +30,13 @@ test "the floor's words give the whole thump's spill, a second hop, or both" {
   expect warnings_for(rush, Thump(66, 42, 70))
     == ["and again…", "spills 2 sips, and again…", "", ""]
 
-  crossed = played(levels.all[3], [Thump(96, 56, 17)])
+  crossed = played(cross_purposes, [Thump(96, 56, 17)])
   expect warnings_for(crossed, Thump(74, 56, 40)) == ["", "spills 1 sip, and again…"]
   expect warnings_for(crossed, Thump(74, 56, 45)) == ["", "spills 1 sip"]
 }
 
 test "a spill on a later hop is counted, up to what the cup has left" {
-  (rush, thump) = (levels.all[9], Thump(22, 58, 32))
+  (rush, thump) = (rush_hour, Thump(22, 58, 32))
   expect warnings_for(Round(rush), thump) == ["spills 3 sips, and again…", "", "", ""]
 
   spilled = played(rush, [thump])
@@ -50,7 +46,7 @@ test "a spill on a later hop is counted, up to what the cup has left" {
 }
 
 test "a cup that hops three times without a spill isn't warned of one" {
-  (rush, thump) = (Round(levels.all[9]), Thump(66, 42, 70))
+  (rush, thump) = (Round(rush_hour), Thump(66, 42, 70))
   expect spills_by_hop(rush, thump)[0] == [0, 0, 0] and warnings_for(rush, thump)[0] == "and again…"
 }
 
@@ -70,7 +66,7 @@ test "a cup isn't forecast to spill more than it has left" {
 
 test "what's forecast partway through a round comes true" (blow: Blow) {
   set_time_limit(120s)
-  (puzzle, thump) = (levels.all[9], Thump.single(blow))
+  (puzzle, thump) = (rush_hour, Thump.single(blow))
   start = played(puzzle, [puzzle.solution[0]])
   expect start.tea_set.served() == 1
   foreseen = of(start, thump) else return

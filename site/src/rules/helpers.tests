@@ -1,6 +1,7 @@
 import random
 import ./cup { Cup }
 import ./floor { steps_per_second }
+import ./forecast { Forecast }
 import ./level { Blow, Level, Thump, Zone }
 import ./levels
 import ./room { Room, rectangle }
@@ -23,6 +24,10 @@ pub fn continued(take attempt: Round, thumps: [Thump]) -> Round {
   }
 
   attempt
+}
+
+pub fn forecast_for(attempt: Round, thump: Thump) -> Forecast {
+  forecast.of(attempt, thump) else panic("the thump is allowed")
 }
 
 // Most generated thumps would be refused, or too soft to spill.

@@ -24,7 +24,7 @@ fn pillar(x: F64, y: F64, radius: F64) -> Pillar { Pillar { center: at(x, y), ra
 
 const hall = rectangle(6.5, 4.5, 121.5, 75.5)
 
-const first_order = Level {
+pub const first_order = Level {
   name: "First Order",
   advice: "Cups hop away from a thump. Land the weight behind this one, in line with its saucer.",
   room: Room { outline: hall },
@@ -34,7 +34,7 @@ const first_order = Level {
   solution: [Thump(40, 42, 39)],
 }
 
-const tea_for_two = Level {
+pub const tea_for_two = Level {
   name: "Tea for Two",
   advice: "Ripples spread in every direction, so one thump can serve two tables.",
   room: Room { outline: hall },
@@ -43,7 +43,7 @@ const tea_for_two = Level {
   solution: [Thump(65, 50, 41)],
 }
 
-const builders_mug = Level {
+pub const builders_mug = Level {
   name: "The Builder's Mug",
   advice: "A mug takes a hard jolt, and china flies at a touch. Land close to one and far from the other.",
   room: Room { outline: hall },
@@ -52,7 +52,7 @@ const builders_mug = Level {
   solution: [Thump(28, 52, 46)],
 }
 
-const cross_purposes = Level {
+pub const cross_purposes = Level {
   name: "Cross Purposes",
   advice: "These two are going opposite ways. A light tap from close by moves one and spares the other.",
   room: Room { outline: hall },
@@ -62,7 +62,7 @@ const cross_purposes = Level {
   solution: [Thump(96, 56, 17), Thump(34, 24, 22)],
 }
 
-const in_the_shade = Level {
+pub const in_the_shade = Level {
   name: "In the Shade",
   advice: "The crane only reaches inside the tape. Serve the china, then hide it behind the pillar while you hit hard for the mug.",
   room: Room { outline: hall, pillars: [pillar(52, 34, 6)] },
@@ -73,7 +73,7 @@ const in_the_shade = Level {
   solution: [Thump(30, 14, 21), Thump(36, 50, 66)],
 }
 
-const off_the_wall = Level {
+pub const off_the_wall = Level {
   name: "Off the Wall",
   advice: "The pillar blocks the straight way. Let the back wall return the wave instead.",
   room: Room { outline: hall, pillars: [pillar(58, 30, 7)] },
@@ -84,7 +84,7 @@ const off_the_wall = Level {
   solution: [Thump(38, 28, 39)],
 }
 
-const kitchen_door = Level {
+pub const kitchen_door = Level {
   name: "The Kitchen Door",
   advice: "A wave that squeezes through a doorway fans out again on the other side.",
   room: Room {
@@ -101,7 +101,7 @@ const kitchen_door = Level {
   solution: [Thump(36, 41, 68)],
 }
 
-const oval_room = Level {
+pub const oval_room = Level {
   name: "The Oval Room",
   advice: "An oval has two sweet spots. Thump one, and the whole wall sends it to the other, under the mug.",
   room: Room { outline: oval(at(64, 40), 50, 37) },
@@ -112,7 +112,7 @@ const oval_room = Level {
   solution: [Thump(30, 40, 60)],
 }
 
-const bay_window = Level {
+pub const bay_window = Level {
   name: "The Bay Window",
   advice: "Thump deep in the bay, and its curve beams a straight wave down both sides of the pillar.",
   room: Room { outline: bay(), pillars: [pillar(36, 40, 7)] },
@@ -123,7 +123,7 @@ const bay_window = Level {
   solution: [Thump(13, 40, 66)],
 }
 
-const rush_hour = Level {
+pub const rush_hour = Level {
   name: "Rush Hour",
   advice: "Four orders, two pillars and two round ends. The foreman can do it in three.",
   room: Room { outline: racetrack(), pillars: [pillar(50, 32, 4.5), pillar(80, 50, 4.5)] },
@@ -161,7 +161,7 @@ pub const mind_your_head = Level {
   solution: [Thump.paired(Blow(25, 62, 40), Blow(59, 47, 48), -55)],
 }
 
-const far_table = Level {
+pub const far_table = Level {
   name: "The Far Table",
   advice: "Send a ripple down each side of the pillar, and let the round wall gather them under the far mug.",
   room: Room { outline: apse(), pillars: [pillar(58, 38, 6)] },
@@ -175,7 +175,7 @@ const far_table = Level {
   solution: [Thump.paired(Blow(31, 16, 47), Blow(37, 55, 41), -13)],
 }
 
-const last_orders = Level {
+pub const last_orders = Level {
   name: "Last Orders",
   advice: "Serve the teacups gently, so that their saucers hold them while you heave the mugs.",
   room: Room { outline: racetrack(), pillars: [pillar(64, 56, 5)] },

@@ -31,11 +31,19 @@ test "every level begins with a thump that's allowed, and that doesn't give the 
   expect played(puzzle, [puzzle.opening]).stage() == :aiming
 }
 
+// The page tests choose a room by its name, so this is what holds each to its number.
+expect all.map(it => it.name) == [
+  "First Order", "Tea for Two", "The Builder's Mug", "Cross Purposes", "In the Shade",
+  "Off the Wall", "The Kitchen Door", "The Oval Room", "The Bay Window", "Rush Hour",
+  "Heave Together", "Mind Your Head", "The Far Table", "Last Orders",
+]
+
 expect all.map(it => it.opening.is_pair()) == List.filled(10, false) + List.filled(4, true)
 expect last_orders.par() == 2
 
 test "a room's two tapes are side by side, and at least 9 cells apart" {
-  :pair(left, right) = all[each(10..14)].reach else panic("it has two weights")
+  :pair(left, right) = each(heave_together, mind_your_head, far_table, last_orders).reach
+    else panic("it has two weights")
   across = right.left - left.right
   ahead = max(max(right.back - left.front, left.back - right.front), 0)
   expect across > 0 and across * across + ahead * ahead >= 81
@@ -46,7 +54,7 @@ fn lifted_by(start: Round, thump: Thump) -> List<Bool> {
 }
 
 test "in each room with two weights, the solution lifts a cup that neither would lift alone" {
-  puzzle = all[each(10..14)]
+  puzzle = each(heave_together, mind_your_head, far_table, last_orders)
   start = played(puzzle, puzzle.solution[..puzzle.par() - 1])
   thump = puzzle.solution[puzzle.par() - 1]
   cups = start.tea_set.cups.map(it => (it.kind, it.position))

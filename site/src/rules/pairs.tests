@@ -2,20 +2,16 @@
 import random
 import ./cup { Cup }
 import ./floor { Floor }
-import ./forecast { Outlook, Prospect }
-import ./helpers { played, simple }
+import ./forecast { Outlook }
+import ./helpers { forecast_for, played, simple }
 import ./level { Blow, Level, Pair, Thump }
 import ./levels { heave_together, mind_your_head }
 import ./round { Objection, Refusal, Round }
 import ./stars { earned_by }
 import ./vector { Vector }
 
-fn prospects_of(puzzle: Level, thump: Thump) -> List<Prospect> {
-  forecast.of(Round(puzzle), thump)?.prospects else panic("the thump is allowed")
-}
-
 fn outlooks_of(puzzle: Level, thump: Thump) -> List<Outlook> {
-  prospects_of(puzzle, thump).flat_map(it => it.outlooks())
+  forecast_for(Round(puzzle), thump).prospects.flat_map(it => it.outlooks())
 }
 
 // The same room, with just one weight that reaches everywhere.
@@ -49,7 +45,7 @@ test "in Mind Your Head, the gap settles which cups are served" {
   expect outlooks_of(mind_your_head, Thump.paired(left, right, -55)) == [:lands, :lands]
   expect earned_by(played(mind_your_head, [Thump.paired(left, right, -55)])) == 3
   expect outlooks_of(mind_your_head, Thump.paired(left, right, -50)) == [:lands, :stays]
-  together = prospects_of(mind_your_head, Thump.paired(left, right, 0))
+  together = forecast_for(Round(mind_your_head), Thump.paired(left, right, 0)).prospects
   expect together[0].warning() == "spills 1 sip, and again…"
 }
 
@@ -60,7 +56,7 @@ test "two weights together spill what neither would alone" {
   }
 
   together = Thump.paired(left, right, 0)
-  expect prospects_of(mind_your_head, together)[0].warning() == "spills 3 sips"
+  expect forecast_for(Round(mind_your_head), together).prospects[0].warning() == "spills 3 sips"
   expect played(mind_your_head, [together]).tea_set.spilled() == 3
 }
 

@@ -1,7 +1,7 @@
 import ./cup
 import ./helpers { played, simple, thump_and_watch, tracks }
 import ./level { Zone }
-import ./levels
+import ./levels { cross_purposes, first_order, oval_room, tea_for_two }
 import ./room { Pillar, Room, oval }
 import ./vector { Vector }
 
@@ -88,14 +88,14 @@ test "whatever the thumps, the floor comes to rest and no cup leaves the room" (
 }
 
 test "a cup that comes down on another in a corner isn't shoved into the wall" {
-  var round = Round(levels.all[1])
+  var round = Round(tea_for_two)
   for thump in [Thump(102, 47, 64), Thump(66, 60, 60), Thump(43, 13, 26), Thump(33, 38, 47)] {
     thump_and_watch(edit round, thump)
   }
 }
 
 test "a cup that's squeezed between another and a corner isn't left standing in the wall" {
-  var round = Round(levels.all[3])
+  var round = Round(cross_purposes)
   for thump in [
     Thump(28, 13, 69), Thump(69, 34, 56), Thump(100, 26, 32), Thump(56, 24, 38), Thump(87, 28, 36),
     Thump(84, 27, 37), Thump(28, 30, 57), Thump(29, 19, 42),
@@ -105,14 +105,14 @@ test "a cup that's squeezed between another and a corner isn't left standing in 
 }
 
 test "a mug that comes down between a served cup and the wall doesn't share its saucer" {
-  set = played(levels.all[7], [Thump(25, 40, 61)]).tea_set
+  set = played(oval_room, [Thump(25, 40, 61)]).tea_set
   (teacup, mug) = (set.cups[0], set.cups[1])
   expect teacup.is_served() and not mug.is_served()
   expect mug.position.distance_to(teacup.position) > 2.0 * cup.radius - 0.1
 }
 
 test "a cup that lands beside a wall takes just the steps that it was given as it took off" {
-  puzzle = levels.all[0]
+  puzzle = first_order
   track = tracks(Round(puzzle), Thump(72, 50, 45))[0]
   flight = track[(track.find_where(it => it.is_airborne()) else panic("it hops"))..]
   :air(hop) = flight[0].footing else panic("it has just taken off")

@@ -1,9 +1,9 @@
 import ./helpers { played }
 import ./level { Thump }
-import ./levels
+import ./levels { first_order }
 
 fn goals_met(thumps: [Thump]) -> List<Goal> {
-  attempt = played(levels.all[0], thumps)
+  attempt = played(first_order, thumps)
   Goal.all.filter(goal => goal.is_met_by(attempt))
 }
 

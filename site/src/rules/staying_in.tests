@@ -5,7 +5,10 @@ import random
 import ./cup { Kind }
 import ./helpers { allowed_thump, thump_and_watch }
 import ./level { Level, Spot, Thump }
-import ./levels
+import ./levels {
+  bay_window, far_table, heave_together, kitchen_door, last_orders, mind_your_head, oval_room,
+  rush_hour,
+}
 import ./room { Room }
 import ./round { Round }
 import ./vector { Vector }
@@ -58,7 +61,10 @@ fn sharp_corners(plan: Room) -> List<Vector> {
   found
 }
 
-expect levels.all[6..].map(puzzle => sharp_corners(puzzle.room).size) == [12, 0, 4, 0, 4, 4, 2, 0]
+expect [
+  (kitchen_door, 12), (oval_room, 0), (bay_window, 4), (rush_hour, 0), (heave_together, 4),
+  (mind_your_head, 4), (far_table, 2), (last_orders, 0),
+].all(((puzzle, corners)) => sharp_corners(puzzle.room).size == corners)
 
 test "in every room, cups that are crowded at a corner stay in and apart" (seed: u32) {
   set_time_limit(120s)

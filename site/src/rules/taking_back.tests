@@ -1,7 +1,7 @@
 import ./cup { Footing }
 import ./helpers { allowed_thump, any_position, continued, played, simple }
 import ./level { Blow, Thump }
-import ./levels { mind_your_head }
+import ./levels { first_order, last_orders, mind_your_head, rush_hour }
 import ./play { Play }
 import ./round { Round, Stage }
 import ./stars
@@ -19,7 +19,7 @@ fn is_near(attempt: Round, index: Int, column: F64, row: F64) -> Bool {
 
 test "in Rush Hour, each thump goes back in turn, to just the round that it was swung in" {
   set_time_limit(120s)
-  puzzle = levels.all[9]
+  puzzle = rush_hour
   thumps = [Thump(20, 46, 32), Thump(103, 34, 36), Thump(25, 50, 46)]
   var attempt = played(puzzle, thumps)
   expect attempt.tea_set.served() == 2 and not attempt.tea_set.cups[0].is_served()
@@ -38,7 +38,7 @@ test "in Last Orders, a pair goes back as one thump" {
   set_time_limit(120s)
   near_miss = Thump.paired(Blow(43, 56, 49), Blow(81, 60, 38), -28)
   var attempt =
-    played(levels.all[13], [Thump.paired(Blow(51, 57, 29), Blow(85, 64, 19), 47), near_miss])
+    played(last_orders, [Thump.paired(Blow(51, 57, 29), Blow(85, 64, 19), 47), near_miss])
   expect attempt.tea_set.cups[1].is_served() and is_near(attempt, 2, 82.1, 34.9)
 
   expect attempt.take_back() == near_miss and attempt.thumps == 1
@@ -48,7 +48,7 @@ test "in Last Orders, a pair goes back as one thump" {
 
 test "a spill that's taken back stays spilled, costs its star, and can add up to a dry cup" {
   set_time_limit(120s)
-  (puzzle, sloppy) = (levels.all[0], Thump(40, 42, 50))
+  (puzzle, sloppy) = (first_order, Thump(40, 42, 50))
   var attempt = Round(puzzle)
   for left in [4, 3, 2, 1] {
     attempt = continued(attempt, [sloppy])

@@ -1,7 +1,7 @@
 import random
 import ./floor { Jolt }
 import ./helpers { expect_apart }
-import ./levels
+import ./levels { first_order, kitchen_door }
 import ./room { Pillar, rectangle }
 
 const hall = Room { outline: rectangle(2.5, 2.5, 125.5, 77.5) }
@@ -60,7 +60,7 @@ test "a cup bounces off a pillar" {
 }
 
 test "a cup that comes down on another isn't shoved through the kitchen's wall" {
-  kitchen = levels.all[6].room
+  kitchen = kitchen_door.room
   boards = Floor(kitchen)
 
   // The wall is at 52.5. The china is at the top of a hop, a little nearer to it than the mug.
@@ -120,6 +120,6 @@ test "in any room, cups that are tossed at one place come down apart" (
 // Each of these is drawn only once in hundreds of piles.
 test "a cup gets out from among three others, or from where one has just slid into a saucer" {
   (seed, has_saucer) = each((u32(1721), false), (u32(6202), true))
-  plan = levels.all[0].room
+  plan = first_order.room
   expect_apart(come_down(pile_up(plan, seed, has_saucer), plan))
 }
