@@ -1,6 +1,9 @@
 import test_tabs { css, role, wait }
-import ./player { fates, open_cafe, swing_with, tally, wait_for_calm }
-import ./rules/levels
+import ./player {
+  Screen, canvas, choose_room, fates, is_on_screen, open_cafe, open_room, room_name, status,
+  swing_with, tally, wait_for_calm,
+}
+import ./rules/levels { far_table, last_orders, mind_your_head, rush_hour }
 
 with test_tabs
 
@@ -33,7 +36,7 @@ test "no key or button puts tea back, apart from Start over and the rooms" {
   swing_with(tab, 50)
   tab.type("Force", "10")
   for command in commands.keys.filter(it => it.label != "Start over") {
-    tab.press_in(player.canvas, command.keys)
+    tab.press_in(canvas, command.keys)
     wait_for_calm()
     expect tally(tab)[2] == "1"
   }
@@ -78,11 +81,10 @@ test "sound stays off after a reload" {
 
 test "on a phone, the picture and the Swing button are in view together" {
   (width, height) = each((360, 740), (844, 390))
-  tab = open_cafe()
-  player.choose_room(tab, each(10, 14))
+  tab = open_room(each(rush_hour, last_orders))
   tab.resize(width, height)
   expect not tab.overflows_horizontally(css("html"))
-  for target in [player.canvas, role(:button, "Swing")] {
+  for target in [canvas, role(:button, "Swing")] {
     box = tab.bounding_box(target)
     expect box.y >= 0.0 and box.y + box.height <= F64(height)
   }
@@ -90,14 +92,13 @@ test "on a phone, the picture and the Swing button are in view together" {
 
 test "on a phone held sideways, the sentence and the controls are in view without scrolling" {
   set_time_limit(120s)
-  tab = player.open_sized(800, 380, each(false, true))
-  player.choose_room(tab, 13)
-  expect player.status(tab).ends_with("Then set the gap, and swing.")
+  tab = open_room(far_table, screen: Screen(800, 380, is_touch: each(false, true)))
+  expect status(tab).ends_with("Then set the gap, and swing.")
   for (width, height) in [(800, 380), (700, 360), (740, 360), (844, 390), (932, 430)] {
     tab.resize(width, height)
     expect not tab.overflows_horizontally(css("html"))
     for part in [".masthead", "canvas", ".stage [role=status]", ".controls"] {
-      expect player.is_on_screen(tab, css(part), height)
+      expect is_on_screen(tab, css(part), height)
     }
   }
 }
@@ -107,15 +108,15 @@ test "on a screen 360 wide, every room can be chosen, and the page doesn't scrol
   tab = open_cafe()
   tab.resize(360, 740)
   expect tab.bounding_boxes(css("nav button")).count(box => box.width >= 40.0) == 14
-  for index, puzzle in levels.all {
-    player.choose_room(tab, index + 1)
-    expect player.room_name(tab) == puzzle.name and not tab.overflows_horizontally(css("html"))
+  for puzzle in levels.all {
+    choose_room(tab, puzzle)
+    expect room_name(tab) == puzzle.name and not tab.overflows_horizontally(css("html"))
   }
 }
 
 test "random play never breaks the page" {
   set_time_limit(120s)
   tab = open_cafe()
-  if each(false, true) { player.choose_room(tab, 12) }
+  if each(false, true) { choose_room(tab, mind_your_head) }
   tab.run_random_steps(40)
 }

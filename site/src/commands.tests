@@ -1,5 +1,9 @@
-import test_tabs { BrowserTab, open_tab, role, wait }
-import ./player { fates, open_cafe, point_at, status, swing_with, tally, wait_for_calm }
+import test_tabs { BrowserTab, role, wait }
+import ./player {
+  canvas, click_floor, fates, open_cafe, open_room, pull_by_mouse, status, swing_with, tally,
+  wait_for_calm,
+}
+import ./rules/levels { oval_room }
 
 with test_tabs
 
@@ -29,7 +33,7 @@ test "each arrow moves the mark its own way, and repeats while it's held" {
   for (key, column, row) in [
     ("right", 54, 42), ("left", 96, 42), ("down", 64, 32), ("up", 64, 52),
   ] {
-    player.click_floor(tab, column, row)
+    click_floor(tab, column, row)
     tab.key_down(key)
     expect tab.is_enabled("Swing")
     tab.key_repeat(key)
@@ -51,9 +55,7 @@ test "holding Space swings just once" {
 test "Escape or starting over calls off a pull" {
   set_time_limit(120s)
   tab = open_cafe()
-  point_at(tab, 40, 42)
-  tab.pointer_down()
-  point_at(tab, 40, 42, pulled: 100.0)
+  pull_by_mouse(tab, 40, 42, 100.0)
   tab.press(each("escape", "r"))
   tab.pointer_up()
   wait(1s)
@@ -75,8 +77,7 @@ test "a focused control keeps its own keys, and the guide doesn't play the game"
 
 test "the hint finds the oval room's focus, and is only for the first thump" {
   set_time_limit(120s)
-  tab = open_cafe()
-  player.choose_room(tab, 8)
+  tab = open_room(oval_room)
   tab.click("Hint")
   expect status(tab) == "The mark is set. Pull back from it, or choose a force and swing."
   tab.type("Force", "60")
@@ -98,8 +99,7 @@ test "holding Space through a thump doesn't dismiss the card that ends the round
 
 // A swing here wins the round, so the card's button takes the focus while the key may be down.
 fn screen_after(control: Str, key: Str, repeats: Int) -> Text {
-  tab = open_tab("/", browser: "with {repeats} repeats")
-  tab.set_frame_rate(5)
+  tab = open_cafe(browser: "with {repeats} repeats")
   tab.type("Force", "39")
   tab.focus(control)
   tab.key_down(key)
@@ -116,7 +116,7 @@ test "on any control, holding Space or Enter does just what one press does" {
   set_time_limit(120s)
   key = each("space", "enter")
   control = each(
-    player.canvas,
+    canvas,
     "Force",
     "Swing",
     "Hint",

@@ -1,12 +1,14 @@
 // More than one finger at a time.
 import random
 import test_tabs { BrowserTab, css, wait }
-import ./player { canvas, choose_room, open_sized, pair_shown, pixel_of, tally, wait_for_calm }
+import ./player {
+  canvas, open_cafe, open_room, pair_shown, phone, pixel_of, pull_by_finger, sentence,
+  stars_on_card, tally, wait_for_calm, weight_button, winning_pull,
+}
+import ./rules/levels { first_order, mind_your_head }
 import ./rules/vector { Vector }
 
 with test_tabs
-
-fn open_phone() -> BrowserTab { open_sized(360, 740, true) }
 
 fn put(tab: BrowserTab, finger: Int, at: Vector) {
   tab.finger_down(canvas, at.x, at.y, finger: finger)
@@ -21,22 +23,15 @@ fn expect_no_swing(tab: BrowserTab) {
   expect tally(tab) == ["0 of 1", "0 par 1", "0"] and tab.value("Force") == "27"
 }
 
-// This pull has a force of 39, which serves the first cup.
-fn pull_back(tab: BrowserTab) {
-  start = pixel_of(tab, 40.0, 42.0)
-  put(tab, 1, start)
-  slide(tab, 1, start + Vector(0.0, 72.0))
-}
-
 fn expect_win_on_letting_go(tab: BrowserTab) {
   tab.finger_up()
   wait_for_calm()
-  expect tally(tab) == ["1 of 1", "1 par 1", "0"] and tab.count(css(".verdict .met")) == 3
+  expect tally(tab) == ["1 of 1", "1 par 1", "0"] and stars_on_card(tab) == 3
 }
 
 test "a pinch doesn't swing, nor does the finger that it leaves behind, but the next pull does" {
   set_time_limit(120s)
-  tab = open_phone()
+  tab = open_cafe(screen: phone)
   left = pixel_of(tab, 52.0, 42.0)
   ends = [left - Vector(90.0, 0.0), left + Vector(130.0, 0.0)]
   (first, last) = each((1, 2), (2, 1))
@@ -50,23 +45,20 @@ test "a pinch doesn't swing, nor does the finger that it leaves behind, but the 
     expect_no_swing(tab)
   }
 
-  pull_back(tab)
+  pull_by_finger(tab, 40, 42, winning_pull)
   expect_win_on_letting_go(tab)
 }
 
 test "with two weights, a second finger calls off the pull, and doesn't choose the other weight" {
   set_time_limit(120s)
-  tab = open_phone()
-  choose_room(tab, 12)
-  start = pixel_of(tab, 28.0, 40.0)
-  put(tab, 1, start)
-  slide(tab, 1, start + Vector(0.0, 50.0))
+  tab = open_room(mind_your_head, screen: phone)
+  pull_by_finger(tab, 28, 40, 50.0)
   expect tab.value("Force") == "28"
   put(tab, 2, pixel_of(tab, 54.0, 40.0))
   for finger in [1, 2] { tab.finger_up(finger: finger) }
   wait(600ms)
   expect pair_shown(tab) == ["left 25 at (28, 40)", "right 20 at (56, 58)", "together"]
-  expect tab.attribute(player.weight_button(:left), "aria-pressed") == "true"
+  expect tab.attribute(weight_button(:left), "aria-pressed") == "true"
   expect tally(tab)[1] == "0 par 1"
 }
 
@@ -80,8 +72,7 @@ const places: List<Vector> = [Vector(24.0, 44.0), Vector(54.0, 60.0)]
 
 test "however fingers come and go, none aims or swings from the second's coming until all have left" {
   set_time_limit(120s)
-  tab = open_phone()
-  choose_room(tab, each(1, 12))
+  tab = open_room(each(first_order, mind_your_head), screen: phone)
   var dice = random.new(each(1, 2))
   for _ in 0..6 {
     start = pixel_of(tab, 20.0, 52.0)
@@ -114,12 +105,11 @@ test "however fingers come and go, none aims or swings from the second's coming 
 
 test "a pinch that has one finger off the picture doesn't swing, but a finger may rest there" {
   set_time_limit(120s)
-  tab = open_phone()
-  sentence = css(".stage [role=status]")
+  tab = open_cafe(screen: phone)
   is_first = each(true, false)
   for travel in [60.0, 4.0] {
     if is_first { tab.finger_down(sentence, 120.0, 30.0, finger: 2) }
-    pull_back(tab)
+    pull_by_finger(tab, 40, 42, winning_pull)
     if not is_first { tab.finger_down(sentence, 120.0, 30.0, finger: 2) }
     tab.finger_move(sentence, 120.0, 30.0 + travel, finger: 2)
     tab.finger_up(finger: 2)

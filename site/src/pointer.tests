@@ -1,22 +1,17 @@
-import test_tabs { BrowserTab, open_blank_tab, wait }
+import test_tabs { wait }
 import ./player {
-  canvas, choose_room, click_floor, open_cafe, pair_shown, pixel_of, weight_button, point_at,
-  status, swing_with, tally, wait_for_calm,
+  Screen, click_floor, is_shaking, open_cafe, open_room, pair_shown, phone, pixel_of, point_at,
+  pull_by_finger, pull_by_mouse, status, swing_with, tally, wait_for_calm, weight_button,
+  winning_pull,
 }
+import ./rules/levels { heave_together, mind_your_head }
 
 with test_tabs
-
-// This pull has a force of 39, which serves the first cup.
-fn pull_back(tab: BrowserTab) {
-  point_at(tab, 40, 42)
-  tab.pointer_down()
-  point_at(tab, 40, 42, pulled: 72.0)
-}
 
 test "pulling back sets the force, and letting go swings at the place that was pressed" {
   set_time_limit(120s)
   tab = open_cafe()
-  pull_back(tab)
+  pull_by_mouse(tab, 40, 42, winning_pull)
   expect tab.value("Force") == "39"
   tab.pointer_up()
   point_at(tab, 110, 20)
@@ -27,7 +22,7 @@ test "pulling back sets the force, and letting go swings at the place that was p
 test "going back to where a pull began calls it off" {
   set_time_limit(120s)
   tab = open_cafe()
-  pull_back(tab)
+  pull_by_mouse(tab, 40, 42, winning_pull)
   point_at(tab, 40, 42, pulled: 5.0)
   tab.pointer_up()
   wait(1s)
@@ -70,7 +65,7 @@ test "a pull while the floor shakes hurries it along, and isn't a second thump" 
   set_time_limit(120s)
   tab = open_cafe()
   for _ in 0..2 {
-    pull_back(tab)
+    pull_by_mouse(tab, 40, 42, winning_pull)
     tab.pointer_up()
     wait(1s)
   }
@@ -78,21 +73,10 @@ test "a pull while the floor shakes hurries it along, and isn't a second thump" 
   expect status(tab) == "Tea is served." and tally(tab) == ["1 of 1", "1 par 1", "0"]
 }
 
-fn pulled_by_finger() -> BrowserTab {
-  tab = open_blank_tab()
-  tab.add_touch_screen()
-  tab.resize(390, 800)
-  tab.visit("/")
-  tab.set_frame_rate(5)
-  start = pixel_of(tab, 40.0, 42.0)
-  tab.finger_down(canvas, start.x, start.y)
-  tab.finger_move(canvas, start.x, start.y + 72.0)
-  tab
-}
-
 test "a touch that the browser cancels doesn't swing" {
   set_time_limit(120s)
-  tab = pulled_by_finger()
+  tab = open_cafe(screen: Screen(390, 800, is_touch: true))
+  pull_by_finger(tab, 40, 42, winning_pull)
   tab.cancel_touch()
   wait(1s)
   expect tally(tab)[1] == "0 par 1" and tab.value("Force") == "27"
@@ -100,12 +84,9 @@ test "a touch that the browser cancels doesn't swing" {
 
 test "with two weights, a pull sets the one whose tape was pressed, and doesn't swing" {
   set_time_limit(120s)
-  tab = open_cafe()
-  choose_room(tab, 11)
+  tab = open_room(heave_together)
   for (pulled, force) in [(72.0, 39), (pixel_of(tab, 104.0, 20.0).x - 1.0, 50)] {
-    point_at(tab, 104, 20)
-    tab.pointer_down()
-    point_at(tab, 104, 20, pulled: pulled)
+    pull_by_mouse(tab, 104, 20, pulled)
     tab.pointer_up()
     wait(1s)
     expect pair_shown(tab) == ["left 50 at (20, 20)", "right {force} at (104, 20)", "together"]
@@ -121,34 +102,29 @@ test "with two weights, a pull sets the one whose tape was pressed, and doesn't 
 }
 
 test "a press that just misses a tape leaves the other weight alone" {
-  tab = open_cafe()
-  choose_room(tab, 11)
+  tab = open_room(heave_together)
   click_floor(tab, 97, 20)
   expect pair_shown(tab) == ["left 50 at (20, 20)", "right 50 at (97, 20)", "together"]
 }
 
 test "a pair's marks don't follow the mouse, or a press outside the tapes that hurries the floor" {
   set_time_limit(120s)
-  tab = open_cafe()
-  choose_room(tab, 11)
+  tab = open_room(heave_together)
   opening = pair_shown(tab)
   point_at(tab, 25, 15)
   expect pair_shown(tab) == opening
   tab.press("space")
   wait(600ms)
-  expect player.is_shaking(tab)
+  expect is_shaking(tab)
   click_floor(tab, 60, 30)
   wait(1s)
-  expect not player.is_shaking(tab) and pair_shown(tab) == opening
+  expect not is_shaking(tab) and pair_shown(tab) == opening
 }
 
 test "changing weights in the middle of a pull doesn't hand its force to the other" {
   set_time_limit(120s)
-  tab = open_cafe()
-  choose_room(tab, 12)
-  point_at(tab, 56, 58)
-  tab.pointer_down()
-  point_at(tab, 56, 58, pulled: 72.0)
+  tab = open_room(mind_your_head)
+  pull_by_mouse(tab, 56, 58, 72.0)
   tab.press("x")
   point_at(tab, 56, 58, pulled: 90.0)
   tab.press("escape")
@@ -158,16 +134,10 @@ test "changing weights in the middle of a pull doesn't hand its force to the oth
 
 test "on a phone, a pair is aimed and swung by touch" {
   set_time_limit(120s)
-  tab = open_blank_tab()
-  tab.add_touch_screen()
-  tab.resize(360, 740)
-  tab.visit("/")
-  tab.set_frame_rate(5)
+  tab = open_cafe(screen: phone)
   tab.tap("Room 12: Mind Your Head, 0 stars")
-  for (column, row, pulled) in [(25.0, 62.0, 74.0), (59.0, 47.0, 90.0)] {
-    start = pixel_of(tab, column, row)
-    tab.finger_down(canvas, start.x, start.y)
-    tab.finger_move(canvas, start.x, start.y - pulled)
+  for (column, row, pulled) in [(25, 62, -74.0), (59, 47, -90.0)] {
+    pull_by_finger(tab, column, row, pulled)
     tab.finger_up()
   }
 

@@ -1,14 +1,17 @@
 // Take back and the gap's buttons, which are made to be pressed several times over.
-import test_tabs { BrowserTab, TestColor, wait }
+import test_tabs { BrowserTab, wait }
+import ./colors { tea }
 import ./player {
-  canvas, choose_room, color_at, open_cafe, pair_shown, swing_thump, tally, wait_for_calm,
+  canvas, click_floor, color_at, is_shaking, open_room, pair_shown, pull_by_finger, tally,
+  toward_left, toward_right,
 }
 import ./rules/level { Thump }
+import ./rules/levels { first_order, heave_together, mind_your_head }
 
 with test_tabs
 
-const toward_left = "A tick toward left first"
-const toward_right = "A tick toward right first"
+// This moves nothing, so it can be swung any number of times.
+const harmless = heave_together.opening
 
 fn tab_to(tab: BrowserTab, button: Str) {
   tab.focus(canvas)
@@ -26,12 +29,7 @@ fn press_and_wait(tab: BrowserTab, key: Str) {
 }
 
 fn after_a_spill() -> BrowserTab {
-  tab = open_cafe()
-  for force in [10, 55] {
-    swing_thump(tab, Thump(40, 42, force))
-    wait_for_calm()
-  }
-
+  tab = open_room(first_order, after: [Thump(40, 42, 10), Thump(40, 42, 55)])
   expect tally(tab) == ["0 of 1", "2 par 1", "1"]
   tab
 }
@@ -46,7 +44,7 @@ test "each press of Space or Enter on Take back goes one further back, and W fre
     expect tally(tab) == ["0 of 1", "{thumps} par 1", "1"] and tab.is_focused("Take back")
   }
 
-  expect color_at(tab, 64.0, 42.0, above: 3.7) == TestColor { r: 164, g: 80, b: 15, a: 255 }
+  expect color_at(tab, 64.0, 42.0, above: 3.7) == tea
   expect tab.is_disabled("Take back")
   tab.press("w")
   press_and_wait(tab, "space")
@@ -64,8 +62,7 @@ test "after taking back by a click or by U, Space swings" {
 
 test "each press of Space on a gap's button moves it a tick, as far as 60, but a click frees Space" {
   set_time_limit(120s)
-  tab = open_cafe()
-  choose_room(tab, 12)
+  tab = open_room(mind_your_head)
   for (gap, words) in [("0", "left first by 3"), ("-59", "left first by 60")] {
     tab.type("Gap", gap)
     tab_to(tab, toward_left)
@@ -79,23 +76,11 @@ test "each press of Space on a gap's button moves it a tick, as far as 60, but a
   expect tally(tab)[1] == "1 par 1"
 }
 
-// In Heave Together, the opening thump moves nothing, so it can be swung any number of times.
-fn after_pairs(count: Int) -> BrowserTab {
-  tab = open_cafe()
-  choose_room(tab, 11)
-  for _ in 0..count {
-    tab.click("Swing")
-    wait_for_calm()
-  }
-
-  tab
-}
-
 test "by either key, held or not, each press of these buttons does its own job once, and no other" {
   set_time_limit(120s)
   (button, gap, gap_step, thump_step) =
     each(("Take back", 0, 0, -1), (toward_left, -57, -1, 0), (toward_right, 57, 1, 0))
-  tab = after_pairs(3)
+  tab = open_room(heave_together, after: [harmless; 3])
   tab.type("Gap", "{gap}")
   tab_to(tab, button)
   for index, key in ["enter", "space", "space", "enter", "space", "enter"] {
@@ -113,7 +98,7 @@ test "by either key, held or not, each press of these buttons does its own job o
 
 test "with nothing left to take back, the button keeps Space through a visit to another window" {
   set_time_limit(120s)
-  tab = after_pairs(1)
+  tab = open_room(heave_together, after: [harmless])
   tab.press_in("Take back", "space")
   tab.fire_event("Take back", "blur")
   wait(600ms)
@@ -126,8 +111,7 @@ type Release = by_key(Text) | by_mouse_on_floor | by_finger_on_floor | by_click 
 test "Space swings again after an aiming key, a press on the floor, a click or a tap" {
   set_time_limit(120s)
   button = each("Take back", toward_left)
-  tab = after_pairs(1)
-  mark = player.pixel_of(tab, 20.0, 20.0)
+  tab = open_room(heave_together, after: [harmless])
   releases: List<Release> = [
     :by_key("left"), :by_key("s"), :by_key("d"), :by_mouse_on_floor, :by_finger_on_floor,
     :by_click, :by_tap,
@@ -138,10 +122,9 @@ test "Space swings again after an aiming key, a press on the floor, a click or a
     box = tab.bounding_box(button)
     match release {
       :by_key(key) => tab.press(key)
-      :by_mouse_on_floor => player.click_floor(tab, 20, 20)
+      :by_mouse_on_floor => click_floor(tab, 20, 20)
       :by_finger_on_floor => {
-        tab.finger_down(canvas, mark.x, mark.y)
-        tab.finger_move(canvas, mark.x, mark.y + 50.0)
+        pull_by_finger(tab, 20, 20, 50.0)
         tab.finger_up()
       }
       :by_click => {
@@ -156,7 +139,7 @@ test "Space swings again after an aiming key, a press on the floor, a click or a
     }
 
     press_and_wait(tab, "space")
-    expect player.is_shaking(tab)
+    expect is_shaking(tab)
     tab.press("space")
     wait(1.6s)
   }

@@ -1,10 +1,12 @@
 // Screens that are wider than they're tall.
 import test_tabs { BrowserTab, css, wait }
-import ./player { canvas, choose_room, open_sized, tally }
+import ./player {
+  Screen, canvas, choose_room, click_floor, open_cafe, open_room, sentence, status, swing_with,
+  tally,
+}
+import ./rules/levels { cross_purposes, last_orders }
 
 with test_tabs
-
-const sentence = css(".stage [role=status]")
 
 fn is_whole(tab: BrowserTab, target: Str, width: Int, height: Int) -> Bool {
   box = tab.bounding_box(target)
@@ -31,8 +33,8 @@ fn swipe_up(tab: BrowserTab, height: Int) {
 test "on a small phone held sideways, the picture and its sentence fit, and scrolling doesn't swing" {
   set_time_limit(120s)
   (width, height) = each((568, 280), (568, 320), (592, 280), (620, 340), (640, 300), (667, 320))
-  tab = open_sized(width, height, true)
-  for room in [4, 14] {
+  tab = open_cafe(screen: Screen(width, height, is_touch: true))
+  for room in [cross_purposes, last_orders] {
     choose_room(tab, room)
     expect_stage_in_view(tab, width, height)
     if not is_whole(tab, "Start over", width, height) { swipe_up(tab, height) }
@@ -48,11 +50,10 @@ const heights = [280, 300, 320, 340, 360, 390, 419, 420, 451, 480, 520, 567, 568
 
 test "on any sideways screen, the longest sentences fit, and the slip can be swiped" {
   set_time_limit(120s)
-  tab = open_sized(1400, 1080, each(true, false))
-  choose_room(tab, 14)
+  tab = open_room(last_orders, screen: Screen(1400, 1080, is_touch: each(true, false)))
   if each(true, false) {
-    player.click_floor(tab, 70, 56)
-    expect player.status(tab).starts_with("The right weight can't land there. The ")
+    click_floor(tab, 70, 56)
+    expect status(tab).starts_with("The right weight can't land there. The ")
   }
 
   for width in widths {
@@ -68,8 +69,7 @@ test "on any sideways screen, the longest sentences fit, and the slip can be swi
 test "however far the page was scrolled, a new round brings back the picture and its sentence" {
   set_time_limit(120s)
   (width, height) = each((568, 280), (699, 340), (1400, 280), (900, 460), (620, 568))
-  tab = open_sized(width, height, true)
-  choose_room(tab, 14)
+  tab = open_room(last_orders, screen: Screen(width, height, is_touch: true))
   for distance in [30.0, 90.0, 180.0, 260.0, 900.0] {
     tab.scroll_by(sentence, 0.0, distance)
     wait(600ms)
@@ -81,8 +81,8 @@ test "however far the page was scrolled, a new round brings back the picture and
 
 test "on the smallest screen, the card that ends a round doesn't scroll the picture away" {
   set_time_limit(120s)
-  tab = open_sized(568, 280, true)
-  player.swing_with(tab, each(39, 100))
+  tab = open_cafe(screen: Screen(568, 280, is_touch: true))
+  swing_with(tab, each(39, 100))
   expect_stage_in_view(tab, 568, 280)
   expect is_whole(tab, css(".verdict"), 568, 280)
 }

@@ -1,41 +1,31 @@
 // These read the picture back.
 import test_tabs { TestColor, wait }
+import ./colors { difference, doily_gold, plaster, target_green, white }
 import ./paint/chalk
-import ./player { click_floor, color_at, open_cafe, swing_with }
+import ./player { choose_room, click_floor, color_at, has_cup_at, open_cafe, open_room, swing_with }
 import ./rules/helpers { forecast_for }
 import ./rules/level { Thump }
-import ./rules/levels { first_order }
+import ./rules/levels { cross_purposes, first_order, kitchen_door }
 import ./rules/round { Round }
 import ./rules/vector { Vector }
 
 with test_tabs
 
-const tea = TestColor { r: 164, g: 80, b: 15, a: 255 }
-const white = TestColor { r: 255, g: 253, b: 248, a: 255 }
-const green = TestColor { r: 92, g: 242, b: 160, a: 255 }
-
-// The height of the tea in a full teacup.
-const brim = 4.3
-
 test "a cup is drawn where it stands, and hops to where the forecast was drawn" {
   set_time_limit(120s)
   tab = open_cafe()
-  expect color_at(tab, 64.0, 42.0, above: brim) == tea
+  expect has_cup_at(tab, 64.0, 42.0)
   expect color_at(tab, 75.0, 42.0) == white
   swing_with(tab, 27)
-  expect color_at(tab, 75.0, 42.0, above: brim) == tea
-  expect color_at(tab, 64.0, 42.0, above: brim) != tea
+  expect has_cup_at(tab, 75.0, 42.0)
+  expect not has_cup_at(tab, 64.0, 42.0)
 }
 
 test "the forecast turns green on a saucer" {
   tab = open_cafe()
-  expect color_at(tab, 86.0, 42.0) != green
+  expect color_at(tab, 86.0, 42.0) != target_green
   tab.type("Force", "39")
-  expect color_at(tab, 86.0, 42.0) == green
-}
-
-fn difference(a: TestColor, b: TestColor) -> Int {
-  (a.r - b.r).abs() + (a.g - b.g).abs() + (a.b - b.b).abs()
+  expect color_at(tab, 86.0, 42.0) == target_green
 }
 
 test "a board has a brighter and plainly different shade for each kind, which the legend shows" {
@@ -98,19 +88,16 @@ test "a spilled sip stains the floor until the round is started over" {
 
 test "the kitchen gets its own wall, which doesn't hide its doorway" {
   tab = open_cafe()
-  plaster = TestColor { r: 247, g: 236, b: 214, a: 255 }
   expect color_at(tab, 54.0, 62.0) != plaster
-  player.choose_room(tab, 7)
+  choose_room(tab, kitchen_door)
   expect color_at(tab, 54.0, 62.0) == plaster
   expect color_at(tab, 55.0, 42.0).b < 150
 }
 
 test "only a saucer that has its cup gets a golden doily" {
   set_time_limit(120s)
-  tab = open_cafe()
-  player.choose_room(tab, 4)
+  tab = open_room(cross_purposes)
   tab.click("Hint")
   swing_with(tab, 17)
-  gold = TestColor { r: 255, g: 217, b: 112, a: 255 }
-  expect color_at(tab, 57.0, 56.0) == gold and color_at(tab, 61.0, 24.0) != gold
+  expect color_at(tab, 57.0, 56.0) == doily_gold and color_at(tab, 61.0, 24.0) != doily_gold
 }

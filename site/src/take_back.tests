@@ -1,43 +1,24 @@
 // A negative gap has the left weight first.
 import test_tabs { BrowserTab, TestColor, becomes_true, css, role, wait }
+import ./colors { tea, white }
 import ./paint/camera
 import ./player {
-  aim_thump, choose_room, color_at, fates, has_card, is_shaking, open_cafe, pair_shown, point_at,
-  status, swing_thump, tally, wait_for_calm,
+  aim_thump, canvas, choose_room, color_at, fates, has_card, has_cup_at, is_shaking, open_cafe,
+  open_room, pair_shown, play, point_at, pull_by_mouse, stars_on_card, status, swing_thump,
+  swing_with, tally, wait_for_calm, weight_button,
 }
 import ./rules/level { Blow, Thump }
+import ./rules/levels {
+  cross_purposes, first_order, in_the_shade, last_orders, mind_your_head, rush_hour,
+}
 import ./rules/vector { Vector }
 
 with test_tabs
-
-const tea = TestColor { r: 164, g: 80, b: 15, a: 255 }
-const white = TestColor { r: 255, g: 253, b: 248, a: 255 }
-
-fn play(tab: BrowserTab, thumps: [Thump]) {
-  for thump in thumps {
-    swing_thump(tab, thump)
-    wait_for_calm()
-  }
-}
-
-fn room_after(number: Int, thumps: [Thump]) -> BrowserTab {
-  tab = open_cafe()
-  choose_room(tab, number)
-  play(tab, thumps)
-  tab
-}
-
-// This looks for the tea at the brim of a cup.
-fn has_cup_at(tab: BrowserTab, column: F64, row: F64) -> Bool {
-  color_at(tab, column, row, above: 4.3) == tea
-}
 
 // This looks for the cross hair at the front of the mark.
 fn is_aimed_at(tab: BrowserTab, column: F64, row: F64, force: Int) -> Bool {
   color_at(tab, column, row + 3.8) == white and tab.value("Force") == "{force}"
 }
-
-fn stars_on_card(tab: BrowserTab) -> Int { tab.count(css(".verdict .met")) }
 
 test "a thump that's taken back doesn't count, and its aim comes back to be adjusted" {
   set_time_limit(120s)
@@ -54,26 +35,26 @@ test "a thump that's taken back doesn't count, and its aim comes back to be adju
   point_at(tab, 110, 20)
   expect is_aimed_at(tab, 40.0, 42.0, 28)
 
-  player.swing_with(tab, 39)
+  swing_with(tab, 39)
   expect tally(tab) == ["1 of 1", "1 par 1", "0"] and stars_on_card(tab) == 3
 }
 
 test "once the round is won or lost, U doesn't even take the focus from the card" {
   set_time_limit(120s)
   (force, button) = each((39, "Next room"), (100, "Try again"))
-  tab = room_after(1, [Thump(40, 42, force)])
+  tab = open_room(first_order, after: [Thump(40, 42, force)])
   before = tab.screen()
   tab.press("u")
   expect has_card(tab) and tab.is_disabled("Take back")
   expect tab.screen() == before and tab.is_focused(button)
 }
 
-// The last of these throws the china cup off its saucer.
-const rush_hour: List<Thump> = [Thump(20, 46, 32), Thump(103, 34, 36), Thump(25, 50, 46)]
+// In Rush Hour, the last of these throws the china cup off its saucer.
+const unseating: List<Thump> = [Thump(20, 46, 32), Thump(103, 34, 36), Thump(25, 50, 46)]
 
 test "a cup that was thrown off its saucer is served again, and par can still be made" {
   set_time_limit(120s)
-  tab = room_after(10, rush_hour)
+  tab = open_room(rush_hour, after: unseating)
   expect tally(tab) == ["2 of 4", "3 par 3", "0"]
   tab.press("u")
   expect tally(tab) == ["3 of 4", "2 par 3", "0"] and has_cup_at(tab, 56.6, 61.6)
@@ -83,7 +64,7 @@ test "a cup that was thrown off its saucer is served again, and par can still be
 
 test "each press of U goes back one thump, however long it's held, as far as the first" {
   set_time_limit(120s)
-  tab = room_after(10, rush_hour)
+  tab = open_room(rush_hour, after: unseating)
   tab.key_down("u")
   for _ in 0..10 {
     wait(200ms)
@@ -102,7 +83,7 @@ test "each press of U goes back one thump, however long it's held, as far as the
 
 test "holding Space or Enter on the button takes back one thump, and swings none" {
   set_time_limit(120s)
-  tab = room_after(1, [Thump(40, 42, 10), Thump(40, 42, 11)])
+  tab = open_room(first_order, after: [Thump(40, 42, 10), Thump(40, 42, 11)])
   key = each("space", "enter")
   tab.focus("Take back")
   tab.key_down(key)
@@ -114,7 +95,7 @@ test "holding Space or Enter on the button takes back one thump, and swings none
 
 test "a pair goes back as one, with both marks, both forces and its gap" {
   set_time_limit(120s)
-  tab = room_after(14, [
+  tab = open_room(last_orders, after: [
     Thump.paired(Blow(51, 57, 29), Blow(85, 64, 19), 47),
     Thump.paired(Blow(43, 56, 49), Blow(81, 60, 38), -28),
   ])
@@ -123,7 +104,7 @@ test "a pair goes back as one, with both marks, both forces and its gap" {
   tab.click("Take back")
   expect tally(tab) == ["2 of 4", "1 par 2", "0"]
   expect pair_shown(tab) == ["left 49 at (43, 56)", "right 38 at (81, 60)", "left first by 28"]
-  expect tab.attribute(player.weight_button(:right), "aria-pressed") == "true"
+  expect tab.attribute(weight_button(:right), "aria-pressed") == "true"
 
   tab.type("Gap", "-33")
   expect fates(tab) == ["served", "on target", "on target", "served"]
@@ -134,7 +115,7 @@ test "a pair goes back as one, with both marks, both forces and its gap" {
 
 test "U does nothing from a swing until the floor is at rest, then or later" {
   set_time_limit(120s)
-  tab = room_after(12, [])
+  tab = open_room(mind_your_head)
   swing_thump(tab, Thump.paired(Blow(28, 40, 24), Blow(54, 40, 10), -37))
 
   // The weights land 350 and 658 milliseconds after the swing.
@@ -158,11 +139,11 @@ test "U does nothing from a swing until the floor is at rest, then or later" {
 
 test "a new round has nothing to take back" {
   set_time_limit(120s)
-  tab = room_after(4, [Thump(96, 56, 17)])
+  tab = open_room(cross_purposes, after: [Thump(96, 56, 17)])
   expect tally(tab)[0] == "1 of 2" and tab.is_enabled("Take back")
   match each("start over", "another room", "reload") {
     "start over" => tab.click("Start over")
-    "another room" => choose_room(tab, 5)
+    "another room" => choose_room(tab, in_the_shade)
     else => tab.reload()
   }
 
@@ -171,17 +152,11 @@ test "a new round has nothing to take back" {
   expect tab.is_disabled("Take back") and tab.screen() == before
 }
 
-fn begin_pull(tab: BrowserTab) {
-  point_at(tab, 34, 24)
-  tab.pointer_down()
-  point_at(tab, 34, 24, pulled: 40.0)
-}
-
 test "taking back ends a pull without a swing, and the pull leaves nothing in the aim" {
   set_time_limit(120s)
-  tab = room_after(4, [Thump(96, 56, 17)])
+  tab = open_room(cross_purposes, after: [Thump(96, 56, 17)])
   tab.type("Force", "60")
-  begin_pull(tab)
+  pull_by_mouse(tab, 34, 24, 40.0)
   tab.press("u")
   point_at(tab, 34, 24, pulled: 80.0)
   tab.pointer_up()
@@ -192,8 +167,8 @@ test "taking back ends a pull without a swing, and the pull leaves nothing in th
 
 test "with nothing to take back, U leaves a pull alone" {
   set_time_limit(120s)
-  tab = room_after(4, [])
-  begin_pull(tab)
+  tab = open_room(cross_purposes)
+  pull_by_mouse(tab, 34, 24, 40.0)
   tab.press("u")
   tab.pointer_up()
   wait_for_calm()
@@ -202,14 +177,14 @@ test "with nothing to take back, U leaves a pull alone" {
 
 test "spilled tea and its stain outlast Take back, and so do the stars that were earned" {
   set_time_limit(120s)
-  tab = room_after(1, [Thump(40, 42, 39)])
+  tab = open_room(first_order, after: [Thump(40, 42, 39)])
   tab.click("Try again")
   play(tab, [Thump(40, 42, 50)])
   tab.click("Take back")
   expect tally(tab) == ["0 of 1", "0 par 1", "1"] and tab.is_visible(role(:img, "4 of 5 sips left"))
   expect color_at(tab, 91.0, 37.0).g < 100
 
-  player.swing_with(tab, 39)
+  swing_with(tab, 39)
   expect tab.texts(css(".verdict .met")) == ["Every cup served", "Within par"]
   tab.reload()
   expect tab.is_visible(role(:button, "Room 1: First Order, 3 stars"))
@@ -219,13 +194,13 @@ test "spilled tea and its stain outlast Take back, and so do the stars that were
 fn color_in_sparkles(tab: BrowserTab) -> TestColor {
   wait(200ms)
   ray = camera.project(Vector(62.0, 56.0), above: 2.0) - Vector(62.5, 0.0)
-  pixel = ray * (tab.bounding_box(player.canvas).width / camera.width)
-  tab.color_at(player.canvas, pixel.x, pixel.y)
+  pixel = ray * (tab.bounding_box(canvas).width / camera.width)
+  tab.color_at(canvas, pixel.x, pixel.y)
 }
 
 test "a saucer stops sparkling as soon as its cup is taken back" {
   set_time_limit(120s)
-  tab = room_after(4, [])
+  tab = open_room(cross_purposes)
   swing_thump(tab, Thump(96, 56, 17))
   expect becomes_true(1s, () => is_shaking(tab))
   tab.press("space")

@@ -1,28 +1,15 @@
 // The rooms that have a pair of weights. A negative gap has the left one first.
-import test_tabs { BrowserTab, TestColor, css, wait }
+import test_tabs { css, wait }
+import ./colors { cross_red, halo_yellow, white }
 import ./player {
-  aim_thump, choose_room, click_floor, color_at, fates, is_on_screen, open_cafe, open_sized,
-  pair_shown, status, swing_thump, tally, wait_for_calm, weight_button,
+  Screen, aim_thump, canvas, choose_room, click_floor, color_at, fates, is_on_screen, open_cafe,
+  open_room, pair_shown, phone, stars_on_card, status, swing_thump, tally, toward_left,
+  toward_right, wait_for_calm, weight_button,
 }
 import ./rules/level { Blow, Side, Thump }
+import ./rules/levels { far_table, first_order, heave_together, last_orders, mind_your_head }
 
 with test_tabs
-
-const heave_together = 11
-const mind_your_head = 12
-const far_table = 13
-const last_orders = 14
-
-const toward_left = "A tick toward left first"
-const toward_right = "A tick toward right first"
-
-fn open_room(number: Int) -> BrowserTab {
-  tab = open_cafe()
-  choose_room(tab, number)
-  tab
-}
-
-fn stars_on_card(tab: BrowserTab) -> Int { tab.count(css(".verdict .met")) }
 
 test "in Heave Together, the gap makes the ripples meet under the mug" {
   set_time_limit(120s)
@@ -73,7 +60,7 @@ test "neither the sliders nor the keys take the gap past 60, or a force past 50"
   expect pair_shown(tab)[0] == "left 50 at (20, 20)"
 
   // The slider's own range has to follow the room, both ways.
-  choose_room(tab, 1)
+  choose_room(tab, first_order)
   tab.press_in("Force", "end")
   expect tab.value("Force") == "100" and not tab.is_visible(css(".gap, .weights"))
   choose_room(tab, heave_together)
@@ -82,8 +69,7 @@ test "neither the sliders nor the keys take the gap past 60, or a force past 50"
 
 test "on a phone, each tap on one of the gap's buttons moves it a tick, as far as 60" {
   set_time_limit(120s)
-  tab = open_sized(360, 740, true)
-  choose_room(tab, far_table)
+  tab = open_room(far_table, screen: phone)
   expect is_on_screen(tab, css(".controls"), 740)
   places = tab.bounding_boxes(css(".gap button"))
   for _ in 0..13 { tab.tap(toward_left) }
@@ -112,26 +98,24 @@ test "on a phone, each tap on one of the gap's buttons moves it a tick, as far a
 
 test "on a phone that's scrolled down to the cups, a tick or Take back doesn't move the page" {
   set_time_limit(120s)
-  tab = open_sized(360, 740, true)
-  choose_room(tab, far_table)
+  tab = open_room(far_table, screen: phone)
   tab.tap("Swing")
   wait_for_calm()
   tab.scroll_by(css(".swing"), 0.0, 300.0)
   wait(600ms)
   place = tab.bounding_box(css(".controls"))
-  expect tab.bounding_box(player.canvas).y < 0.0
+  expect tab.bounding_box(canvas).y < 0.0
   for button in [toward_left, toward_right, "Take back"] {
     tab.tap(button)
     wait(600ms)
-    expect tab.bounding_box(css(".controls")) == place and tab.is_focused(player.canvas)
+    expect tab.bounding_box(css(".controls")) == place and tab.is_focused(canvas)
   }
 }
 
 test "at 1366 by 768, all of Last Orders' controls are in view, and a mouse has no need to scroll" {
   set_time_limit(120s)
   is_touch = each(false, true)
-  tab = open_sized(1366, 768, is_touch)
-  choose_room(tab, last_orders)
+  tab = open_room(last_orders, screen: Screen(1366, 768, is_touch: is_touch))
   expect is_on_screen(tab, css(".controls"), 768)
   expect is_touch or is_on_screen(tab, css("main"), 768)
 }
@@ -144,22 +128,18 @@ test "in a room with one weight, X, A and D do nothing" {
   expect tab.screen() == before and tab.is_focused("Start over")
 }
 
-const white = TestColor { r: 255, g: 253, b: 248, a: 255 }
-const red = TestColor { r: 255, g: 92, b: 77, a: 255 }
-const yellow = TestColor { r: 244, g: 196, b: 48, a: 255 }
-
 test "the chosen weight's mark has a halo, and only a mark that's at fault is a red cross" {
   set_time_limit(120s)
   tab = open_room(mind_your_head)
-  expect color_at(tab, 20.0, 57.8) == yellow and color_at(tab, 56.0, 63.8) != yellow
+  expect color_at(tab, 20.0, 57.8) == halo_yellow and color_at(tab, 56.0, 63.8) != halo_yellow
   tab.press("x")
-  expect color_at(tab, 20.0, 57.8) != yellow and color_at(tab, 56.0, 63.8) == yellow
+  expect color_at(tab, 20.0, 57.8) != halo_yellow and color_at(tab, 56.0, 63.8) == halo_yellow
 
   aim_thump(tab, Thump.paired(Blow(28, 40, 24), Blow(54, 40, 10), -38))
-  expect color_at(tab, 28.0, 43.8) == white and color_at(tab, 54.0, 40.0) == red
+  expect color_at(tab, 28.0, 43.8) == white and color_at(tab, 54.0, 40.0) == cross_red
   click_floor(tab, 70, 60)
   click_floor(tab, 36, 60)
-  expect color_at(tab, 70.0, 60.0) == red and color_at(tab, 36.0, 60.0) == red
+  expect color_at(tab, 70.0, 60.0) == cross_red and color_at(tab, 36.0, 60.0) == cross_red
 }
 
 test "a pair that would land on a tossed cup is refused, and the sentence names the weight" {

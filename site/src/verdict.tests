@@ -1,5 +1,9 @@
 import test_tabs { BoundingBox, BrowserTab, css, role }
-import ./player { click_floor, choose_room, fates, open_cafe, room_name, status, swing_with, tally }
+import ./player {
+  choose_room, click_floor, fates, open_cafe, open_room, room_name, stars_of, status, swing_with,
+  tally, wait_for_calm,
+}
+import ./rules/levels { in_the_shade, tea_for_two }
 
 with test_tabs
 
@@ -41,8 +45,7 @@ test "a round that misses a goal saves only the stars that it earned" {
 
 test "Next room goes onward, even if an earlier room hasn't been served" {
   set_time_limit(120s)
-  tab = open_cafe()
-  choose_room(tab, 2)
+  tab = open_room(tea_for_two)
   tab.click("Hint")
   swing_with(tab, 41)
   tab.click("Next room")
@@ -53,11 +56,11 @@ test "two tabs that win different rooms at the same time both keep their stars" 
   set_time_limit(120s)
   (first, second) = (open_cafe(), open_cafe())
   first.type("Force", "39")
-  choose_room(second, 2)
+  choose_room(second, tea_for_two)
   second.click("Hint")
   second.type("Force", "41")
   for tab in [first, second] { tab.click("Swing") }
-  player.wait_for_calm()
+  wait_for_calm()
 
   first.reload()
   expect first.is_visible(role(:button, "Room 1: First Order, 3 stars"))
@@ -76,8 +79,7 @@ test "a cup that runs dry ends the round with no stars" {
 
 test "a pillar spares the served china while the mug is thumped home" {
   set_time_limit(120s)
-  tab = open_cafe()
-  choose_room(tab, 5)
+  tab = open_room(in_the_shade)
   click_floor(tab, 100, 40)
   expect status(tab) == "The crane only reaches inside the striped tape."
   click_floor(tab, 30, 14)
@@ -151,6 +153,5 @@ test "a player who has served the first ten rooms keeps those stars, and begins 
   tab.store(:local, "scores", ten_rooms)
   tab.reload()
   expect room_name(tab) == "Heave Together"
-  expect List.filled_by(14, room => tab.count(css("nav button:nth-child({room + 1}) .earned")))
-    == [3, 2, 1, 3, 2, 1, 3, 2, 1, 3, 0, 0, 0, 0]
+  expect levels.all.map(room => stars_of(tab, room)) == [3, 2, 1, 3, 2, 1, 3, 2, 1, 3, 0, 0, 0, 0]
 }
