@@ -55,6 +55,23 @@ class Tab:
     def click(self, selector):
         self.run(f"document.querySelector({json.dumps(selector)}).click()")
 
+    def choose_room(self, name):
+        self.click(f'nav button[data-tip="{name}"]')
+
+    def pixel_of(self, column, row):
+        """Where a place on the floor is in the window. This has the perspective of camera.stet."""
+        box = self.run("floor.getBoundingClientRect().toJSON()")
+        scale, unit = 2230 / (360 - row), box["width"] / 1000
+        return box["x"] + (500 + (column - 64) * scale) * unit, box["y"] + (220 * scale - 1160) * unit
+
+    def mouse(self, kind, place, button="left", **details):
+        self.call("Input.dispatchMouseEvent", type=kind, x=place[0], y=place[1], button=button,
+                  clickCount=1, **details)
+
+    def tally(self):
+        """The cups served, the thumps and the sips spilled."""
+        return self.run("[...document.querySelectorAll('.tally dd')].map(it => it.textContent)")
+
     def set_force(self, force):
         self.run(f"force.value = {force}; force.dispatchEvent(new Event('input', {{ bubbles: true }}))")
 
@@ -64,6 +81,11 @@ class Tab:
 
     def wait_for_calm(self):
         self.wait_until("!document.querySelector('.stage [role=status]').textContent.includes('hurry')")
+
+    def swing_with(self, force):
+        self.set_force(force)
+        self.swing()
+        self.wait_for_calm()
 
     def photograph(self):
         """Gives the page's scripts `pixels_of(element)`, for what the screen shows now."""

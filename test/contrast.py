@@ -45,12 +45,6 @@ def reload(tab):
     tab.wait_until("!window.is_stale && document.querySelector('.swing:enabled')")
 
 
-def swing(tab, force):
-    tab.set_force(force)
-    tab.swing()
-    tab.wait_for_calm()
-
-
 def row(solid, size):
     return "●" * solid + "○" * (size - solid)
 
@@ -62,7 +56,7 @@ def check_every_score(tab):
     tab.run(f"localStorage.scores = {json.dumps(json.dumps({'best': dict(zip(names, scores))}))}")
     reload(tab)
     for room in [4, 3, 2, 1]:
-        tab.click(f"nav button:nth-child({room})")
+        tab.choose_room(names[room - 1])
         expect_shapes(tab, {ROOM_STARS: "".join(row(score, 3) for score in scores)})
         marked = tab.run(ROOM_COLORS)
         assert marked.count(marked[room - 1]) == 1, f"room {room} looks like another"
@@ -73,7 +67,7 @@ def check_every_ending(tab):
     for forces, stars, sips in [([39], "●●●", 5), ([10, 45], "●○○", 4), ([100], "", 0)]:
         tab.press("r", 82)
         for force in forces:
-            swing(tab, force)
+            tab.swing_with(force)
         expect_shapes(tab, {CARD_STARS: stars, SIPS: row(sips, 5)})
 
 
@@ -86,9 +80,9 @@ for scheme in ["light", "dark"]:
             {"name": "prefers-color-scheme", "value": scheme},
         ])
 
-        swing(tab, 45)
+        tab.swing_with(45)
         expect_shapes(tab, {CARD_STARS: "●●○", SIPS: "●●●●○"})
-        tab.click("nav button:nth-child(2)")
+        tab.choose_room("Tea for Two")
         reload(tab)
         expect_shapes(tab, {ROOM_STARS: "●●○" + "○○○" * 13})
         assert tab.run(LEGEND) == [[shade, True] for shade in SHADES], tab.run(LEGEND)

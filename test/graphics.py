@@ -39,8 +39,6 @@ FIND_CANVASES = """
   }
 """
 
-TALLY = "[...document.querySelectorAll('.tally dd, .force b')].map(it => it.textContent)"
-
 
 def keep_picture(tab, name):
     """This waits for the weight to come to rest, and the sparkles to fade."""
@@ -65,6 +63,11 @@ def expect_picture(tab, name):
         assert time.monotonic() < deadline, f"{changed:.0%} of {name} never came back"
 
 
+def expect_slip(tab, tally, force):
+    seen = (tab.tally(), tab.run("document.querySelector('.force b').textContent"))
+    assert seen == (tally, force), seen
+
+
 def crash_gpu(tab):
     tab.run("window.is_back = false; floor.oncontextrestored = () => is_back = true")
     tab.call("Browser.crashGpuProcess")
@@ -72,12 +75,9 @@ def crash_gpu(tab):
 
 
 def click_floor(tab, column, row):
-    """This has the perspective of camera.stet."""
-    box = tab.run("floor.getBoundingClientRect().toJSON()")
-    scale, unit = 2230 / (360 - row), box["width"] / 1000
-    x, y = box["x"] + (500 + (column - 64) * scale) * unit, box["y"] + (220 * scale - 1160) * unit
+    place = tab.pixel_of(column, row)
     for kind in ["mousePressed", "mouseReleased"]:
-        tab.call("Input.dispatchMouseEvent", type=kind, x=x, y=y, button="left", clickCount=1)
+        tab.mouse(kind, place)
 
 
 def swing_at(tab, column, row, force):
@@ -87,16 +87,16 @@ def swing_at(tab, column, row, force):
 
 
 with open_cafe(GPU) as tab:
-    tab.click("nav button:nth-child(5)")
+    tab.choose_room("In the Shade")
     keep_picture(tab, "In the Shade")
 
-    tab.click("nav button:nth-child(10)")
+    tab.choose_room("Rush Hour")
     swing_at(tab, 20, 46, 32)
     tab.wait_for_calm()
     keep_picture(tab, "Rush Hour")
     crash_gpu(tab)
     expect_picture(tab, "Rush Hour")
-    assert tab.run(TALLY) == ["1 of 4", "1 par 3", "0", "32"], tab.run(TALLY)
+    expect_slip(tab, ["1 of 4", "1 par 3", "0"], "32")
 
     for column, row in [(103, 34), (20, 46)]:
         click_floor(tab, column, row)
@@ -108,15 +108,15 @@ with open_cafe(GPU) as tab:
     tab.wait_for_calm()
     swing_at(tab, 47, 59, 15)
     tab.wait_for_calm()
-    assert tab.run(TALLY) == ["4 of 4", "3 par 3", "0", "15"], tab.run(TALLY)
+    expect_slip(tab, ["4 of 4", "3 par 3", "0"], "15")
     assert tab.run("document.querySelectorAll('.verdict .met').length") == 3
 
-    tab.click("nav button:nth-child(5)")
+    tab.choose_room("In the Shade")
     expect_picture(tab, "In the Shade")
 
 # The browser restores each canvas in its own time, so any of them may be the last.
 with open_cafe(["--window-size=900,600"], FIND_CANVASES) as tab:
-    tab.click("nav button:nth-child(5)")
+    tab.choose_room("In the Shade")
     tab.swing()
     tab.wait_for_calm()
     keep_picture(tab, "In the Shade")

@@ -8,8 +8,7 @@ def touch(tab, kind, *places):
 
 
 with open_cafe() as tab:
-    box = tab.run("document.querySelector('canvas').getBoundingClientRect().toJSON()")
-    x, y = box["x"] + box["width"] * 0.332, box["y"] + box["height"] * 0.598  # This is (40, 42).
+    x, y = tab.pixel_of(40, 42)
     tab.run("addEventListener('pointerup', it => it.stopPropagation(), { capture: true, once: true })")
     touch(tab, "touchStart", (x, y))
     touch(tab, "touchEnd")

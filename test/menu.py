@@ -7,14 +7,9 @@ from chromium import open_cafe
 LEFT, RIGHT = 1, 2
 
 
-def mouse(tab, kind, place, button, held):
-    tab.call("Input.dispatchMouseEvent", type=kind, x=place[0], y=place[1], button=button,
-             buttons=held, clickCount=1)
-
-
 def right_click(tab, place, held):
-    mouse(tab, "mousePressed", place, "right", held | RIGHT)
-    mouse(tab, "mouseReleased", place, "right", held)
+    tab.mouse("mousePressed", place, "right", buttons=held | RIGHT)
+    tab.mouse("mouseReleased", place, "right", buttons=held)
 
 
 def menu_opens(tab, ask):
@@ -26,24 +21,22 @@ def menu_opens(tab, ask):
 
 def pull(tab, across):
     """Presses at (40, 42), and returns where the pointer is after pulling that far to the left."""
-    box = tab.run("document.querySelector('canvas').getBoundingClientRect().toJSON()")
-    start = (box["x"] + box["width"] * 0.332, box["y"] + box["height"] * 0.598)
+    start = tab.pixel_of(40, 42)
     end = (start[0] - across, start[1])
-    mouse(tab, "mousePressed", start, "left", LEFT)
-    mouse(tab, "mouseMoved", end, "left", LEFT)
+    tab.mouse("mousePressed", start, "left", buttons=LEFT)
+    tab.mouse("mouseMoved", end, "left", buttons=LEFT)
     return end
 
 
 def expect_tally(tab, served, thumps):
     tab.wait_until("document.querySelector('.verdict')")
-    tally = tab.run("[...document.querySelectorAll('.tally dd')].map(it => it.textContent)")
-    assert tally[:2] == [served, thumps], tally
+    assert tab.tally()[:2] == [served, thumps], tab.tally()
 
 
 with open_cafe() as tab:
     place = pull(tab, 72)
     assert not menu_opens(tab, lambda: right_click(tab, place, LEFT)), "it opened during a pull"
-    mouse(tab, "mouseReleased", place, "left", 0)
+    tab.mouse("mouseReleased", place, "left", buttons=0)
     expect_tally(tab, "1 of 1", "1 par 1")
     assert menu_opens(tab, lambda: right_click(tab, place, 0)), "it stayed shut after the pull"
 
@@ -56,5 +49,5 @@ with open_cafe() as tab:
             tab.press(*key)
         ask = lambda: tab.press("ContextMenu", 93) if is_by_key else right_click(tab, place, LEFT)
         assert not menu_opens(tab, ask), f"it opened with {(across, key, is_by_key)}"
-        mouse(tab, "mouseReleased", place, "left", 0)
+        tab.mouse("mouseReleased", place, "left", buttons=0)
         tab.press("r", 82)
