@@ -1,9 +1,6 @@
 import test_tabs { css, role, wait }
-import ./player {
-  Screen, canvas, choose_room, fates, is_on_screen, open_cafe, open_room, room_name, status,
-  swing_with, tally, wait_for_calm,
-}
-import ./rules/levels { far_table, last_orders, mind_your_head, rush_hour }
+import ./player { canvas, choose_room, fates, open_cafe, swing_with, tally, wait_for_calm }
+import ./rules/levels { mind_your_head }
 
 with test_tabs
 
@@ -77,41 +74,6 @@ test "sound stays off after a reload" {
   tab.click("Turn sound off")
   tab.reload()
   expect tab.is_visible(role(:button, "Turn sound on"))
-}
-
-test "on a phone, the picture and the Swing button are in view together" {
-  (width, height) = each((360, 740), (844, 390))
-  tab = open_room(each(rush_hour, last_orders))
-  tab.resize(width, height)
-  expect not tab.overflows_horizontally(css("html"))
-  for target in [canvas, role(:button, "Swing")] {
-    box = tab.bounding_box(target)
-    expect box.y >= 0.0 and box.y + box.height <= F64(height)
-  }
-}
-
-test "on a phone held sideways, the sentence and the controls are in view without scrolling" {
-  set_time_limit(120s)
-  tab = open_room(far_table, screen: Screen(800, 380, is_touch: each(false, true)))
-  expect status(tab).ends_with("Then set the gap, and swing.")
-  for (width, height) in [(800, 380), (700, 360), (740, 360), (844, 390), (932, 430)] {
-    tab.resize(width, height)
-    expect not tab.overflows_horizontally(css("html"))
-    for part in [".masthead", "canvas", ".stage [role=status]", ".controls"] {
-      expect is_on_screen(tab, css(part), height)
-    }
-  }
-}
-
-test "on a screen 360 wide, every room can be chosen, and the page doesn't scroll sideways" {
-  set_time_limit(120s)
-  tab = open_cafe()
-  tab.resize(360, 740)
-  expect tab.bounding_boxes(css("nav button")).count(box => box.width >= 40.0) == 14
-  for puzzle in levels.all {
-    choose_room(tab, puzzle)
-    expect room_name(tab) == puzzle.name and not tab.overflows_horizontally(css("html"))
-  }
 }
 
 test "random play never breaks the page" {

@@ -1,5 +1,5 @@
 // What a player does and sees, for the page tests.
-import test_tabs { BrowserTab, TestColor, css, open_blank_tab, wait }
+import test_tabs { BoundingBox, BrowserTab, TestColor, css, open_blank_tab, wait }
 import ./colors
 import ./paint/camera
 import ./rules/level { Level, Side, Thump }
@@ -123,6 +123,13 @@ pub fn swing_with(tab: BrowserTab, force: Int) {
   wait_for_calm()
 }
 
+// Wins First Order, once another tab has saved two stars for every other room.
+pub fn serve_last_room(tab: BrowserTab) {
+  others = levels.all[1..].map(puzzle => "\"{puzzle.name}\":2").join(",")
+  tab.store(:local, "scores", "\{\"best\":\{{others}}}")
+  swing_with(tab, 39)
+}
+
 // Reading the page
 
 // The cups served, the thumps and the sips spilled.
@@ -150,10 +157,21 @@ pub fn stars_of(tab: BrowserTab, room: Level) -> Int {
   tab.count(css("{room_selector(room)} .earned"))
 }
 
-// Whether all of it is in a window of this height, without scrolling.
-pub fn is_on_screen(tab: BrowserTab, target: Str, height: Int) -> Bool {
-  box = tab.bounding_box(target)
-  tab.bounding_box(css("main")).y == 0.0 and box.y >= 0.0 and box.y + box.height <= F64(height)
+pub fn is_scrolled(tab: BrowserTab) -> Bool { tab.bounding_box(css("main")).y != 0.0 }
+
+pub fn window_of(width: Int, height: Int) -> BoundingBox {
+  BoundingBox { x: 0.0, y: 0.0, width: F64(width), height: F64(height) }
+}
+
+// Whether there's a target, and all of each is inside the frame.
+pub fn fits(tab: BrowserTab, target: Str, frame: BoundingBox) -> Bool {
+  boxes = tab.bounding_boxes(target)
+  not boxes.is_empty() and boxes.all(box => {
+    box.x >= frame.x
+      and box.y >= frame.y
+      and box.x + box.width <= frame.x + frame.width
+      and box.y + box.height <= frame.y + frame.height
+  })
 }
 
 pub fn color_at(tab: BrowserTab, column: F64, row: F64, above: F64 = 0.0) -> TestColor {

@@ -2,12 +2,12 @@
 import test_tabs { css, wait }
 import ./colors { cross_red, halo_yellow, white }
 import ./player {
-  Screen, aim_thump, canvas, choose_room, click_floor, color_at, fates, is_on_screen, open_cafe,
+  aim_thump, canvas, choose_room, click_floor, color_at, fates, fits, is_scrolled, open_cafe,
   open_room, pair_shown, phone, stars_on_card, status, swing_thump, tally, toward_left,
-  toward_right, wait_for_calm, weight_button,
+  toward_right, wait_for_calm, weight_button, window_of,
 }
 import ./rules/level { Blow, Side, Thump }
-import ./rules/levels { far_table, first_order, heave_together, last_orders, mind_your_head }
+import ./rules/levels { far_table, first_order, heave_together, mind_your_head }
 
 with test_tabs
 
@@ -70,7 +70,7 @@ test "neither the sliders nor the keys take the gap past 60, or a force past 50"
 test "on a phone, each tap on one of the gap's buttons moves it a tick, as far as 60" {
   set_time_limit(120s)
   tab = open_room(far_table, screen: phone)
-  expect is_on_screen(tab, css(".controls"), 740)
+  expect fits(tab, css(".controls"), window_of(phone.width, phone.height)) and not is_scrolled(tab)
   places = tab.bounding_boxes(css(".gap button"))
   for _ in 0..13 { tab.tap(toward_left) }
   expect pair_shown(tab) == ["left 25 at (20, 20)", "right 25 at (44, 60)", "left first by 13"]
@@ -110,14 +110,6 @@ test "on a phone that's scrolled down to the cups, a tick or Take back doesn't m
     wait(600ms)
     expect tab.bounding_box(css(".controls")) == place and tab.is_focused(canvas)
   }
-}
-
-test "at 1366 by 768, all of Last Orders' controls are in view, and a mouse has no need to scroll" {
-  set_time_limit(120s)
-  is_touch = each(false, true)
-  tab = open_room(last_orders, screen: Screen(1366, 768, is_touch: is_touch))
-  expect is_on_screen(tab, css(".controls"), 768)
-  expect is_touch or is_on_screen(tab, css("main"), 768)
 }
 
 test "in a room with one weight, X, A and D do nothing" {

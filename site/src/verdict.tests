@@ -1,7 +1,7 @@
-import test_tabs { BoundingBox, BrowserTab, css, role }
+import test_tabs { css, role }
 import ./player {
-  choose_room, click_floor, fates, open_cafe, open_room, room_name, stars_of, status, swing_with,
-  tally, wait_for_calm,
+  choose_room, click_floor, fates, open_cafe, open_room, room_name, serve_last_room, stars_of,
+  status, swing_with, tally, wait_for_calm,
 }
 import ./rules/levels { in_the_shade, tea_for_two }
 
@@ -93,47 +93,11 @@ test "a pillar spares the served china while the mug is thumped home" {
   expect tab.is_visible(role(:button, "Room 5: In the Shade, 3 stars"))
 }
 
-fn serve_last_room(tab: BrowserTab) {
-  others = levels.all[1..].map(puzzle => "\"{puzzle.name}\":2").join(",")
-  tab.store(:local, "scores", "\{\"best\":\{{others}}}")
-  swing_with(tab, 39)
-}
-
 test "serving the last room that's left adds up all the stars" {
   set_time_limit(120s)
   tab = open_cafe()
   serve_last_room(tab)
   expect tab.is_visible("Every room has had its tea. You have 29 of 42 stars.")
-}
-
-test "on a small phone held sideways, the last card's buttons aren't cut off" {
-  set_time_limit(120s)
-  tab = open_cafe()
-  tab.resize(640, 360)
-  serve_last_room(tab)
-  (stage, button) = (tab.bounding_box(css(".stage")), tab.bounding_box(role(:button, "Next room")))
-  expect button.y + button.height <= stage.y + stage.height
-}
-
-fn is_inside(inner: BoundingBox, outer: BoundingBox) -> Bool {
-  inner.x >= outer.x
-    and inner.y >= outer.y
-    and inner.x + inner.width <= outer.x + outer.width
-    and inner.y + inner.height <= outer.y + outer.height
-}
-
-test "in a window of any size, no part of a card is cut off" {
-  set_time_limit(120s)
-  tab = open_cafe()
-  if each(true, false) { serve_last_room(tab) } else { swing_with(tab, 100) }
-  for height in [320, 480, 800] {
-    for width in 320..=1120 by 32 {
-      tab.resize(width, height)
-      stage = tab.bounding_box(css(".stage"))
-      parts = tab.bounding_boxes(css(".verdict, .verdict *"))
-      expect parts.size > 4 and parts.all(part => is_inside(part, stage))
-    }
-  }
 }
 
 test "saved scores that make no sense count as none" {

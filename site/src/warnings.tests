@@ -2,8 +2,8 @@
 import test_tabs { BrowserTab, TestColor, css, wait }
 import ./colors { china_badge, difference, echo_blue, spill_red, teacup_badge }
 import ./player {
-  Screen, aim_thump, canvas, click_floor, color_at, laptop, open_cafe, open_room, pixel_of, status,
-  swing_with, tally,
+  Screen, aim_thump, canvas, click_floor, color_at, fits, laptop, open_cafe, open_room, pixel_of,
+  status, swing_with, tally,
 }
 import ./rules/level { Thump }
 import ./rules/levels {
@@ -144,12 +144,10 @@ test "both warnings fit between the longest name and its sips, and the row doesn
 
   row = tab.bounding_box(css(first))
   expect row.height == calm_height and not tab.overflows_horizontally(css("html"))
-  parts = tab.bounding_boxes(css("{first} :is(.kind, .fate, .sips)"))
-  for index, part in parts {
-    expect part.x + part.width <= row.x + row.width
-    expect row.y <= part.y and part.y + part.height <= row.y + row.height
-    expect not parts[..index].any(other => other.overlaps(part))
-  }
+  contents = css("{first} :is(.kind, .fate, .sips)")
+  expect fits(tab, contents, row)
+  parts = tab.bounding_boxes(contents)
+  for index, part in parts { expect not parts[..index].any(other => other.overlaps(part)) }
 }
 
 // The height of the ink just below a landing's dot, which is a little less than the type's size.
