@@ -52,6 +52,16 @@ pub fn open_room(room: Level, screen: Screen? = none, after: [Thump] = []) -> Br
 
 pub fn choose_room(tab: BrowserTab, room: Level) { tab.click(css(room_selector(room))) }
 
+// Presses Tab, from the floor, until this button has the focus.
+pub fn tab_to(tab: BrowserTab, button: Str) {
+  tab.focus(canvas)
+  for _ in 0..10 {
+    if not tab.is_focused(button) { tab.press("tab") }
+  }
+
+  expect tab.is_focused(button)
+}
+
 // Aiming
 
 // Where a place in the room is on the screen, measured from the canvas's corner.
@@ -183,4 +193,9 @@ pub fn color_at(tab: BrowserTab, column: F64, row: F64, above: F64 = 0.0) -> Tes
 // This looks for the tea at the brim of a full teacup.
 pub fn has_cup_at(tab: BrowserTab, column: F64, row: F64) -> Bool {
   color_at(tab, column, row, above: 4.3) == colors.tea
+}
+
+// This looks for the cross hair at the front of the mark.
+pub fn is_aimed_at(tab: BrowserTab, column: F64, row: F64, force: Int) -> Bool {
+  color_at(tab, column, row + 3.8) == colors.white and tab.value("Force") == "{force}"
 }

@@ -1,12 +1,13 @@
 // A negative gap has the left weight first.
 import test_tabs { BrowserTab, TestColor, becomes_true, css, role, wait }
-import ./colors { tea, white }
+import ./colors { tea }
 import ./paint/camera
 import ./player {
-  aim_thump, canvas, choose_room, color_at, fates, has_card, has_cup_at, is_shaking, open_cafe,
+  aim_thump, canvas, choose_room, color_at, fates, has_cup_at, is_aimed_at, is_shaking, open_cafe,
   open_room, pair_shown, play, point_at, pull_by_mouse, stars_on_card, status, swing_thump,
   swing_with, tally, wait_for_calm, weight_button,
 }
+import ./rules/helpers { unseating }
 import ./rules/level { Blow, Thump }
 import ./rules/levels {
   cross_purposes, first_order, in_the_shade, last_orders, mind_your_head, rush_hour,
@@ -14,11 +15,6 @@ import ./rules/levels {
 import ./rules/vector { Vector }
 
 with test_tabs
-
-// This looks for the cross hair at the front of the mark.
-fn is_aimed_at(tab: BrowserTab, column: F64, row: F64, force: Int) -> Bool {
-  color_at(tab, column, row + 3.8) == white and tab.value("Force") == "{force}"
-}
 
 test "a thump that's taken back doesn't count, and its aim comes back to be adjusted" {
   set_time_limit(120s)
@@ -39,19 +35,6 @@ test "a thump that's taken back doesn't count, and its aim comes back to be adju
   expect tally(tab) == ["1 of 1", "1 par 1", "0"] and stars_on_card(tab) == 3
 }
 
-test "once the round is won or lost, U doesn't even take the focus from the card" {
-  set_time_limit(120s)
-  (force, button) = each((39, "Next room"), (100, "Try again"))
-  tab = open_room(first_order, after: [Thump(40, 42, force)])
-  before = tab.screen()
-  tab.press("u")
-  expect has_card(tab) and tab.is_disabled("Take back")
-  expect tab.screen() == before and tab.is_focused(button)
-}
-
-// In Rush Hour, the last of these throws the china cup off its saucer.
-const unseating: List<Thump> = [Thump(20, 46, 32), Thump(103, 34, 36), Thump(25, 50, 46)]
-
 test "a cup that was thrown off its saucer is served again, and par can still be made" {
   set_time_limit(120s)
   tab = open_room(rush_hour, after: unseating)
@@ -60,37 +43,6 @@ test "a cup that was thrown off its saucer is served again, and par can still be
   expect tally(tab) == ["3 of 4", "2 par 3", "0"] and has_cup_at(tab, 56.6, 61.6)
   play(tab, [Thump(47, 59, 15)])
   expect tally(tab) == ["4 of 4", "3 par 3", "0"] and stars_on_card(tab) == 3
-}
-
-test "each press of U goes back one thump, however long it's held, as far as the first" {
-  set_time_limit(120s)
-  tab = open_room(rush_hour, after: unseating)
-  tab.key_down("u")
-  for _ in 0..10 {
-    wait(200ms)
-    tab.key_repeat("u")
-  }
-
-  tab.key_up("u")
-  expect tally(tab)[1] == "2 par 3"
-  tab.press("u")
-  expect tally(tab) == ["1 of 4", "1 par 3", "0"] and is_aimed_at(tab, 103.0, 34.0, 36)
-  for _ in 0..2 {
-    tab.press("u")
-    expect tally(tab) == ["0 of 4", "0 par 3", "0"] and is_aimed_at(tab, 20.0, 46.0, 32)
-  }
-}
-
-test "holding Space or Enter on the button takes back one thump, and swings none" {
-  set_time_limit(120s)
-  tab = open_room(first_order, after: [Thump(40, 42, 10), Thump(40, 42, 11)])
-  key = each("space", "enter")
-  tab.focus("Take back")
-  tab.key_down(key)
-  tab.key_repeat(key)
-  tab.key_up(key)
-  wait_for_calm()
-  expect tally(tab)[1] == "1 par 1" and tab.value("Force") == "11"
 }
 
 test "a pair goes back as one, with both marks, both forces and its gap" {

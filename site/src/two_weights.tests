@@ -2,9 +2,9 @@
 import test_tabs { css, wait }
 import ./colors { cross_red, halo_yellow, white }
 import ./player {
-  aim_thump, canvas, choose_room, click_floor, color_at, fates, fits, is_scrolled, open_cafe,
-  open_room, pair_shown, phone, stars_on_card, status, swing_thump, tally, toward_left,
-  toward_right, wait_for_calm, weight_button, window_of,
+  aim_thump, choose_room, click_floor, color_at, fates, fits, is_scrolled, open_cafe, open_room,
+  pair_shown, phone, stars_on_card, status, swing_thump, tally, toward_left, toward_right,
+  wait_for_calm, weight_button, window_of,
 }
 import ./rules/level { Blow, Side, Thump }
 import ./rules/levels { far_table, first_order, heave_together, mind_your_head }
@@ -94,22 +94,6 @@ test "on a phone, each tap on one of the gap's buttons moves it a tick, as far a
   expect tally(tab)[1] == "1 par 1"
   tab.tap("Take back")
   expect tally(tab)[1] == "0 par 1" and not tab.overflows_horizontally(css("html"))
-}
-
-test "on a phone that's scrolled down to the cups, a tick or Take back doesn't move the page" {
-  set_time_limit(120s)
-  tab = open_room(far_table, screen: phone)
-  tab.tap("Swing")
-  wait_for_calm()
-  tab.scroll_by(css(".swing"), 0.0, 300.0)
-  wait(600ms)
-  place = tab.bounding_box(css(".controls"))
-  expect tab.bounding_box(canvas).y < 0.0
-  for button in [toward_left, toward_right, "Take back"] {
-    tab.tap(button)
-    wait(600ms)
-    expect tab.bounding_box(css(".controls")) == place and tab.is_focused(canvas)
-  }
 }
 
 test "in a room with one weight, X, A and D do nothing" {

@@ -15,6 +15,12 @@ pub const simple = Level {
   saucers: [Vector(80.0, 40.0)],
 }
 
+// In Rush Hour, the last of these throws the china cup off its saucer.
+pub const unseating: List<Thump> = [Thump(20, 46, 32), Thump(103, 34, 36), Thump(25, 50, 46)]
+
+// In Heave Together, this moves nothing, so it can be swung any number of times.
+pub const harmless_pair = levels.heave_together.opening
+
 pub fn played(puzzle: Level, thumps: [Thump]) -> Round { continued(Round(puzzle), thumps) }
 
 pub fn continued(take attempt: Round, thumps: [Thump]) -> Round {

@@ -1,5 +1,5 @@
 import ./cup { Footing }
-import ./helpers { allowed_thump, any_position, continued, played, simple }
+import ./helpers { allowed_thump, any_position, continued, played, simple, unseating }
 import ./level { Blow, Thump }
 import ./levels { first_order, last_orders, mind_your_head, rush_hour }
 import ./play { Play }
@@ -19,8 +19,7 @@ fn is_near(attempt: Round, index: Int, column: F64, row: F64) -> Bool {
 
 test "in Rush Hour, each thump goes back in turn, to just the round that it was swung in" {
   set_time_limit(120s)
-  puzzle = rush_hour
-  thumps = [Thump(20, 46, 32), Thump(103, 34, 36), Thump(25, 50, 46)]
+  (puzzle, thumps) = (rush_hour, unseating)
   var attempt = played(puzzle, thumps)
   expect attempt.tea_set.served() == 2 and not attempt.tea_set.cups[0].is_served()
 

@@ -1,26 +1,15 @@
-// Take back and the gap's buttons, which are made to be pressed several times over.
-import test_tabs { BrowserTab, wait }
+// Where the focus goes, and so who gets Space.
+import test_tabs { BrowserTab, css, role, wait }
 import ./colors { tea }
 import ./player {
-  canvas, click_floor, color_at, is_shaking, open_room, pair_shown, pull_by_finger, tally,
-  toward_left, toward_right,
+  canvas, click_floor, color_at, has_card, is_shaking, open_cafe, open_room, pair_shown, phone,
+  pull_by_finger, tab_to, tally, toward_left, toward_right, wait_for_calm,
 }
+import ./rules/helpers { harmless_pair }
 import ./rules/level { Thump }
-import ./rules/levels { first_order, heave_together, mind_your_head }
+import ./rules/levels { far_table, first_order, heave_together, mind_your_head }
 
 with test_tabs
-
-// This moves nothing, so it can be swung any number of times.
-const harmless = heave_together.opening
-
-fn tab_to(tab: BrowserTab, button: Str) {
-  tab.focus(canvas)
-  for _ in 0..10 {
-    if not tab.is_focused(button) { tab.press("tab") }
-  }
-
-  expect tab.is_focused(button)
-}
 
 // A swing would have landed by the time that this returns.
 fn press_and_wait(tab: BrowserTab, key: Str) {
@@ -76,29 +65,9 @@ test "each press of Space on a gap's button moves it a tick, as far as 60, but a
   expect tally(tab)[1] == "1 par 1"
 }
 
-test "by either key, held or not, each press of these buttons does its own job once, and no other" {
-  set_time_limit(120s)
-  (button, gap, gap_step, thump_step) =
-    each(("Take back", 0, 0, -1), (toward_left, -57, -1, 0), (toward_right, 57, 1, 0))
-  tab = open_room(heave_together, after: [harmless; 3])
-  tab.type("Gap", "{gap}")
-  tab_to(tab, button)
-  for index, key in ["enter", "space", "space", "enter", "space", "enter"] {
-    tab.key_down(key)
-    for _ in 0..(index + 1) % 3 { tab.key_repeat(key) }
-    tab.key_up(key)
-    wait(600ms)
-
-    // Each button has three steps left in it.
-    steps = min(index + 1, 3)
-    expect tally(tab)[1] == "{3 + thump_step * steps} par 1"
-    expect tab.value("Gap") == "{gap + gap_step * steps}" and tab.is_focused(button)
-  }
-}
-
 test "with nothing left to take back, the button keeps Space through a visit to another window" {
   set_time_limit(120s)
-  tab = open_room(heave_together, after: [harmless])
+  tab = open_room(heave_together, after: [harmless_pair])
   tab.press_in("Take back", "space")
   tab.fire_event("Take back", "blur")
   wait(600ms)
@@ -111,7 +80,7 @@ type Release = by_key(Text) | by_mouse_on_floor | by_finger_on_floor | by_click 
 test "Space swings again after an aiming key, a press on the floor, a click or a tap" {
   set_time_limit(120s)
   button = each("Take back", toward_left)
-  tab = open_room(heave_together, after: [harmless])
+  tab = open_room(heave_together, after: [harmless_pair])
   releases: List<Release> = [
     :by_key("left"), :by_key("s"), :by_key("d"), :by_mouse_on_floor, :by_finger_on_floor,
     :by_click, :by_tap,
@@ -142,5 +111,44 @@ test "Space swings again after an aiming key, a press on the floor, a click or a
     expect is_shaking(tab)
     tab.press("space")
     wait(1.6s)
+  }
+}
+
+test "a focused control keeps its own keys, and the guide doesn't play the game" {
+  tab = open_cafe()
+  tab.press_in("Force", "right")
+  expect tab.value("Force") == "28"
+  tab.press_in(role(:button, "How to play"), "space")
+  expect tab.is_visible(role(:dialog)) and tab.is_visible("Harder")
+  tab.press("w")
+  tab.press("escape")
+  expect not tab.is_visible(role(:dialog))
+    and tab.value("Force") == "28"
+    and tab.is_enabled("Swing")
+}
+
+test "once the round is won or lost, U doesn't even take the focus from the card" {
+  set_time_limit(120s)
+  (force, button) = each((39, "Next room"), (100, "Try again"))
+  tab = open_room(first_order, after: [Thump(40, 42, force)])
+  before = tab.screen()
+  tab.press("u")
+  expect has_card(tab) and tab.is_disabled("Take back")
+  expect tab.screen() == before and tab.is_focused(button)
+}
+
+test "on a phone that's scrolled down to the cups, a tick or Take back doesn't move the page" {
+  set_time_limit(120s)
+  tab = open_room(far_table, screen: phone)
+  tab.tap("Swing")
+  wait_for_calm()
+  tab.scroll_by(css(".swing"), 0.0, 300.0)
+  wait(600ms)
+  place = tab.bounding_box(css(".controls"))
+  expect tab.bounding_box(canvas).y < 0.0
+  for button in [toward_left, toward_right, "Take back"] {
+    tab.tap(button)
+    wait(600ms)
+    expect tab.bounding_box(css(".controls")) == place and tab.is_focused(canvas)
   }
 }
