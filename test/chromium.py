@@ -72,11 +72,22 @@ class Tab:
         """The cups served, the thumps and the sips spilled."""
         return self.run("[...document.querySelectorAll('.tally dd')].map(it => it.textContent)")
 
+    def force(self):
+        return int(self.run("document.querySelector('.force b').textContent"))
+
     def set_force(self, force):
         self.run(f"force.value = {force}; force.dispatchEvent(new Event('input', {{ bubbles: true }}))")
 
     def swing(self):
         self.click(".swing")
+        self.wait_for_landing()
+
+    def wait_for_a_fall(self):
+        """Any weight that has been swung will have landed by the time that this returns."""
+        self.wait_for_frames(2)
+        self.wait_until("!document.querySelector('.stage [role=status]').textContent.includes('Stand')")
+
+    def wait_for_landing(self):
         self.wait_until("document.querySelector('.stage [role=status]').textContent.includes('hurry')")
 
     def wait_for_calm(self):

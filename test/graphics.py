@@ -64,7 +64,7 @@ def expect_picture(tab, name):
 
 
 def expect_slip(tab, tally, force):
-    seen = (tab.tally(), tab.run("document.querySelector('.force b').textContent"))
+    seen = (tab.tally(), tab.force())
     assert seen == (tally, force), seen
 
 
@@ -96,7 +96,7 @@ with open_cafe(GPU) as tab:
     keep_picture(tab, "Rush Hour")
     crash_gpu(tab)
     expect_picture(tab, "Rush Hour")
-    expect_slip(tab, ["1 of 4", "1 par 3", "0"], "32")
+    expect_slip(tab, ["1 of 4", "1 par 3", "0"], 32)
 
     for column, row in [(103, 34), (20, 46)]:
         click_floor(tab, column, row)
@@ -108,7 +108,7 @@ with open_cafe(GPU) as tab:
     tab.wait_for_calm()
     swing_at(tab, 47, 59, 15)
     tab.wait_for_calm()
-    expect_slip(tab, ["4 of 4", "3 par 3", "0"], "15")
+    expect_slip(tab, ["4 of 4", "3 par 3", "0"], 15)
     assert tab.run("document.querySelectorAll('.verdict .met').length") == 3
 
     tab.choose_room("In the Shade")

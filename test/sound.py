@@ -1,5 +1,5 @@
 #!/usr/bin/env -S python3 -B
-"""No sound from a round is heard once the next has begun."""
+"""No sound from a round is heard once the next has begun, or while the sound is off."""
 from chromium import open_cafe
 
 # Puts a meter in the speakers' place.
@@ -25,6 +25,12 @@ IS_ANYTHING_HEARD = """(async () => {
   return false
 })()"""
 
+COUNT_TONES = """
+  window.tones = 0
+  const start = OscillatorNode.prototype.start
+  OscillatorNode.prototype.start = function (...when) { tones += 1; start.apply(this, when) }
+"""
+
 MOMENTS = {
     "the thump": "window.meter",
     "the cup's landing": "document.querySelector('.served')",
@@ -43,3 +49,12 @@ with open_cafe() as tab:
         assert not tab.run(IS_ANYTHING_HEARD), f"{name} was heard after starting over"
 
     assert tab.run("has_sounded"), "the last round was silent too"
+
+with open_cafe(prelude=COUNT_TONES) as tab:
+    for switch, is_on in [("Turn sound off", False), ("Turn sound on", True)]:
+        tab.click(f'[aria-label="{switch}"]')
+        if is_on:
+            tab.click(".verdict button:first-child")  # This is Try again.
+        tab.swing_with(45)
+        assert tab.tally() == ["1 of 1", "1 par 1", "1"], tab.tally()
+        assert (tab.run("tones") > 0) == is_on, switch

@@ -1,6 +1,9 @@
 import test_tabs { css, role, wait }
-import ./player { canvas, choose_room, fates, open_cafe, swing_with, tally, wait_for_calm }
-import ./rules/levels { mind_your_head }
+import ./player {
+  canvas, choose_room, fates, laptop, open_cafe, open_room, swing_with, tally, wait_for_calm,
+}
+import ./rules/helpers { freeing_a_saucer }
+import ./rules/levels { mind_your_head, rush_hour }
 
 with test_tabs
 
@@ -67,6 +70,12 @@ test "the slip says what the thump would do to the cup" {
     tab.type("Force", force)
     expect fates(tab) == [fate]
   }
+}
+
+test "the slip doesn't count a cup that's left beside an empty saucer" {
+  set_time_limit(120s)
+  tab = open_room(rush_hour, screen: laptop, after: freeing_a_saucer)
+  expect tally(tab) == ["0 of 4", "5 par 3", "1"]
 }
 
 test "sound stays off after a reload" {

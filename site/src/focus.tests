@@ -2,8 +2,8 @@
 import test_tabs { BrowserTab, css, role, wait }
 import ./colors { tea }
 import ./player {
-  canvas, click_floor, color_at, has_card, is_shaking, open_cafe, open_room, pair_shown, phone,
-  pull_by_finger, tab_to, tally, toward_left, toward_right, wait_for_calm,
+  canvas, click_floor, color_at, has_card, is_shaking, laptop, open_cafe, open_room, pair_shown,
+  phone, pull_by_finger, tab_to, tally, toward_left, toward_right, wait_for_calm,
 }
 import ./rules/helpers { harmless_pair }
 import ./rules/level { Thump }
@@ -38,6 +38,17 @@ test "each press of Space or Enter on Take back goes one further back, and W fre
   tab.press("w")
   press_and_wait(tab, "space")
   expect tally(tab)[1] == "1 par 1" and tab.value("Force") == "11"
+}
+
+test "once Take back has nothing left and the focus has moved on, Tab skips it" {
+  set_time_limit(120s)
+  tab = open_room(first_order, screen: laptop, after: [Thump(40, 42, 10)])
+  tab.press_in("Take back", "space")
+  expect tab.is_focused("Take back") and tally(tab)[1] == "0 par 1"
+  tab.press("tab")
+  expect tab.is_focused("Start over")
+  tab.press("shift+tab")
+  expect tab.is_focused("Hint")
 }
 
 test "after taking back by a click or by U, Space swings" {

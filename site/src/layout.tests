@@ -4,7 +4,8 @@ import ./player {
   Screen, canvas, choose_room, click_floor, fits, is_scrolled, open_cafe, open_room, room_name,
   sentence, serve_last_room, status, swing_with, tally, window_of,
 }
-import ./rules/levels { cross_purposes, far_table, last_orders, rush_hour }
+import ./rules/level { Thump }
+import ./rules/levels { cross_purposes, far_table, first_order, last_orders, rush_hour }
 
 with test_tabs
 
@@ -152,6 +153,28 @@ test "in a window of any size, no part of a card is cut off" {
       expect fits(tab, parts, tab.bounding_box(css(".stage")))
     }
   }
+}
+
+test "the title, the slip and the card change places at just the sizes that they should" {
+  set_time_limit(120s)
+  (width, height, has_title, is_sideways) = each(
+    (699, 419, false, true),
+    (568, 320, false, true),
+    (700, 419, true, true),
+    (699, 420, true, true),
+    (567, 320, true, false),
+    (360, 740, true, false),
+  )
+  tab = open_room(first_order, screen: Screen(width, height, is_touch: true), after: [
+    Thump(40, 42, 39),
+  ])
+  (picture, words) = (tab.bounding_box(canvas), tab.bounding_box(sentence))
+  (slip, card) = (tab.bounding_box(css(".slip")), tab.bounding_box(css(".verdict")))
+  expect (slip.x >= picture.x + picture.width) == is_sideways
+  expect if is_sideways { card.overlaps(picture) } else { card.y >= words.y + words.height }
+
+  // A hidden title is clipped away, and has given up its place to the rooms.
+  expect tab.bounding_box(css("h1")).overlaps(tab.bounding_box(css("nav"))) != has_title
 }
 
 // How to play

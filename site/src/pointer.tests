@@ -1,9 +1,10 @@
 import test_tabs { wait }
 import ./player {
-  Screen, click_floor, is_shaking, open_cafe, open_room, pair_shown, phone, pixel_of, point_at,
-  pull_by_finger, pull_by_mouse, status, swing_with, tally, wait_for_calm, weight_button,
-  winning_pull,
+  Screen, aim_thump, click_floor, fates, is_aimed_at, is_shaking, laptop, open_cafe, open_room,
+  pair_shown, phone, pixel_of, point_at, pull_by_finger, pull_by_mouse, status, swing_with, tally,
+  wait_for_calm, weight_button, winning_pull,
 }
+import ./rules/level { Thump }
 import ./rules/levels { heave_together, mind_your_head }
 
 with test_tabs
@@ -45,6 +46,20 @@ test "a mouse that only passes over the floor leaves the mark where it was" {
   tab.hover("Swing")
   swing_with(tab, 39)
   expect tally(tab) == ["1 of 1", "1 par 1", "0"]
+}
+
+test "Escape frees a pinned mark to follow the mouse, and it goes back when the mouse leaves" {
+  set_time_limit(120s)
+  tab = open_cafe(screen: laptop)
+  aim_thump(tab, Thump(50, 42, 29))
+  point_at(tab, 62, 42)
+  expect status(tab).starts_with("The mark is set") and fates(tab) == ["on target"]
+  tab.press("escape")
+  point_at(tab, 63, 42)
+  expect status(tab) == "Mind the china! Aim a little further off."
+  tab.hover("Swing")
+  expect is_aimed_at(tab, 50.0, 42.0, 29) and fates(tab) == ["on target"]
+  expect status(tab).starts_with("Press where the weight should land")
 }
 
 test "the page says why it won't swing at a cup or a wall" {

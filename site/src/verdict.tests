@@ -1,9 +1,10 @@
 import test_tabs { css, role }
 import ./player {
-  choose_room, click_floor, fates, open_cafe, open_room, room_name, serve_last_room, stars_of,
-  status, swing_with, tally, wait_for_calm,
+  choose_room, click_floor, fates, laptop, open_cafe, open_room, play, room_name, serve_last_room,
+  stars_of, stars_on_card, status, swing_with, tally, wait_for_calm,
 }
-import ./rules/levels { in_the_shade, tea_for_two }
+import ./rules/level { Blow, Thump }
+import ./rules/levels { first_order, in_the_shade, last_orders, tea_for_two }
 
 with test_tabs
 
@@ -50,6 +51,19 @@ test "Next room goes onward, even if an earlier room hasn't been served" {
   swing_with(tab, 41)
   tab.click("Next room")
   expect room_name(tab) == "The Builder's Mug"
+}
+
+test "after Last Orders, Next room goes to the first room that hasn't been served" {
+  set_time_limit(120s)
+  tab = open_room(first_order, screen: laptop, after: [Thump(40, 42, 39)])
+  choose_room(tab, last_orders)
+  play(tab, [
+    Thump.paired(Blow(51, 57, 29), Blow(85, 64, 19), 47),
+    Thump.paired(Blow(43, 56, 49), Blow(81, 60, 38), -33),
+  ])
+  expect stars_on_card(tab) == 3
+  tab.click("Next room")
+  expect room_name(tab) == "Tea for Two"
 }
 
 test "two tabs that win different rooms at the same time both keep their stars" {

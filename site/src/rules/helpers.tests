@@ -18,6 +18,12 @@ pub const simple = Level {
 // In Rush Hour, the last of these throws the china cup off its saucer.
 pub const unseating: List<Thump> = [Thump(20, 46, 32), Thump(103, 34, 36), Thump(25, 50, 46)]
 
+// In Rush Hour, the first of these serves a teacup. The last drops the mug beside it, and then
+// tosses the teacup off.
+pub const freeing_a_saucer: List<Thump> = [
+  Thump(92, 19, 48), Thump(64, 19, 31), Thump(103, 19, 26), Thump(29, 42, 18), Thump(93, 23, 83),
+]
+
 // In Heave Together, this moves nothing, so it can be swung any number of times.
 pub const harmless_pair = levels.heave_together.opening
 

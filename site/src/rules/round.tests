@@ -1,7 +1,7 @@
 import ./cup
-import ./helpers { played, simple, thump_and_watch, tracks }
+import ./helpers { freeing_a_saucer, played, simple, thump_and_watch, tracks }
 import ./level { Zone }
-import ./levels { cross_purposes, first_order, oval_room, tea_for_two }
+import ./levels { cross_purposes, first_order, oval_room, rush_hour, tea_for_two }
 import ./room { Pillar, Room, oval }
 import ./vector { Vector }
 
@@ -118,4 +118,12 @@ test "a cup that lands beside a wall takes just the steps that it was given as i
   :air(hop) = flight[0].footing else panic("it has just taken off")
   expect flight.find_where(it => not it.is_airborne()) == hop.steps
   expect puzzle.room.clearance(flight[hop.steps].position).distance.is_near(2.86, 0.005)
+}
+
+test "a cup that lands beside a taken saucer doesn't slide in when that's freed" {
+  expect played(rush_hour, freeing_a_saucer[..1]).tea_set.cups[3].position == Vector(90.0, 68.0)
+  set = played(rush_hour, freeing_a_saucer).tea_set
+  mug = set.cups[2]
+  expect mug.position.distance_to(Vector(95.3, 66.6)) < 0.1 and set.served() == 0
+  expect mug.position.distance_to(Vector(90.0, 68.0)).is_near(5.48, 0.005)
 }
