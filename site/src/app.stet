@@ -24,10 +24,10 @@ claim never uses Round.new except [Play.new, forecast.rehearse]
 claim never uses Play.new except [game.begin, game.current]
 claim never uses game.begin except [commands.enter_room]
 claim never uses commands.enter_room except [commands.run, room_picker.Rooms, verdict.Card]
-claim never uses commands.run except [commands.press, order_slip.Controls]
+claim never uses commands.run except [commands.press_key, order_slip.Controls]
 
 view Page() {
-  <main class="light" on.keydown={commands.press(event)}>
+  <main class="light" on.keydown={commands.press_key(event)}>
     <header class="masthead">
       <h1>"Teacups " <em>"and the"</em> " Pile Driver"</h1>
       <room_picker.Rooms/>

@@ -1,6 +1,7 @@
 // The paper slip beside the picture, with the round's figures and its controls.
 import icons { Icon }
-import ./commands { Notch }
+import ./commands { Order }
+import ./focus
 import ./game
 import ./paint/labels { Badge }
 import ./rules/cup { Cup, full }
@@ -83,7 +84,7 @@ view Legend() {
 
 view Controls() {
   <div class="controls">
-    if game.aim.is_pair() { <Weights on.choose={commands.run(:choose(value))}/> }
+    if game.aim.is_pair() { <Weights/> }
     <div class="force">
       <label for="force">"Force"</label>
       <input
@@ -96,14 +97,11 @@ view Controls() {
       />
       <b>"{game.chosen_blow.force}"</b>
     </div>
-    if game.aim.is_pair() {
-      <GapSlider on.tick={commands.run(:add_gap(value.ticks), keeps_focus: value.is_by_key)}/>
-    }
-    <button class="swing" disabled={not game.can_swing} on.click={commands.run(:swing)}>
-      "Swing"
-    </button>
+    if game.aim.is_pair() { <GapSlider/> }
+    <OrderButton order={:swing} class="swing" disabled={not game.can_swing}>"Swing"</OrderButton>
     <div class="row">
-      <button
+      <OrderButton
+        order={:hint}
         disabled={not commands.has_hint}
         data-tip={
           if game.aim.is_pair() {
@@ -112,76 +110,53 @@ view Controls() {
             "Marks a good place for the first thump"
           }
         }
-        on.click={commands.run(:hint)}
       >
         <Icon name={icons.hard_hat}/>"Hint"
-      </button>
-      <TakeBack on.press={commands.run(:take_back, keeps_focus: value)}/>
-      <button on.click={commands.run(:start_over)}>
-        <Icon name={icons.rotate_ccw}/>"Start over"
-      </button>
+      </OrderButton>
+      <OrderButton
+        order={:take_back}
+        id="take-back"
+        disabled={not (game.can_take_back or focus.is_kept_on_take_back)}
+        aria-disabled={not game.can_take_back}
+        data-tip="Puts the cups back, but not their tea"
+        on.blur={focus.after_take_back_blurs()}
+      >
+        <Icon name={icons.undo_2}/>"Take back"
+      </OrderButton>
+      <OrderButton order={:start_over}><Icon name={icons.rotate_ccw}/>"Start over"</OrderButton>
     </div>
   </div>
 }
 
-// Space and Enter press a button with a click that has no count.
-fn is_by_key(click: PointerEvent) -> Bool { click.click_count == 0 }
-
-// `on.press` says whether it was pressed by key.
-view TakeBack(on.press: Bool) {
-  // A disabled button loses the focus, and then Space would swing. So while it's keeping the focus,
-  // it only says that it's disabled.
-  var is_keeping_focus = false
-
-  <button
-    id="take-back"
-    disabled={not (game.can_take_back or @is_keeping_focus)}
-    aria-disabled={not game.can_take_back}
-    data-tip="Puts the cups back, but not their tea"
-    on.click={
-      @is_keeping_focus = is_by_key(event)
-      on.press(@is_keeping_focus)
-    }
-    on.blur={
-      // Going to another window is a blur too, but the focus is still here on coming back.
-      if not commands.is_focus_on("#take-back") { @is_keeping_focus = false }
-    }
-  >
-    <Icon name={icons.undo_2}/>"Take back"
-  </button>
+view OrderButton(order: Order, children: view(), ...button) {
+  <button ... on.click={commands.run(order, focus.press_of(event))}>children()</button>
 }
 
-view Weights(on.choose: Side) {
+view Weights() {
   <div class="weights segmented" role="group" aria-label="Chosen weight">
     for side in Side.all {
       blow = game.aim.blow(side)
-      <button aria-pressed={side == game.chosen} on.click={on.choose(side)}>
+      <OrderButton order={:choose(side)} aria-pressed={side == game.chosen}>
         <b>"{side.name} {blow.force}"</b>
         " "
         <small>"at ({blow.spot.column}, {blow.spot.row})"</small>
-      </button>
+      </OrderButton>
     }
   </div>
 }
 
-data Tick { ticks: Notch, is_by_key: Bool }
-
-view GapSlider(on.tick: Tick) {
+view GapSlider() {
   live words = gap_in_words(game.aim.gap())
-
-  fn tick(ticks: Notch, click: PointerEvent) {
-    on.tick(Tick { ticks, is_by_key: is_by_key(click) })
-  }
 
   <div class="gap">
     <label for="gap">"Gap"</label>
-    <button class="icon" aria-label="A tick toward left first" on.click={tick(-1, event)}>
+    <OrderButton order={:add_gap(-1)} class="icon" aria-label="A tick toward left first">
       <Icon name={icons.chevron_left}/>
-    </button>
+    </OrderButton>
     <b>{@words}</b>
-    <button class="icon" aria-label="A tick toward right first" on.click={tick(1, event)}>
+    <OrderButton order={:add_gap(1)} class="icon" aria-label="A tick toward right first">
       <Icon name={icons.chevron_right}/>
-    </button>
+    </OrderButton>
     <input
       id="gap"
       type="range"

@@ -1,6 +1,6 @@
 // The canvas, and the loop that moves the game on and paints it.
 import browser
-import ./commands
+import ./focus
 import ./game
 import ./paint/scene { Easel }
 import ./pointer
@@ -31,7 +31,10 @@ pub view Cafe(children: view()) {
       aria-label="The café floor"
       class.pulling={pointer.is_pulling}
       on.mount={await animate(element)}
-      on.pointerdown={commands.press_floor(event)}
+      on.pointerdown={
+        focus.after_press_on_floor(event)
+        pointer.press(event)
+      }
       on.pointermove={pointer.move(event)}
       on.pointerup={pointer.release(event)}
       on.pointerleave={pointer.leave()}
