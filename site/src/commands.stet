@@ -1,8 +1,8 @@
 // What the player can ask for by a key or a button.
 import widgets/shortcuts { Command }
+import ./aiming
 import ./focus { Press }
 import ./game
-import ./pointer
 import ./rules/level { Side, Spot }
 import ./rules/levels
 
@@ -15,7 +15,7 @@ pub type Order =
   | change_weights
   | add_gap(Notch)
   | swing
-  | let_go
+  | call_off
   | hint
   | take_back
   | start_over
@@ -28,7 +28,7 @@ const lone_keys: List<Command<Order>> = [
   Command { id: :add_force(1), label: "Harder", keys: "w" },
   Command { id: :add_force(-1), label: "Softer", keys: "s" },
   Command { id: :swing, label: "Swing", keys: "space" },
-  Command { id: :let_go, label: "Call off or unpin", keys: "escape" },
+  Command { id: :call_off, label: "Call off or unpin", keys: "escape" },
   Command { id: :hint, label: "Hint", keys: "h" },
   Command { id: :take_back, label: "Take back", keys: "u" },
   Command { id: :start_over, label: "Start over", keys: "r" },
@@ -77,30 +77,30 @@ pub fn run(order: Order, press: Press) {
 fn carry_out(order: Order) {
   match order {
     :nudge(across, ahead) =>
-      pointer.pin(Spot(game.chosen_blow.spot.column + across, game.chosen_blow.spot.row + ahead))
+      aiming.pin(Spot(game.chosen_blow.spot.column + across, game.chosen_blow.spot.row + ahead))
     :add_force(amount) => game.set_force(game.chosen_blow.force + amount)
-    :choose(side) => pointer.choose(side)
-    :change_weights => pointer.choose(if game.chosen == :left { :right } else { :left })
+    :choose(side) => aiming.choose(side)
+    :change_weights => aiming.choose(if game.chosen == :left { :right } else { :left })
     :add_gap(ticks) => game.set_gap(game.aim.gap() + ticks)
-    :swing if game.is_ready => pointer.swing()
+    :swing if game.is_ready => aiming.swing()
     :swing => game.hurry()
-    :let_go => pointer.cancel()
+    :call_off => aiming.call_off()
     :hint => if @hint is some(thump) {
       game.copy_marks(thump)
-      pointer.pin(game.chosen_blow.spot)
+      aiming.pin(game.chosen_blow.spot)
     }
     :take_back => {
-      // Ending a pull resets its force, so that has to come first.
-      pointer.cancel()
+      // Calling off a pull restores its force, so that has to come first.
+      aiming.call_off()
       game.take_back()
-      pointer.pin(game.chosen_blow.spot)
+      aiming.pin(game.chosen_blow.spot)
     }
     :start_over => enter_room(game.level_index)
   }
 }
 
 pub fn enter_room(index: levels.Index) {
-  pointer.cancel()
+  aiming.call_off()
   game.begin(index)
   focus.after_new_round()
 

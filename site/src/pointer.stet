@@ -1,72 +1,32 @@
-// Aiming by mouse or finger: press on the floor, pull back for force, and let go to swing.
-// With two weights, letting go only sets the one that was pressed.
+// What a mouse, a pen or fingers do on the picture: press on the floor, pull back and let go.
 import browser
+import ./aiming
 import ./game
 import ./paint/camera
-import ./rules/level { Force, Side, Spot, least_force, most_force }
+import ./rules/level { Spot }
 import ./rules/vector { Vector }
 
-// These are in pixels of the screen. A drag that's shorter than the slack is only a tap.
-const slack = 14.0
-const pixels_per_force = 2.0
-const pixels_per_cell_of_pull = 8.0
-const longest_pull = 200.0
+// At most one pointer holds the floor, and any pull is its own. It goes on holding after a key has
+// ended the pull.
+data Contact { id: Int, is_finger: Bool, holds_floor: Bool = false }
 
-data Grip {
-  pointer_id: Int,
-  start: Vector,
-  drag: Vector = Vector {},
-  // How far any other fingers have slid since it began.
-  others_drag: Vector = Vector {},
-  force_before: Force,
-}
+// The pointers that came down on the picture, and haven't been lifted.
+var contacts = List<Contact>()
+live holder = @contacts.first_where(it => it.holds_floor)
 
-var grip: Grip? = none
-
-// The pointer that's down on the floor. It still is after a key has ended its grip.
-var held_pointer: Int? = none
-
-// The fingers that came down on the picture, and haven't been lifted.
-var fingers = Set<Int>()
-
-// A lone weight's mark follows the mouse until it's pinned, which frees the mouse to go to the
-// controls.
-pub var is_pinned = false
-
-// Where the mark was before it began to follow. It goes back there if the mouse only passes over.
-var resting_spot: Spot? = none
-
-live drag = @grip?.drag else Vector {}
-pub live is_pulling = @drag.length() > slack
-pub live pull = @drag.limited_to(longest_pull) / pixels_per_cell_of_pull
+// How far any other fingers have slid, anywhere on the screen, since the holder pressed.
+var others_drag = Vector {}
 
 fn spot_under(event: PointerEvent) -> Spot {
   Spot.nearest(camera.floor_under(Vector(event.x, event.y) * (camera.width / event.width)))
 }
 
-pub fn pin(spot: Spot) {
-  game.aim_at(spot)
-  @resting_spot = none
-  @is_pinned = true
-}
-
-// A pull belongs to the weight that it began with, so this ends it.
-pub fn choose(side: Side) {
-  @grip = none
-  game.choose(side)
-}
-
 pub fn press(event: PointerEvent) {
-  if event.touch {
-    // Otherwise a finger whose lifting wasn't reported would make a pinch of every later touch.
-    if is_only_finger_on_screen(event) { @fingers.clear() }
-    @fingers.add(event.id)
-    if @fingers.size > 1 { return cancel() }
-  }
-
-  if event.button != 0 or @grip is not none { return }
+  add_contact(event)
+  if event.touch and is_pinch() { return aiming.call_off() }
+  if event.button != 0 or aiming.has_pull { return }
   game.hurry()
-  @held_pointer = event.id
+  set_holder(event.id)
 
   // A pair takes care to set, so a press outside its tapes that hurries the floor does no more.
   (spot, reach) = (spot_under(event), game.attempt.level.reach)
@@ -75,92 +35,79 @@ pub fn press(event: PointerEvent) {
     return
   }
 
-  game.choose(side)
-  pin(spot)
-  @grip = Grip {
-    pointer_id: event.id,
-    start: Vector(event.x, event.y),
-    force_before: game.chosen_blow.force,
+  aiming.begin_pull(side, spot, Vector(event.x, event.y))
+}
+
+pub fn move(event: PointerEvent) {
+  if aiming.has_pull {
+    if @holder?.id == event.id { aiming.pull_to(Vector(event.x, event.y)) }
+  } else if not event.touch {
+    aiming.follow(spot_under(event))
   }
+}
+
+pub fn lift(event: PointerEvent) {
+  if aiming.has_pull and @holder?.id == event.id { aiming.let_go() }
+  remove_contact(event)
+}
+
+// The browser has taken this pointer over.
+pub fn lose(event: PointerEvent) {
+  remove_contact(event)
+  call_off_hold()
+}
+
+// For a holder whose lifting won't be reported.
+fn call_off_hold() {
+  set_holder(none)
+  aiming.call_off()
+}
+
+fn add_contact(event: PointerEvent) {
+  // A finger whose lifting wasn't reported stops counting as one. Otherwise it would make a pinch
+  // of every later touch.
+  if event.touch and is_only_finger_on_screen(event) {
+    for edit contact in @contacts { contact.is_finger = false }
+  }
+
+  holds_floor = @holder?.id == event.id
+  remove_contact(event)
+  @contacts.push(Contact { id: event.id, is_finger: event.touch, holds_floor })
 }
 
 fn is_only_finger_on_screen(event: PointerEvent) -> Bool {
   browser.event_of(event.handle)?.as<browser.PointerEvent>()?.is_primary == true
 }
 
-pub fn move(event: PointerEvent) {
-  held = @grip else return hover(event)
-  if held.pointer_id != event.id { return }
-  @grip = Grip { ..held, drag: Vector(event.x, event.y) - held.start }
-  pulled_force = least_force
-    + ((@drag.length() - slack) / pixels_per_force).round().to_int_clamped(0, most_force)
-  game.set_force(if @is_pulling { pulled_force } else { held.force_before })
+fn remove_contact(event: PointerEvent) { @contacts.retain(it => it.id != event.id) }
+
+fn set_holder(id: Int?) {
+  for edit contact in @contacts { contact.holds_floor = contact.id == id }
+  @others_drag = Vector {}
 }
 
-// A pinch may have one finger off the picture. A finger that only rests there isn't one.
-fn notice_pinch(event: browser.PointerEvent) {
-  held = @grip else return
-  is_other_finger = event.pointer_type == "touch" and event.pointer_id != held.pointer_id
-  if not (is_other_finger and @fingers.has(held.pointer_id)) { return }
-  others_drag = held.others_drag + Vector(event.movement_x, event.movement_y)
-  if others_drag.length() > slack { cancel() } else { @grip = Grip { ..held, others_drag } }
+// A pinch has two fingers on the picture, or one that pulls while another slides elsewhere. A
+// finger that only rests elsewhere doesn't make one.
+fn is_pinch() -> Bool {
+  @contacts.count(it => it.is_finger) > 1
+    or (aiming.has_pull and @others_drag.length() > aiming.slack)
 }
 
-fn hover(event: PointerEvent) {
-  if @is_pinned or event.touch or game.aim.is_pair() { return }
-  @resting_spot = @resting_spot else game.chosen_blow.spot
-  game.aim_at(spot_under(event))
+fn move_anywhere(event: browser.PointerEvent) {
+  held = @holder else return
+  is_other_finger = held.is_finger and event.pointer_type == "touch" and event.pointer_id != held.id
+  if not (is_other_finger and aiming.has_pull) { return }
+  @others_drag += Vector(event.movement_x, event.movement_y)
+  if is_pinch() { aiming.call_off() }
 }
 
-pub fn leave() {
-  if @resting_spot.take() is some(spot) { game.aim_at(spot) }
-}
+task guard_hold {
+  run while @holder is not none
 
-pub fn release(event: PointerEvent) {
-  _ = @fingers.swap_remove(event.id)
-  if @held_pointer == event.id { @held_pointer = none }
-  if @grip?.pointer_id != event.id { return }
-  if @is_pulling and not game.aim.is_pair() { return swing() }
-  @grip = none
-  @is_pinned = game.can_swing
-}
-
-// Every swing goes through here, so that one which interrupts a pull also ends it.
-pub fn swing() {
-  game.swing()
-  let_go()
-}
-
-pub fn cancel() {
-  if @grip is some(held) { game.set_force(held.force_before) }
-  let_go()
-}
-
-// The browser has taken this pointer over.
-pub fn lose(event: PointerEvent) {
-  _ = @fingers.swap_remove(event.id)
-  abandon()
-}
-
-// For a pointer whose release won't be reported.
-fn abandon() {
-  @held_pointer = none
-  cancel()
-}
-
-fn let_go() {
-  @grip = none
-  @is_pinned = false
-  @resting_spot = none
-}
-
-task guard_pull {
-  run while @held_pointer is not none
-
-  window.on_pointermove(event => notice_pinch(event))
+  window.on_pointermove(event => move_anywhere(event))
 
   // A button that's let go in the browser's menu, or in another window, may never be reported.
   window.on_contextmenu(event => event.prevent_default())
   await Window.wait_for(["blur"])
-  abandon()
+  call_off_hold()
 }

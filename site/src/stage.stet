@@ -1,5 +1,6 @@
 // The canvas, and the loop that moves the game on and paints it.
 import browser
+import ./aiming
 import ./focus
 import ./game
 import ./paint/scene { Easel }
@@ -15,7 +16,7 @@ fn animate(canvas: HTMLCanvasElement) {
   loop {
     easel.paint(last_frame / 1000.0)
     now = await Window.next_frame()
-    game.advance(now, min((now - last_frame) / 1000.0, longest_frame), pointer.pull)
+    game.advance(now, min((now - last_frame) / 1000.0, longest_frame), aiming.drawn_back)
     last_frame = now
   }
 }
@@ -29,15 +30,15 @@ pub view Cafe(children: view()) {
       height="640"
       role="img"
       aria-label="The café floor"
-      class.pulling={pointer.is_pulling}
+      class.pulling={aiming.is_taut}
       on.mount={await animate(element)}
       on.pointerdown={
         focus.after_press_on_floor(event)
         pointer.press(event)
       }
       on.pointermove={pointer.move(event)}
-      on.pointerup={pointer.release(event)}
-      on.pointerleave={pointer.leave()}
+      on.pointerup={pointer.lift(event)}
+      on.pointerleave={aiming.stop_following()}
       on.pointercancel={pointer.lose(event)}
     ></canvas>
     <p role="status">{status.line}</p>

@@ -1,6 +1,6 @@
 // The sentence under the picture, which says what's happening or what to do next.
+import ./aiming
 import ./game
-import ./pointer
 import ./rules/round { Objection, Refusal }
 
 pub live line = match game.attempt.stage() {
@@ -31,14 +31,14 @@ fn explained(objection: Objection) -> Text {
 
 fn advice() -> Text {
   if game.aim.is_pair() {
-    if pointer.is_pulling {
+    if aiming.is_taut {
       "Let go to keep this force. It won't swing yet."
     } else {
       "Press inside a tape to place its weight, and pull back for force. Then set the gap, and swing."
     }
-  } else if pointer.is_pulling {
+  } else if aiming.is_taut {
     "Let go to swing, or go back to the mark to call it off."
-  } else if pointer.is_pinned {
+  } else if aiming.is_pinned {
     "The mark is set. Pull back from it, or choose a force and swing."
   } else {
     "Press where the weight should land, pull back until the dots reach a saucer, and let go."
