@@ -39,8 +39,8 @@ pub var settled_at: F64? = none
 var stars_before_thump = 0
 
 pub live is_ready = @current.is_ready()
-pub live objection = @attempt.objection(@aim)
-pub live can_swing = @is_ready and @objection is none
+pub live refusal = @attempt.refusal(@aim)
+pub live can_swing = @is_ready and @refusal is none
 pub live can_take_back = @current.can_take_back()
 pub live foreseen = if @can_swing { forecast.of(@attempt, @aim) } else { none }
 

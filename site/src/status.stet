@@ -1,29 +1,29 @@
 // The sentence under the picture, which says what's happening or what to do next.
 import ./aiming
 import ./game
-import ./rules/round { Objection, Refusal }
+import ./rules/round { Fault, Refusal }
 
 pub live line = match game.attempt.stage() {
-  :aiming if game.is_ready => game.objection.map(it => explained(it)) else advice()
+  :aiming if game.is_ready => game.refusal.map(it => explained(it)) else advice()
   :aiming => "Stand clear!"
   :shaking => "Press the floor to hurry the ripples along."
   :won => "Tea is served."
   :lost => "A cup has run dry."
 }
 
-table complaint(reason: Refusal) -> Text {
+table complaint(fault: Fault) -> Text {
   :off_the_floor => "The weight needs open floor, clear of walls and pillars."
   :out_of_reach  => "The crane only reaches inside the striped tape."
-  :near_china    => "Mind the china! Aim a little further off."
+  :near_crockery => "Mind the china! Aim a little further off."
   :over_a_cup    => "A cup would be under it as it lands."
   :wrong_weights => "This room's crane has other weights."
   :not_now       => "Wait for the floor to settle."
 }
 
-fn explained(objection: Objection) -> Text {
-  words = complaint(objection.reason)
+fn explained(refusal: Refusal) -> Text {
+  words = complaint(refusal.fault)
   if game.aim.is_pair() {
-    "The {objection.side.name} weight can't land there. {words}"
+    "The {refusal.side.name} weight can't land there. {words}"
   } else {
     words
   }

@@ -45,7 +45,7 @@ fn strewn_with_cups(puzzle: Level, thump: Thump, seed: u32) -> Level {
 
   // The first of a pair may toss one of them under the second.
   strewn = Level { ..puzzle, cups, saucers: [] }
-  if Round(strewn).objection(thump) is none {
+  if Round(strewn).refusal(thump) is none {
     strewn
   } else {
     strewn_with_cups(puzzle, thump, seed +% 1)

@@ -30,8 +30,8 @@ pub fn paint_shadow(pen: Pen, ball: Weight, load: Load) {
   brush.fill(pen, "rgb(45 20 10 / 0.25)")
 }
 
-// The weight turns see-through while it would hide any of the china.
-pub fn paint_weight(pen: Pen, ball: Weight, load: Load, china: [Vector]) {
+// The weight turns see-through while it would hide any of the crockery.
+pub fn paint_weight(pen: Pen, ball: Weight, load: Load, crockery: [Vector]) {
   size = load.radius * camera.scale_at(ball.position)
   hook = Vector(camera.project(ball.trolley).x, jib_bottom + 12.0)
   var center = camera.project(ball.position, above: ball.height + load.radius * 0.7)
@@ -45,7 +45,7 @@ pub fn paint_weight(pen: Pen, ball: Weight, load: Load, china: [Vector]) {
   brush.trace_oval(pen, shackle, size * 0.2, size * 0.2)
   brush.stroke(pen, iron, 4.0)
 
-  is_in_the_way = china.any(piece => camera.project(piece).distance_to(center) < size * 1.4)
+  is_in_the_way = crockery.any(piece => camera.project(piece).distance_to(center) < size * 1.4)
   pen.global_alpha = if is_in_the_way { 0.45 } else { 1.0 }
   paint_ball(pen, center, size, load.label)
   pen.global_alpha = 1.0

@@ -89,7 +89,7 @@ fn paint_contents(pen: Pen, seconds: F64, label_size: Int) {
 
 fn paint_mark(pen: Pen, side: Side) {
   spot = game.aim.blow(side).spot
-  is_allowed = game.objection?.side != side and game.attempt.refusal(side, spot) is none
+  is_allowed = game.refusal?.side != side and game.attempt.mark_fault(side, spot) is none
   if game.aim.is_pair() and side == game.chosen { markings.paint_halo(pen, spot.center()) }
   markings.paint_mark(pen, spot.center(), is_allowed)
 }

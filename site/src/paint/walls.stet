@@ -112,10 +112,10 @@ fn paint_window(pen: Pen, bay: Wall) {
   }
 }
 
-// A pillar turns see-through while it would hide any of the china.
-pub fn paint_pillar(pen: Pen, pillar: Pillar, china: [Vector]) {
+// A pillar turns see-through while it would hide any of the crockery.
+pub fn paint_pillar(pen: Pen, pillar: Pillar, crockery: [Vector]) {
   Pillar { center, radius } = pillar
-  is_in_the_way = china.any(piece => {
+  is_in_the_way = crockery.any(piece => {
     (piece.x - center.x).abs() < radius and 0.0 < center.y - piece.y < radius + 11.0
   })
 

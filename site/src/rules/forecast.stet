@@ -26,7 +26,7 @@ pub data Forecast { jolts: List<F64>, prospects: List<Prospect> } where jolts.si
 pub fn of(attempt: Round, thump: Thump) -> Forecast? {
   claim never panics
   claim terminates
-  claim (result is none) == (attempt.objection(thump) is not none)
+  claim (result is none) == (attempt.refusal(thump) is not none)
   claim if result is some(foreseen) { foreseen.prospects.size == attempt.tea_set.cups.size }
 
   // No cup is forecast to spill more than it has left.
@@ -34,7 +34,7 @@ pub fn of(attempt: Round, thump: Thump) -> Forecast? {
     every i, piece in attempt.tea_set.cups { foreseen.prospects[i].spill <= piece.sips }
   }
 
-  if attempt.objection(thump) is not none { return none }
+  if attempt.refusal(thump) is not none { return none }
   cups = attempt.tea_set.cups
   var foreseen =
     rehearse(Level { ..attempt.level, cups: cups.map(it => (it.kind, it.position)) }, thump)

@@ -52,7 +52,7 @@ pub fn allowed_thump(attempt: Round, seed: u32) -> Thump {
         Thump.paired(blow_in(left, edit dice), blow_in(right, edit dice), dice.below(121) - 60)
     }
 
-    if attempt.objection(thump) is none { return thump }
+    if attempt.refusal(thump) is none { return thump }
   }
 }
 

@@ -14,9 +14,9 @@ pub const all: List<Level> = [
 pub type Index = Int where 0 <= it < all.size
 
 // The build works this out. It's what Round's claim that cups stay in the room asks of a level.
-const is_all_china_inside: Bool = all.all(puzzle => round.has_china_inside(puzzle))
+const is_all_crockery_inside: Bool = all.all(puzzle => round.has_crockery_inside(puzzle))
 
-pub proof fn china_begins_inside() { claim is_all_china_inside }
+pub proof fn crockery_begins_inside() { claim is_all_crockery_inside }
 
 fn at(x: F64, y: F64) -> Vector { Vector(x, y) }
 

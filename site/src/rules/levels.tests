@@ -10,13 +10,13 @@ test "every level can be won in par without spilling" {
   expect round.stage() == :won and round.tea_set.spilled() == 0
 }
 
-test "every level has a saucer for each cup, and its china is clear of the walls and the rest" {
+test "every level has a saucer for each cup, and its crockery is clear of the walls and the rest" {
   puzzle = all[each(0..all.size)]
   expect puzzle.cups.size == puzzle.saucers.size
-  china = puzzle.cups.map(it => it.1) + puzzle.saucers
-  for index, piece in china {
+  crockery = puzzle.cups.map(it => it.1) + puzzle.saucers
+  for index, piece in crockery {
     expect puzzle.room.clearance(piece).distance > 5.0
-    expect china[..index].all(other => other.distance_to(piece) > saucer_reach + cup.radius)
+    expect crockery[..index].all(other => other.distance_to(piece) > saucer_reach + cup.radius)
   }
 }
 

@@ -6,7 +6,7 @@ import ./forecast { Outlook }
 import ./helpers { forecast_for, played, simple }
 import ./level { Blow, Level, Pair, Thump }
 import ./levels { heave_together, mind_your_head }
-import ./round { Objection, Refusal, Round }
+import ./round { Fault, Refusal, Round }
 import ./stars { earned_by }
 import ./vector { Vector }
 
@@ -70,13 +70,13 @@ test "each pair counts as one thump" {
 
 test "each mark has to be in its own tape, and a room takes only its own weights" {
   (attempt, left, right) = (Round(heave_together), Blow(30, 20, 50), Blow(98, 20, 50))
-  expect attempt.objection(Thump.paired(left, right, 0)) is none
-  expect attempt.objection(Thump.paired(Blow(31, 20, 50), right, 0))
-    == Objection { side: :left, reason: :out_of_reach }
-  expect attempt.objection(Thump.paired(left, left, 0))
-    == Objection { side: :right, reason: :out_of_reach }
-  expect attempt.objection(:single(left))?.reason == :wrong_weights
-  expect Round(simple).objection(Thump.paired(left, right, 0))?.reason == :wrong_weights
+  expect attempt.refusal(Thump.paired(left, right, 0)) is none
+  expect attempt.refusal(Thump.paired(Blow(31, 20, 50), right, 0))
+    == Refusal { side: :left, fault: :out_of_reach }
+  expect attempt.refusal(Thump.paired(left, left, 0))
+    == Refusal { side: :right, fault: :out_of_reach }
+  expect attempt.refusal(:single(left))?.fault == :wrong_weights
+  expect Round(simple).refusal(Thump.paired(left, right, 0))?.fault == :wrong_weights
 }
 
 // This follows the ticket's words, tick by tick.
@@ -120,25 +120,24 @@ test "a pair is refused if the left weight would toss the teacup under the right
 
   for gap in [-38, -60] {
     thump = Thump.paired(left, right, gap)
-    expect attempt.objection(thump) == Objection { side: :right, reason: :over_a_cup }
+    expect attempt.refusal(thump) == Refusal { side: :right, fault: :over_a_cup }
     expect forecast.of(attempt, thump) is none
-    expect attempt.strike(thump) fails Refusal.over_a_cup
+    expect attempt.strike(thump) fails Fault.over_a_cup
   }
 
-  expect attempt == Round(mind_your_head)
-    and attempt.objection(Thump.paired(left, right, 60)) is none
+  expect attempt == Round(mind_your_head) and attempt.refusal(Thump.paired(left, right, 60)) is none
 
   allowed = Thump.paired(left, right, -37)
   ending = played(mind_your_head, [allowed])
   expect ending.tea_set.cups[0].position.distance_to(Vector(59.5, 40.0)) < 0.1
-  expect ending.objection(allowed) == Objection { side: :right, reason: :near_china }
+  expect ending.refusal(allowed) == Refusal { side: :right, fault: :near_crockery }
 }
 
 test "a pair is refused if the right weight would toss the teacup under the left one" {
   (attempt, left, right) = (Round(mind_your_head), Blow(27, 40, 10), Blow(52, 40, 24))
-  expect attempt.objection(Thump.paired(left, right, 40))
-    == Objection { side: :left, reason: :over_a_cup }
-  expect attempt.objection(Thump.paired(left, right, 30)) is none
+  expect attempt.refusal(Thump.paired(left, right, 40))
+    == Refusal { side: :left, fault: :over_a_cup }
+  expect attempt.refusal(Thump.paired(left, right, 30)) is none
 }
 
 test "with the teacup between the marks, just the gaps that would hit it are refused" (seed: u32) {
@@ -150,9 +149,9 @@ test "with the teacup between the marks, just the gaps that would hit it are ref
   (first, later) = if gap < 0 { (left, right) } else { (right, left) }
   is_hit = cups_after(mind_your_head, first, gap.abs())
     .any(it => it.position.distance_to(later.spot.center()) < 9.0)
-  expect Round(mind_your_head).objection(Thump.paired(left, right, gap))
+  expect Round(mind_your_head).refusal(Thump.paired(left, right, gap))
     == if is_hit {
-      Objection { side: if gap < 0 { :right } else { :left }, reason: :over_a_cup }
+      Refusal { side: if gap < 0 { :right } else { :left }, fault: :over_a_cup }
     } else {
       none
     }

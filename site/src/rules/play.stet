@@ -17,7 +17,7 @@ pub type Play {
 }
   // A thump that's been swung soon lands, and is never refused when it does.
   claim if @coming is some(coming) {
-    0 < coming.steps_left <= falling_steps and @attempt.objection(coming.thump) is none
+    0 < coming.steps_left <= falling_steps and @attempt.refusal(coming.thump) is none
   }
   // No cup gets under the later weight of a pair.
   claim @attempt.will_miss_the_cups()
@@ -44,7 +44,7 @@ pub fn Play.is_ready(self) -> Bool { @attempt.stage() == :aiming and @coming is 
 
 // This does nothing if the thump isn't allowed, or if another is on its way.
 pub fn Play.swing(edit self, thump: Thump) {
-  claim if old @is_ready() and old @attempt.objection(thump) is none {
+  claim if old @is_ready() and old @attempt.refusal(thump) is none {
     @coming?.thump == thump
   } else {
     identical(self, old self)
@@ -52,7 +52,7 @@ pub fn Play.swing(edit self, thump: Thump) {
 
   claim identical(@attempt, old @attempt)
 
-  if not @is_ready() or @attempt.objection(thump) is not none { return }
+  if not @is_ready() or @attempt.refusal(thump) is not none { return }
   @coming = Coming { thump, steps_left: falling_steps }
   for edit ball in @balls { ball.release(thump) }
 }
@@ -88,7 +88,7 @@ pub fn Play.step(edit self, aim: Thump, chosen: Side, pull: Vector) -> List<News
         == Coming { ..coming, steps_left: coming.steps_left - 1 }
       and identical(@attempt, old @attempt)
     some(coming) => @coming is none
-      and identical(@attempt.outcome(), (old @attempt).struck(coming.thump).outcome())
+      and identical(@attempt.outcome(), (old @attempt).supposing(coming.thump).outcome())
     none => @coming is none and @attempt.thumps == old @attempt.thumps
   }
 

@@ -11,22 +11,23 @@ import ./tea_set {
 const weight_radius = 4.0
 
 // The weight has to land at least this far from the middle of any cup or saucer.
-const china_margin = 9.0
+const crockery_margin = 9.0
 
 // After a thump's last landing the floor rings freely, and is then muffled until it's still.
 const ringing_steps = 2 * steps_per_second
 const shaking_steps = ringing_steps + 50
 const muffling = 0.94
 
-pub type Refusal = not_now | wrong_weights | off_the_floor | out_of_reach | near_china | over_a_cup
+// What can be wrong with a weight's mark, or with swinging at all.
+pub type Fault = not_now | wrong_weights | off_the_floor | out_of_reach | near_crockery | over_a_cup
 
 // Why a thump is refused, and which weight is at fault.
-pub data Objection { side: Side, reason: Refusal }
+pub data Refusal { side: Side, fault: Fault }
 
 // A round is won when every cup is served, and lost if one runs dry.
 pub type Stage = aiming | shaking | won | lost
 
-// A thump, and how the china stood just before it.
+// A thump, and how the cups stood just before it.
 pub data Turn { thump: Thump, before: TeaSet }
 
 pub type Round {
@@ -57,7 +58,7 @@ pub type Round {
   }
   // No cup ever leaves the room.
   claim identical(@tea_set.saucers, @level.saucers)
-  claim if has_china_inside(@level) {
+  claim if has_crockery_inside(@level) {
     every piece in @tea_set.cups { is_in_room(piece.position, @level.room) }
   }
   // Every thump that counts can be taken back, to places where the cups could stand.
@@ -69,12 +70,13 @@ pub type Round {
 spec fn stands_in(set: TeaSet, puzzle: Level) -> Bool {
   identical(set.saucers, puzzle.saucers)
     and (every piece in set.cups { not piece.is_airborne() })
-    and if has_china_inside(puzzle) {
+    and if has_crockery_inside(puzzle) {
       every piece in set.cups { is_in_room(piece.position, puzzle.room) }
     }
 }
 
-pub fn has_china_inside(puzzle: Level) -> Bool {
+// Crockery is every cup and saucer.
+pub fn has_crockery_inside(puzzle: Level) -> Bool {
   puzzle.cups.all(((_, place)) => is_in_room(place, puzzle.room))
     and puzzle.saucers.all(place => is_in_room(place, puzzle.room))
 }
@@ -111,9 +113,9 @@ pub fn Round.stage(self) -> Stage {
   if @tea_set.cups.all(cup => cup.is_served()) { :won } else { :aiming }
 }
 
-// Whether a weight may have its mark here.
-pub fn Round.refusal(self, side: Side, spot: Spot) -> Refusal? {
-  // The weight lands just where it's inside the tape, and clear of the walls and the china.
+// This is none if a weight may have its mark here.
+pub fn Round.mark_fault(self, side: Side, spot: Spot) -> Fault? {
+  // The weight lands just where it's inside the tape, and clear of the walls and the crockery.
   spec tape = match (@level.reach, side) {
     (:single(zone), _) | (:pair(zone, _), :left) | (:pair(_, zone), :right) => zone
   }
@@ -131,31 +133,36 @@ pub fn Round.refusal(self, side: Side, spot: Spot) -> Refusal? {
   if @level.room.clearance(center).distance < weight_radius { return :off_the_floor }
   if not @level.reach.zone(side).has(spot) { return :out_of_reach }
 
-  china = @tea_set.positions()
-  if china.any(piece => piece.distance_to(center) < china_margin) { :near_china } else { none }
+  crockery = @tea_set.positions()
+  if crockery.any(piece => piece.distance_to(center) < crockery_margin) {
+    :near_crockery
+  } else {
+    none
+  }
 }
 
-pub fn Round.objection(self, thump: Thump) -> Objection? {
+// This is none if the thump is allowed.
+pub fn Round.refusal(self, thump: Thump) -> Refusal? {
   claim (result is none) == match (@level.reach, thump) {
-    (:single(_), :single(blow)) => @refusal(:left, blow.spot) is none
-    (:pair(_, _), :pair(pair)) => @refusal(:left, pair.left.spot) is none
-      and @refusal(:right, pair.right.spot) is none
-      and @struck(thump).will_miss_the_cups()
+    (:single(_), :single(blow)) => @mark_fault(:left, blow.spot) is none
+    (:pair(_, _), :pair(pair)) => @mark_fault(:left, pair.left.spot) is none
+      and @mark_fault(:right, pair.right.spot) is none
+      and @supposing(thump).will_miss_the_cups()
     else => false
   }
 
   claim never panics
 
   if thump.is_pair() != (@level.reach is :pair(_, _)) {
-    return Objection { side: :left, reason: :wrong_weights }
+    return Refusal { side: :left, fault: :wrong_weights }
   }
 
   for side in thump.sides() {
-    if @refusal(side, thump.blow(side).spot) is some(reason) { return Objection { side, reason } }
+    if @mark_fault(side, thump.blow(side).spot) is some(fault) { return Refusal { side, fault } }
   }
 
   if @would_hit_a_cup(thump) {
-    return Objection { side: thump.later_side(), reason: :over_a_cup }
+    return Refusal { side: thump.later_side(), fault: :over_a_cup }
   }
 
   none
@@ -202,32 +209,33 @@ fn Round.would_hit_a_cup(self, thump: Thump) -> Bool {
     set.step(boards, @level.room)
   }
 
-  set.cups.any(cup => cup.position.distance_to(mark.center()) < china_margin)
+  set.cups.any(cup => cup.position.distance_to(mark.center()) < crockery_margin)
 }
 
-// Lands the first weight. A pair's other follows by itself, as the round is stepped.
+// Lands the first weight of a thump that's allowed. A pair's other follows by itself, as the round
+// is stepped.
 pub fn Round.strike(edit self, thump: Thump) {
   // The weight itself never moves a cup or changes its tea. Only the waves do.
   claim identical(@tea_set, old @tea_set)
-  claim fails == (old @objection(thump) is not none)
+  claim fails == (old @refusal(thump) is not none)
   claim if fails { identical(self, old self) } else { @thumps == old @thumps + 1 }
   claim if succeeds {
-    identical(self, (old self).struck(thump)) and @will_miss_the_cups()
+    identical(self, (old self).supposing(thump)) and @will_miss_the_cups()
   }
 
   claim if succeeds {
     not any cup in @tea_set.cups { cup.position.distance_to(thump.first().spot.center()) < 9.0 }
   }
 
-  if @objection(thump) is some(objection) { fail objection.reason }
-  self = @struck(thump)
+  if @refusal(thump) is some(refusal) { fail refusal.fault }
+  self = @supposing(thump)
 }
 
 // A new round in which a thump has just landed, for the forecast of one that's been allowed.
-pub fn Round.rehearsing(puzzle: Level, thump: Thump) -> Round { Round(puzzle).struck(thump) }
+pub fn Round.rehearsing(puzzle: Level, thump: Thump) -> Round { Round(puzzle).supposing(thump) }
 
 // What the round would be as a thump's first weight landed, whether or not it's allowed.
-pub fn Round.struck(take self, thump: Thump) -> Round {
+pub fn Round.supposing(take self, thump: Thump) -> Round {
   proved require @shaken_for is none
 
   // One weight lands now, and a pair's other is due after just the gap that was chosen.
@@ -263,9 +271,9 @@ pub fn Round.take_back(edit self) -> Thump {
 // A thump that's played out and taken back leaves each cup just where it stood, with the tea that
 // the thump left it. The round goes on, and the earlier thumps can still be taken back.
 pub proof fn a_thump_goes_back(before: Round, thump: Thump) {
-  require before.stage() == :aiming and before.struck(thump).outcome().stage() == :aiming
+  require before.stage() == :aiming and before.supposing(thump).outcome().stage() == :aiming
 
-  spec after = before.struck(thump).outcome()
+  spec after = before.supposing(thump).outcome()
   spec back = taken_back(after)
   claim stands_as(back.tea_set, before.tea_set) and back.stage() == :aiming
   claim every i, piece in back.tea_set.cups { piece.sips == after.tea_set.cups[i].sips }

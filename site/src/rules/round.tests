@@ -31,27 +31,27 @@ test "tea that's spilled on the way stays spilled when the cup is served" {
 test "a cup that runs dry loses the round, even on its saucer" {
   round = played(Level { ..simple, saucers: [Vector(110.0, 40.0)] }, [Thump(50, 40, 70)])
   expect round.tea_set.served() == 1 and round.stage() == :lost
-  expect round.refusal(:left, Spot(20, 20)) == :not_now
+  expect round.mark_fault(:left, Spot(20, 20)) == :not_now
 }
 
-test "the weight is kept off walls and china, and within the crane's reach" {
+test "the weight is kept off walls and crockery, and within the crane's reach" {
   round =
     Round(Level { ..simple, reach: :single(Zone { left: 0, back: 0, right: 100, front: 50 }) })
-  expect round.refusal(:left, Spot(6, 40)) == :off_the_floor
-    and round.refusal(:left, Spot(7, 40)) is none
-  expect round.refusal(:left, Spot(52, 40)) == :near_china
-    and round.refusal(:left, Spot(51, 40)) is none
-  expect round.refusal(:left, Spot(88, 40)) == :near_china
-    and round.refusal(:left, Spot(89, 40)) is none
-  expect round.refusal(:left, Spot(101, 50)) == :out_of_reach
-    and round.refusal(:left, Spot(100, 50)) is none
-  expect round.refusal(:left, Spot(100, 51)) == :out_of_reach
+  expect round.mark_fault(:left, Spot(6, 40)) == :off_the_floor
+    and round.mark_fault(:left, Spot(7, 40)) is none
+  expect round.mark_fault(:left, Spot(52, 40)) == :near_crockery
+    and round.mark_fault(:left, Spot(51, 40)) is none
+  expect round.mark_fault(:left, Spot(88, 40)) == :near_crockery
+    and round.mark_fault(:left, Spot(89, 40)) is none
+  expect round.mark_fault(:left, Spot(101, 50)) == :out_of_reach
+    and round.mark_fault(:left, Spot(100, 50)) is none
+  expect round.mark_fault(:left, Spot(100, 51)) == :out_of_reach
 }
 
 test "there's no second thump while the floor shakes" {
   var round = Round(simple)
   round.strike(Thump(40, 40, 20))
-  expect round.strike(Thump(40, 40, 20)) fails Refusal.not_now
+  expect round.strike(Thump(40, 40, 20)) fails Fault.not_now
 }
 
 test "a cup in a corner can be bounced out of it" {
