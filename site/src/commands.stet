@@ -46,7 +46,7 @@ var listener = shortcuts.Listener()
 
 // A hint gives the marks of the solution's first thump, so it's only good until a cup may have
 // moved.
-live is_first_thump = game.is_ready and game.attempt.thumps == 0
+live is_first_thump = game.is_ready and game.attempt.thumps() == 0
 live hint = if @is_first_thump { game.attempt.level.solution.first() } else { none }
 pub live has_hint = @hint is not none
 

@@ -63,7 +63,7 @@ view Tally() {
     </div>
     <div>
       <dt>"Thumps"</dt>
-      <dd>"{game.attempt.thumps} " <small>"par {game.attempt.level.par()}"</small></dd>
+      <dd>"{game.attempt.thumps()} " <small>"par {game.attempt.level.par()}"</small></dd>
     </div>
     <div>
       <dt>"Sips spilled"</dt>

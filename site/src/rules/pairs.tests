@@ -65,7 +65,7 @@ test "each pair counts as one thump" {
     Thump.paired(Blow(26, 60, 40), Blow(54, 60, 40), -20),
     Thump.paired(Blow(26, 62, 48), Blow(58, 62, 48), -49),
   ])
-  expect ending.thumps == 2 and ending.tea_set.spilled() == 0 and earned_by(ending) == 2
+  expect ending.thumps() == 2 and ending.tea_set.spilled() == 0 and earned_by(ending) == 2
 }
 
 test "each mark has to be in its own tape, and a room takes only its own weights" {

@@ -24,7 +24,7 @@ pub type Play {
   // Nothing that's done during a round puts tea back in a cup, not even taking back a thump.
   claim every method { restores_no_tea(old @attempt, @attempt) }
   // Nothing else makes a thump stop counting.
-  claim every method except [take_back] { @attempt.thumps >= old @attempt.thumps }
+  claim every method except [take_back] { @attempt.thumps() >= old @attempt.thumps() }
 
 spec fn restores_no_tea(before: Round, after: Round) -> Bool {
   identical(after.level, before.level)
@@ -57,14 +57,14 @@ pub fn Play.swing(edit self, thump: Thump) {
   for edit ball in @balls { ball.release(thump) }
 }
 
-pub fn Play.can_take_back(self) -> Bool { @is_ready() and @attempt.thumps > 0 }
+pub fn Play.can_take_back(self) -> Bool { @is_ready() and @attempt.thumps() > 0 }
 
 // Returns the thump that was taken back. This does nothing if there's none that can be.
 pub fn Play.take_back(edit self) -> Thump? {
   claim (result is not none)
-    == (old @attempt.stage() == :aiming and old @coming is none and old @attempt.thumps > 0)
+    == (old @attempt.stage() == :aiming and old @coming is none and old @attempt.thumps() > 0)
   claim if result is some(thump) {
-    last = (old @attempt.turns)[old @attempt.thumps - 1]
+    last = (old @attempt.turns)[old @attempt.thumps() - 1]
     thump == last.thump
       and stands_as(@attempt.tea_set, last.before)
       and identical(@attempt.turns + [last], old @attempt.turns)
@@ -79,7 +79,7 @@ pub fn Play.take_back(edit self) -> Thump? {
 // step.
 pub fn Play.step(edit self, aim: Thump, chosen: Side, pull: Vector) -> List<News> {
   // Only a step that lands another thump changes how the round will stand at rest.
-  claim @attempt.thumps > old @attempt.thumps
+  claim @attempt.thumps() > old @attempt.thumps()
     or identical(@attempt.outcome(), old @attempt.outcome())
 
   // A thump that's been swung lands on time and just as it was, whatever is aimed at meanwhile.
@@ -89,7 +89,7 @@ pub fn Play.step(edit self, aim: Thump, chosen: Side, pull: Vector) -> List<News
       and identical(@attempt, old @attempt)
     some(coming) => @coming is none
       and identical(@attempt.outcome(), (old @attempt).supposing(coming.thump).outcome())
-    none => @coming is none and @attempt.thumps == old @attempt.thumps
+    none => @coming is none and @attempt.thumps() == old @attempt.thumps()
   }
 
   // What's kept for taking back is the thump that was swung, and the cups as it found them.

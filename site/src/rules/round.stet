@@ -27,6 +27,9 @@ pub data Refusal { side: Side, fault: Fault }
 // A round is won when every cup is served, and lost if one runs dry.
 pub type Stage = aiming | shaking | won | lost
 
+// The floor's time doesn't begin to run out until both weights of a pair have landed.
+type Motion = at_rest | awaiting(later_blow: Blow, steps_left: Int) | ringing(steps_taken: Int)
+
 // A thump, and how the cups stood just before it.
 pub data Turn { thump: Thump, before: TeaSet }
 
@@ -34,26 +37,21 @@ pub type Round {
   pub readonly level: Level,
   pub readonly floor: Floor,
   pub readonly tea_set: TeaSet,
-  pub readonly thumps: Int,
   // The thumps that count, oldest first.
   pub readonly turns: List<Turn> = [],
-  // The steps since the thump's last landing, or none once everything has come to rest. It's
-  // negative while a pair's later weight is on its way.
-  shaken_for: Int?,
-  later_blow: Blow? = none,
+  motion: Motion = :at_rest,
 }
   // Every thump is over within four seconds of its first landing.
-  claim if @shaken_for is some(steps) { 0 <= steps + longest_gap < 4 * steps_per_second }
+  claim if @motion is :awaiting(_, steps_left) { 0 <= steps_left <= longest_gap }
+  claim if @motion is :ringing(steps) { 0 <= steps < 4 * steps_per_second - longest_gap }
   // That's because no cup is tossed once the floor has been stopped.
-  claim if @shaken_for is some(steps) {
+  claim if @motion is :ringing(steps) {
     every piece in @tea_set.cups {
       steps + piece.most_steps_to_landing() <= shaking_steps + longest_hop
     }
   }
-  // The floor's time doesn't begin to run out until both weights of a pair have landed.
-  claim if @later_blow is not none { @shaken_for is some(steps) and steps <= 0 }
   // Each thump begins from rest, as its forecast supposes.
-  claim if @shaken_for is none {
+  claim if @motion is :at_rest {
     @floor.is_still() and every piece in @tea_set.cups { not piece.is_airborne() }
   }
   // No cup ever leaves the room.
@@ -62,7 +60,6 @@ pub type Round {
     every piece in @tea_set.cups { is_in_room(piece.position, @level.room) }
   }
   // Every thump that counts can be taken back, to places where the cups could stand.
-  claim @turns.size == @thumps
   claim every turn in @turns {
     turn.before.cups.size == @tea_set.cups.size and stands_in(turn.before, @level)
   }
@@ -83,16 +80,12 @@ pub fn has_crockery_inside(puzzle: Level) -> Bool {
 
 pub fn Round.new(puzzle: Level) -> Round {
   claim identical(result.level, puzzle)
-  claim result.thumps == 0 and result.tea_set.spilled() == 0
+  claim result.thumps() == 0 and result.tea_set.spilled() == 0
 
-  Round {
-    level: puzzle,
-    floor: Floor(puzzle.room),
-    tea_set: TeaSet(puzzle.cups, puzzle.saucers),
-    thumps: 0,
-    shaken_for: none,
-  }
+  Round { level: puzzle, floor: Floor(puzzle.room), tea_set: TeaSet(puzzle.cups, puzzle.saucers) }
 }
+
+pub fn Round.thumps(self) -> Int { @turns.size }
 
 pub fn Round.stage(self) -> Stage {
   // Nobody wins with a cup that's empty or off its saucer.
@@ -101,14 +94,14 @@ pub fn Round.stage(self) -> Stage {
   }
 
   // Once the floor is at rest, a dry cup always loses, and otherwise serving them all always wins.
-  spec is_at_rest = @shaken_for is none
+  spec is_at_rest = @motion is :at_rest
   spec has_dry_cup = any cup in @tea_set.cups { cup.sips == 0 }
   spec is_all_served = every cup in @tea_set.cups { cup.footing is :saucer(_) }
   claim (result == :shaking) == not is_at_rest
   claim (result == :lost) == (is_at_rest and has_dry_cup)
   claim (result == :won) == (is_at_rest and is_all_served and not has_dry_cup)
 
-  if @shaken_for is not none { return :shaking }
+  if @motion is not :at_rest { return :shaking }
   if @tea_set.cups.any(cup => cup.sips == 0) { return :lost }
   if @tea_set.cups.all(cup => cup.is_served()) { :won } else { :aiming }
 }
@@ -183,8 +176,8 @@ spec fn is_clear_after(steps: Int, mark: Spot, boards: Floor, set: TeaSet, plan:
 
 // If a pair's later weight is on its way, its mark will be clear of cups as it lands.
 pub spec fn Round.will_miss_the_cups(self) -> Bool {
-  if @later_blow is some(blow) and @shaken_for is some(steps) {
-    is_clear_after(-steps, blow.spot, @floor, @tea_set, @level.room)
+  if @motion is :awaiting(blow, steps_left) {
+    is_clear_after(steps_left, blow.spot, @floor, @tea_set, @level.room)
   }
 }
 
@@ -218,7 +211,7 @@ pub fn Round.strike(edit self, thump: Thump) {
   // The weight itself never moves a cup or changes its tea. Only the waves do.
   claim identical(@tea_set, old @tea_set)
   claim fails == (old @refusal(thump) is not none)
-  claim if fails { identical(self, old self) } else { @thumps == old @thumps + 1 }
+  claim if fails { identical(self, old self) } else { @thumps() == old @thumps() + 1 }
   claim if succeeds {
     identical(self, (old self).supposing(thump)) and @will_miss_the_cups()
   }
@@ -236,35 +229,37 @@ pub fn Round.rehearsing(puzzle: Level, thump: Thump) -> Round { Round(puzzle).su
 
 // What the round would be as a thump's first weight landed, whether or not it's allowed.
 pub fn Round.supposing(take self, thump: Thump) -> Round {
-  proved require @shaken_for is none
+  proved require @motion is :at_rest
 
   // One weight lands now, and a pair's other is due after just the gap that was chosen.
   claim identical(result.floor, dented(@floor, thump.first()))
-  claim result.shaken_for == -thump.gap().abs()
   claim match thump {
-    :single(blow) => thump.first() == blow and result.later_blow is none
-    :pair(pair) if pair.gap <= 0 => thump.first() == pair.left and result.later_blow == pair.right
-    :pair(pair) => thump.first() == pair.right and result.later_blow == pair.left
+    :single(blow) => thump.first() == blow and result.motion == :ringing(0)
+    :pair(pair) if pair.gap <= 0 =>
+      thump.first() == pair.left and result.motion == :awaiting(pair.right, -pair.gap)
+    :pair(pair) => thump.first() == pair.right and result.motion == :awaiting(pair.left, pair.gap)
   }
 
   @floor.dent(thump.first().spot.center(), F64(thump.first().force))
-  @thumps += 1
   @turns.push(Turn { thump, before: @tea_set })
-  @shaken_for = -thump.gap().abs()
-  @later_blow = thump.later()
+  @motion = if thump.later() is some(blow) {
+    :awaiting(blow, thump.gap().abs())
+  } else {
+    :ringing(0)
+  }
+
   self
 }
 
 // Puts the cups back as they stood before the last thump, and returns that thump.
 pub fn Round.take_back(edit self) -> Thump {
-  require @stage() == :aiming and @thumps > 0
-  spec last = (old @turns)[old @thumps - 1]
+  require @stage() == :aiming and @thumps() > 0
+  spec last = (old @turns)[old @thumps() - 1]
   claim result == last.thump and stands_as(@tea_set, last.before)
-  claim @thumps == old @thumps - 1 and identical(@turns[..], (old @turns)[..@thumps])
+  claim @thumps() == old @thumps() - 1 and identical(@turns[..], (old @turns)[..@thumps()])
 
   turn = @turns.pop() else never
   @tea_set.put_back(turn.before)
-  @thumps -= 1
   turn.thump
 }
 
@@ -277,11 +272,11 @@ pub proof fn a_thump_goes_back(before: Round, thump: Thump) {
   spec back = taken_back(after)
   claim stands_as(back.tea_set, before.tea_set) and back.stage() == :aiming
   claim every i, piece in back.tea_set.cups { piece.sips == after.tea_set.cups[i].sips }
-  claim back.thumps == before.thumps and identical(back.turns, before.turns)
+  claim identical(back.turns, before.turns)
 }
 
 spec fn taken_back(after: Round) -> Round {
-  require after.stage() == :aiming and after.thumps > 0
+  require after.stage() == :aiming and after.thumps() > 0
 
   var attempt = after
   _ = attempt.take_back()
@@ -306,15 +301,20 @@ pub fn Round.due_blow(self) -> Blow? {
     not any cup in @tea_set.cups { cup.position.distance_to(blow.spot.center()) < 9.0 }
   }
 
-  if @shaken_for == 0 { @later_blow } else { none }
+  if @motion is :awaiting(blow, 0) { blow } else { none }
 }
 
 pub spec fn Round.most_steps_left(self) -> Int {
-  if @shaken_for is some(steps) { 4 * steps_per_second - longest_gap - steps } else { 0 }
+  longest_ringing = 4 * steps_per_second - longest_gap
+  match @motion {
+    :at_rest => 0
+    :awaiting(_, steps_left) => steps_left + longest_ringing
+    :ringing(steps) => longest_ringing - steps
+  }
 }
 
 pub fn Round.step(edit self) {
-  require @shaken_for is not none
+  require @motion is not :at_rest
   claim never panics
   claim @tea_set.cups.size == old @tea_set.cups.size
   claim every i in 0..@tea_set.cups.size {
@@ -343,40 +343,42 @@ pub fn Round.step(edit self) {
   }
 
   claim @tea_set.spilled() >= old @tea_set.spilled()
-  claim @thumps == old @thumps and identical(@turns, old @turns)
-  claim if @shaken_for is some(steps) { old @shaken_for == steps - 1 }
+  claim identical(@turns, old @turns)
   claim if old @will_miss_the_cups() { @will_miss_the_cups() }
 
   // The later weight of a pair waits out its gap, and then dents the floor on top of its ripples.
-  claim if old @later_blow is some(blow) {
-    if old @shaken_for == 0 {
-      @later_blow is none and identical(@floor, stepped(dented(old @floor, blow)))
-    } else {
-      @later_blow == blow and identical(@floor, stepped(old @floor))
-    }
-  } else {
-    @later_blow is none
+  claim match old @motion {
+    :awaiting(blow, 0) =>
+      @motion == :ringing(1) and identical(@floor, stepped(dented(old @floor, blow)))
+    :awaiting(blow, steps_left) =>
+      @motion == :awaiting(blow, steps_left - 1) and identical(@floor, stepped(old @floor))
+    :ringing(steps) => @motion == :ringing(steps + 1) or @motion == :at_rest
+    :at_rest => false
   }
 
   claim 0 <= @most_steps_left() < old @most_steps_left()
 
   if @due_blow() is some(blow) {
     @floor.dent(blow.spot.center(), F64(blow.force))
-    @later_blow = none
+    @motion = :ringing(0)
   }
 
-  steps = (@shaken_for else never) + 1
+  @motion = match @motion {
+    :awaiting(blow, steps_left) => :awaiting(blow, steps_left - 1)
+    :ringing(steps) => :ringing(steps + 1)
+    :at_rest => never
+  }
+
+  is_time_up = @motion is :ringing(steps) and steps >= shaking_steps
   @floor.step()
-  if steps >= shaking_steps {
+  if is_time_up {
     @floor.stop()
-  } else if steps > ringing_steps {
+  } else if @motion is :ringing(steps) and steps > ringing_steps {
     @floor.muffle(muffling)
   }
 
   @tea_set.step(@floor, @level.room)
-
-  is_at_rest = steps >= shaking_steps and not @tea_set.cups.any(cup => cup.is_airborne())
-  @shaken_for = if is_at_rest { none } else { steps }
+  if is_time_up and not @tea_set.cups.any(cup => cup.is_airborne()) { @motion = :at_rest }
 }
 
 // What the round will be once the floor is at rest.

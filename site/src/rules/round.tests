@@ -11,13 +11,13 @@ test "a well judged thump wins, but only once the floor is still" {
   while round.tea_set.served() == 0 { round.step() }
   expect round.stage() == :shaking
   while round.stage() == :shaking { round.step() }
-  expect round.stage() == :won and round.thumps == 1 and round.tea_set.spilled() == 0
+  expect round.stage() == :won and round.thumps() == 1 and round.tea_set.spilled() == 0
   expect round.floor.heights.all(height => height == 0.0)
 }
 
 test "a feeble thump counts, and moves nothing" {
   round = played(simple, [Thump(40, 40, 10)])
-  expect round.stage() == :aiming and round.thumps == 1
+  expect round.stage() == :aiming and round.thumps() == 1
   expect round.tea_set == Round(simple).tea_set
 }
 

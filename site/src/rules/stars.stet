@@ -16,20 +16,20 @@ pub fn Goal.is_met_by(self, attempt: Round) -> Bool {
   claim result
     == (attempt.stage() == :won and match self {
       :serve_all => true
-      :make_par => attempt.thumps <= attempt.level.solution.size
+      :make_par => attempt.thumps() <= attempt.level.solution.size
       :spill_nothing => every cup in attempt.tea_set.cups { cup.sips == 5 }
     })
 
   if attempt.stage() != :won { return false }
   match self {
     :serve_all => true
-    :make_par => attempt.thumps <= attempt.level.par()
+    :make_par => attempt.thumps() <= attempt.level.par()
     :spill_nothing => attempt.tea_set.spilled() == 0
   }
 }
 
 pub fn earned_by(attempt: Round) -> Stars {
-  spec made_par = attempt.thumps <= attempt.level.solution.size
+  spec made_par = attempt.thumps() <= attempt.level.solution.size
   spec is_all_full = every cup in attempt.tea_set.cups { cup.sips == 5 }
   claim result == match (attempt.stage(), made_par, is_all_full) {
     (:won, true, true) => 3

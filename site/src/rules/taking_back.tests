@@ -40,7 +40,7 @@ test "in Last Orders, a pair goes back as one thump" {
     played(last_orders, [Thump.paired(Blow(51, 57, 29), Blow(85, 64, 19), 47), near_miss])
   expect attempt.tea_set.cups[1].is_served() and is_near(attempt, 2, 82.1, 34.9)
 
-  expect attempt.take_back() == near_miss and attempt.thumps == 1
+  expect attempt.take_back() == near_miss and attempt.thumps() == 1
   expect is_near(attempt, 1, 48.0, 37.0) and is_near(attempt, 2, 87.0, 32.0)
   expect attempt.tea_set.cups.map(it => it.is_served()) == [true, false, false, true]
 }
@@ -71,7 +71,7 @@ test "any thump goes back without its tea, and then sends the cups to the same p
   if after.stage() != :aiming { return }
 
   var back = copy after
-  expect back.take_back() == thump and back.thumps == before.thumps
+  expect back.take_back() == thump and back.thumps() == before.thumps()
   expect places(back) == places(before) and sips(back) == sips(after)
   expect places(continued(back, [thump])) == places(after)
 }
@@ -92,7 +92,7 @@ test "nothing goes back before a swing, or at any step until the floor is at res
     }
   }
 
-  expect game.attempt.thumps == 2 and is_near(game.attempt, 0, 59.5, 40.0)
+  expect game.attempt.thumps() == 2 and is_near(game.attempt, 0, 59.5, 40.0)
   expect game.take_back() == thump and game.take_back() == feeble and game.take_back() is none
 }
 
