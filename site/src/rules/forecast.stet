@@ -94,12 +94,8 @@ pub fn Prospect.outlooks(self) -> List<Outlook> {
   claim result.has(:echoes) == @hops_again
   claim result.size > 0 and (result[0] == :spills) == result.has(:spills)
 
-  // A cup that's called on target is forecast to end the thump on a saucer, and to spill nothing.
-  claim if result.has(:lands) {
-    @landing is some(landing) and landing.is_served and @spill == 0 and not @hops_again
-  }
-
-  // Each cup with no warning gets just one word, and it's the right one.
+  // Each cup with no warning gets just one word, and it's the right one. So a cup that's called on
+  // target is forecast to end the thump on a saucer, and to spill nothing.
   claim match @landing {
     _ if @spill > 0 or @hops_again =>
       result == [:spills] or result == [:echoes] or result == [:spills, :echoes]

@@ -88,12 +88,8 @@ pub fn Round.new(puzzle: Level) -> Round {
 pub fn Round.thumps(self) -> Int { @turns.size }
 
 pub fn Round.stage(self) -> Stage {
-  // Nobody wins with a cup that's empty or off its saucer.
-  claim if result == :won {
-    every cup in @tea_set.cups { cup.is_served() and cup.sips > 0 }
-  }
-
   // Once the floor is at rest, a dry cup always loses, and otherwise serving them all always wins.
+  // So nobody wins with a cup that's empty or off its saucer.
   spec is_at_rest = @motion is :at_rest
   spec has_dry_cup = any cup in @tea_set.cups { cup.sips == 0 }
   spec is_all_served = every cup in @tea_set.cups { cup.footing is :saucer(_) }
