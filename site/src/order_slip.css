@@ -27,7 +27,7 @@ hgroup p { margin-top: 0.4rem; color: var(--faded-ink); line-height: 1.45 }
 .kind-teacup { color: #2f66c4 }
 .kind-mug { color: #23855a }
 
-.fate { padding: 0.05rem 0.5rem; border-radius: 1rem; background: #efe2c6; color: var(--faded-ink); font-size: 0.78rem }
+.fate { padding: 0.05rem 0.5rem; border-radius: 1rem; background: var(--dark-paper); color: var(--faded-ink); font-size: 0.78rem }
 .fate-lands { background: #c9f0d6; color: #14532d }
 .fate-echoes { background: #cfe9f8; color: #17465f }
 .fate-spills { background: #ffd6cf; color: #8f1d10 }
@@ -76,13 +76,13 @@ hgroup p { margin-top: 0.4rem; color: var(--faded-ink); line-height: 1.45 }
 /* The three buttons share a line, since a laptop's screen has no height to spare for another. */
 .controls .row { --gap: 0.25rem }
 .controls .row button { flex: auto; gap: 0.2rem; padding-inline: 0.2rem; font-size: 0.875rem }
-.controls .row button, .gap button { background: #efe2c6 }
+.controls .row button, .gap button { background: var(--dark-paper) }
 .controls .row button:enabled:not([aria-disabled=true]):hover, .gap button:hover { background: #e6d4ae }
 .force { display: grid; grid-template-columns: auto 1fr 3ch; align-items: center; gap: 0.7rem }
 .force input { width: 100%; min-width: 0 }
 .force b { text-align: right }
 
-.weights { display: grid; grid-template-columns: 1fr 1fr; background: #efe2c6 }
+.weights { display: grid; grid-template-columns: 1fr 1fr; background: var(--dark-paper) }
 .weights button { display: grid; gap: 0; height: auto; padding: 0.3rem 0; justify-items: center; color: var(--ink); line-height: 1.2 }
 .weights button[aria-pressed=true] { background: var(--night); color: var(--crane) }
 .weights b { text-transform: capitalize }
@@ -108,9 +108,3 @@ hgroup p { margin-top: 0.4rem; color: var(--faded-ink); line-height: 1.45 }
 }
 .swing:enabled:hover { background: #ffd54f }
 .swing:enabled:active { box-shadow: none; translate: 0 3px }
-
-/* On a small screen, the controls stay next to what they move. */
-@media (orientation: portrait), (max-width: 620px), (max-height: 620px) {
-  .slip { padding-top: 0.8rem }
-  .controls { order: -1 }
-}

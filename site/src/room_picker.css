@@ -10,11 +10,11 @@ button {
   min-width: 0;
   padding: 0.3rem 0;
   border-radius: 8px;
-  background: #2a4245;
+  background: var(--dusk);
   color: var(--paper);
   line-height: 1.15;
 }
-button:hover { background: #3a5a5e }
+button:hover { background: var(--lit-dusk) }
 button:focus-visible { outline-color: var(--crane) }
 button[aria-current=true] { box-shadow: inset 0 0 0 2px var(--crane) }
 
@@ -31,13 +31,4 @@ small { color: #5d7a7c; font-size: 0.6rem }
   small, .earned { color: inherit }
   small span:not(.earned) { visibility: hidden }
   small span:not(.earned)::before { content: "☆"; position: absolute; visibility: visible; -webkit-text-stroke: 0.15px }
-}
-
-@media (orientation: portrait), (width < 568px) {
-  nav { order: 1; flex-basis: 100%; max-width: none }
-}
-
-/* On one line, a phone's buttons would be too narrow for a finger. */
-@media (max-width: 480px) {
-  nav { display: grid; grid-template-columns: repeat(7, 1fr) }
 }

@@ -5,7 +5,7 @@
   align-self: start;
   overflow: hidden;
   border-radius: 14px;
-  background: #2a4245;
+  background: var(--dusk);
 }
 
 canvas {
@@ -32,9 +32,4 @@ canvas.pulling { cursor: grabbing }
   font-size: clamp(0.85rem, 1.3vw, 1rem);
   line-height: 1.3;
   text-align: center;
-}
-
-/* Under a small picture the sentence takes three lines, which have to fit in the same height. */
-@media (width >= 568px) and (height < 568px) {
-  [role=status] { padding-inline: 0.4rem; font-size: 0.85rem; line-height: 1.15 }
 }

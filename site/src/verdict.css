@@ -34,18 +34,6 @@ li:not(.met) { color: var(--faded-ink); text-decoration: line-through }
   li:not(.met) .star::before { content: ""; display: block; height: 100%; background: Canvas; clip-path: inherit; scale: 0.72; transform-origin: 50% 54% }
 }
 
-/* A phone has too little sky, so there the card goes under the picture, unless it's held sideways. */
-@media (orientation: portrait) and (max-width: 620px), (width < 568px) {
-  .verdict { grid-area: 3 / 1; width: 100%; margin: 0 }
-}
-
-/* A card that ran off the foot of the screen would scroll the picture away, to show its button. */
-@media (width >= 568px) and (height < 380px) {
-  .verdict { gap: 0.4rem; width: min(25rem, 100% - 0.6rem); margin-block: 0.3rem; padding: 0.5rem }
-  h2 { font-size: 1.2rem }
-  .star { width: 2rem; height: 2rem }
-}
-
 @media (prefers-reduced-motion: no-preference) {
   .verdict { animation: lower 0.35s ease-out }
   .met .star { animation: pop 0.4s 0.25s backwards cubic-bezier(0.3, 1.8, 0.6, 1) }
