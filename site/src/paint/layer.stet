@@ -3,17 +3,12 @@ import browser
 import ../rules/room { Room }
 import ./brush { Pen }
 import ./camera
-import ./resets
+import ./kept { Kept }
 
-pub type Layer {
-  canvas: HTMLCanvasElement,
-  pub readonly pen: Pen,
-  shown: Room? = none,
-  shown_at_reset: Int = 0,
-}
+pub type Layer { canvas: HTMLCanvasElement, pub readonly pen: Pen, paint: Kept<Room> = Kept() }
 
 pub fn Layer.new(canvas: HTMLCanvasElement) -> Layer {
-  resets.watch(canvas)
+  kept.watch(canvas)
   Layer { canvas, pen: canvas.get_context("2d") else panic("a new canvas has a 2D context") }
 }
 
@@ -25,7 +20,7 @@ pub fn Layer.resize(edit self, width: Int) {
   if (@canvas.width, @canvas.height) != (width, height) {
     @canvas.width = width
     @canvas.height = height
-    @shown = none
+    @paint = Kept()  // A change of size wipes it.
   }
 
   @pen.set_transform(scale, 0, 0, F64(height) / camera.height, 0, 0)
@@ -33,16 +28,13 @@ pub fn Layer.resize(edit self, width: Int) {
   @pen.line_join = :round
 }
 
-// Copies this layer onto another. It's only repainted if the room or the size has changed, or the
-// browser has reset its graphics.
+// Copies this layer onto another. It's only repainted if its paint has gone stale.
 pub fn Layer.copy_to(edit self, target: Layer, plan: Room, repaint: fn(Pen)) {
   @resize(target.canvas.width)
-  if @shown != plan or @shown_at_reset != resets.count {
+  @paint.repaint_if_stale(plan, () => {
     @pen.clear_rect(0, 0, camera.width, camera.height)
     repaint(@pen)
-    @shown = plan
-    @shown_at_reset = resets.count
-  }
+  })
 
   target.pen.draw_image(@canvas, 0, 0, camera.width, camera.height)
 }

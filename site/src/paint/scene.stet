@@ -14,11 +14,11 @@ import ./crane
 import ./crockery
 import ./effects
 import ./floorboards { rise_at }
+import ./kept { Kept }
 import ./labels
 import ./layer { Layer }
 import ./lettering
 import ./markings
-import ./resets
 import ./walls
 import ./wash
 
@@ -33,8 +33,7 @@ pub type Easel {
   masonry: Layer,
   light: OffscreenCanvas,
   jolt_map: OffscreenCanvas,
-  mapped_jolts: List<F64> = [],
-  mapped_at_reset: Int = 0,
+  mapped_jolts: Kept<List<F64>> = Kept(),
 }
 
 pub fn Easel.new(canvas: HTMLCanvasElement) -> Easel {
@@ -112,14 +111,12 @@ fn Easel.paint_floor(edit self, attempt: Round) {
   pen.restore()
 }
 
-fn Easel.paint_jolts(edit self, jolts: [F64]) {
+fn Easel.paint_jolts(edit self, jolts: List<F64>) {
   require jolts.size == columns * rows
 
-  if @mapped_jolts != jolts or @mapped_at_reset != resets.count {
+  @mapped_jolts.repaint_if_stale(jolts, () => {
     wash.mix(@jolt_map, point => chalk.tint_at(jolts, point))
-    @mapped_jolts = jolts
-    @mapped_at_reset = resets.count
-  }
+  })
 
   wash.lay(@screen.pen, @jolt_map)
 }

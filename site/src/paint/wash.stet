@@ -3,7 +3,7 @@ import browser
 import ../rules/vector { Vector }
 import ./brush { Pen }
 import ./camera
-import ./resets
+import ./kept
 
 // The wash covers the band of the picture that has the floor, in squares of this size.
 const grain = 4.0
@@ -29,7 +29,7 @@ fn between(from: u8, to: u8, share: F64) -> u8 {
 
 pub fn new_sheet() -> OffscreenCanvas {
   sheet = OffscreenCanvas(across, down)
-  resets.watch_offscreen(sheet)
+  kept.watch_offscreen(sheet)
   sheet
 }
 
