@@ -1,4 +1,5 @@
-// What keeps the floor's warnings readable on any screen. Lengths are in the picture's units.
+// What keeps the floor's labels readable on any screen. A label is a cup's letter or a warning.
+// Lengths are in the picture's units.
 import ../rules/vector { Vector }
 import ./camera
 
@@ -8,7 +9,7 @@ const picture_height = camera.height.to_int_clamped()
 const usual_size = 17
 
 // These two are in pixels of the screen. On a canvas that's narrower still, the type shrinks with
-// the picture, so that the longest warning fits.
+// the picture, so that the longest label fits.
 const smallest_type = 12
 const narrowest_canvas = 200
 
@@ -17,7 +18,7 @@ pub fn type_size(canvas_width: Int) -> Int {
   // The type is at least 11 pixels of the screen, even if the canvas's width was rounded up.
   claim if canvas_width >= 200 { result * (canvas_width - 1) >= 11 * picture_width }
 
-  // The longest warning is under 16 times as wide as its type's size, and has to fit.
+  // The longest label is under 16 times as wide as its type's size, and has to fit.
   claim 16 * result <= picture_width
 
   max(usual_size, (smallest_type * picture_width).ceil_div(max(canvas_width, narrowest_canvas)))
@@ -30,7 +31,7 @@ pub type Extent = Int where 0 <= it <= longest
 
 fn whole(length: F64) -> Length { length.to_int_clamped(-longest, longest) }
 
-// The rectangle that a warning takes up, or something that it should keep off.
+// The rectangle that a label takes up, or something that it should keep off.
 pub data Patch { left: Length, top: Length, width: Extent, height: Extent }
 
 pub fn Patch.at(corner: Vector, extent: Vector) -> Patch {
@@ -59,10 +60,10 @@ pub fn Patch.center(self) -> Vector {
   Vector(F64(@left), F64(@top)) + Vector(F64(@width), F64(@height)) / 2.0
 }
 
-// Where each warning goes, given where it would go if nothing were in the way. It keeps off the
-// sights if there's room, and else just off the others. An overlap is better than no warning.
+// Where each label goes, given where it would go if nothing were in the way. It keeps off the
+// sights if there's room, and else just off the others. An overlap is better than no label.
 pub fn arrange(wanted: [Patch], sights: [Patch]) -> List<Patch> {
-  // No warning is dropped or shrunk, and each is wholly inside the picture, unless it's larger.
+  // No label is dropped or shrunk, and each is wholly inside the picture, unless it's larger.
   claim result.size == wanted.size
   claim every i, patch in result {
     patch.width == wanted[i].width and patch.height == wanted[i].height

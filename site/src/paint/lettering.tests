@@ -17,7 +17,7 @@ fn patches_of(sights: [(Left, Top, Width)]) -> List<Patch> {
   })
 }
 
-test "a room's warnings never cover each other" (
+test "a room's labels never cover each other" (
   places: List<(Left, Top, Width)>,
   height: Height,
   sights: List<(Left, Top, Width)>,
@@ -35,12 +35,12 @@ test "a room's warnings never cover each other" (
 
 fn patch_at(left: Int, top: Int) -> Patch { Patch { left, top, width: 400, height: 40 } }
 
-test "warnings that are in nobody's way stay under their landings" {
+test "labels that are in nobody's way stay where they're wanted" {
   wanted = [patch_at(100, 300), patch_at(500, 300), patch_at(100, 340)]
   expect arrange(wanted, []) == wanted
 }
 
-test "warnings that crowd into a corner move no further than they must" {
+test "labels that crowd into a corner move no further than they must" {
   expect arrange([patch_at(800, 620); 3], [])
     == [patch_at(600, 600), patch_at(600, 560), patch_at(600, 520)]
 }
@@ -53,9 +53,7 @@ pub fn are_apart(a: Patch, b: Patch) -> Bool {
 }
 
 // This looks for room by trying places all over the picture.
-test "a warning keeps off the sights wherever there's room, and no free place is nearer" (
-  seed: u32,
-) {
+test "a label keeps off the sights wherever there's room, and no free place is nearer" (seed: u32) {
   set_time_limit(120s)
   var dice = random.new(seed)
   sights = patches_of(
