@@ -1,6 +1,7 @@
 import test_tabs { css, role, wait }
 import ./player {
-  canvas, choose_room, fates, laptop, open_cafe, open_room, swing_with, tally, wait_for_calm,
+  canvas, choose_room, fates, laptop, open_cafe, open_room, point_at, stars_on_card, swing_with,
+  tally, wait_for_calm,
 }
 import ./rules/helpers { freeing_a_saucer }
 import ./rules/levels { mind_your_head, rush_hour }
@@ -14,6 +15,18 @@ test "a swing of the right force serves the first cup" {
   swing_with(tab, 39)
   expect tally(tab) == ["1 of 1", "1 par 1", "0"] and tab.is_visible("served")
   expect tab.is_disabled("Swing")
+}
+
+test "README.md's three steps win First Order, even if the mouse has strayed onto the floor" {
+  set_time_limit(120s)
+  tab = open_cafe()
+  point_at(tab, 110, 20)
+  tab.click("Hint")
+  tab.type("Force", "39")
+  expect fates(tab) == ["on target"]
+  tab.click("Swing")
+  wait_for_calm()
+  expect tab.is_visible("Tea is served!") and stars_on_card(tab) == 3
 }
 
 test "spilled tea stays spilled until the round is started over" {
