@@ -113,9 +113,12 @@ pub fn Play.step(edit self, aim: Thump, chosen: Side, pull: Vector) -> List<News
     }
 
     @attempt.strike(coming.thump) catch _ { never }
+    prove is_off_the_cups(:thumped(coming.thump.first()), old @attempt.tea_set.cups)
     happened.push(:thumped(coming.thump.first()))
   }
 
+  prove identical(@attempt.tea_set.cups, old @attempt.tea_set.cups)
+  prove every item in happened { is_off_the_cups(item, old @attempt.tea_set.cups) }
   if @attempt.stage() == :shaking { happened += shake(edit @attempt) }
   happened
 }
