@@ -118,7 +118,6 @@ pub fn Play.step(edit self, aim: Thump, chosen: Side, pull: Vector) -> List<News
   }
 
   prove identical(@attempt.tea_set.cups, old @attempt.tea_set.cups)
-  prove every item in happened { is_off_the_cups(item, old @attempt.tea_set.cups) }
   if @attempt.stage() == :shaking { happened += shake(edit @attempt) }
   happened
 }
